@@ -1,0 +1,23 @@
+// What is known about one file that the tool asked about.
+import system { FileTime }
+
+pub type Answer = yes | no
+
+// What can be learned about a file without reading it.
+pub data Stamp { size: Int, modified: FileTime, mode: Int }
+
+// A file is unchanged if its fingerprint is the same. The contents count because photo tools often
+// put a file's date back after an edit. The inode doesn't, since on a memory card or an exFAT drive
+// it changes at each mount.
+pub data Fingerprint { stamp: Stamp, sha256: Text }
+
+pub data Picture {
+  path: Text,  // absolute, with no links in it
+  name: Text,  // as the list shows it
+  fingerprint: Fingerprint,
+  numbering: Numbering? = none,
+  choice: Answer? = none,  // the owner's decision about this one picture
+}
+
+// A picture's place in a numbered series: scan_007.tif is number 7 of "scan_#.tif".
+pub data Numbering { series: Text, number: Int }
