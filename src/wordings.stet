@@ -1,0 +1,104 @@
+// Recognizes an overwrite question, and picks the file's name out of it.
+import ./quoting
+
+const name_mark = `{}`
+
+// The end of a question. {} stands for the file's name, * for any other text that varies, and \n
+// for a line break. Case doesn't matter.
+pub type Template = Text
+  where is_template(it),
+    "needs one \{} for the file's name, with some fixed text between it and any *"
+
+// How a tool writes a name.
+pub type Spelling =
+  | shell_quoted  // a whole path, quoted for a shell
+  | bare          // a whole path, just as it is
+  | unknown       // it may be in quotes, be shortened or lack its folders
+
+pub data Wording { template: Template, spelling: Spelling = :unknown }
+
+// A file's name as a question gave it.
+pub data Mention { name: Text, is_whole_path: Bool }
+
+fn is_template(text: Str) -> Bool {
+  text.count(name_mark) == 1
+    and text.trim() != name_mark
+    and not text.contains(`*{}`)
+    and not text.contains(`{}*`)
+}
+
+// Each of these has to be a question where yes means "replace it" and no means "leave it".
+pub fn built_in() -> List<Wording> {
+  var wordings: List<Wording> = [
+    Wording { template: `cp: overwrite {}?`, spelling: :shell_quoted },
+    Wording { template: `cp: unwritable {} (mode *); try anyway?`, spelling: :shell_quoted },
+    Wording { template: `cp: replace {}, overriding mode *?`, spelling: :shell_quoted },
+    Wording { template: `mv: overwrite {}?`, spelling: :shell_quoted },
+    Wording { template: `mv: replace {}, overriding mode *?`, spelling: :shell_quoted },
+    Wording {
+      template: `gzip: {} already exists; do you wish to overwrite (y or n)?`,
+      spelling: :bare,
+    },
+    Wording { template: `replace {}? [y]es, [n]o, [A]ll, [N]one, [r]ename:`, spelling: :bare },
+  ]
+
+  for verb in ["overwrite", "replace"] {
+    for question in [
+      "file \{} already exists. {verb}?",
+      "\{} already exists. {verb}?",
+      "{verb} \{}?",
+    ] {
+      for keys in ["[y/n]", "(y/n)", "[y/n]:", "(y/n):"] {
+        wordings.push(Wording { template: "{question} {keys}" })
+      }
+    }
+  }
+
+  wordings
+}
+
+fn Wording.lines(self) -> List<Str> { @template.split_text(`\n`).map(line => line.trim_end()) }
+
+// Returns how many lines the longest of these questions takes.
+pub fn max_lines(wordings: [Wording]) -> Size {
+  wordings.map(wording => wording.lines().size).max() else 1
+}
+
+// Returns the file that the last of these lines asks about, if it's a question.
+pub fn recognize(wordings: [Wording], lines: [Text]) -> Mention? {
+  for wording in wordings {
+    template = wording.lines()
+    asked = lines.last_items(template.size).join("\n")
+    name = find_name(template.join("\n"), asked) else continue
+    return match wording.spelling {
+      :shell_quoted => Mention { name: quoting.shell_unquote(name) else name, is_whole_path: true }
+      :bare => Mention { name, is_whole_path: true }
+      :unknown => Mention { name: quoting.strip_quotes(name), is_whole_path: false }
+    }
+  }
+
+  none
+}
+
+// The template is matched inward from both ends, so the name is as long as it can be. A name that
+// contains some of the question's own words then isn't mistaken for a shorter one.
+fn find_name(template: Str, asked: Str) -> Text? {
+  pattern = template.lower_ascii()
+  (before, some(after)) = pattern.cut_text(name_mark) else panic("a Template has a name's mark")
+  lowered = asked.lower_ascii()
+  var rest = lowered[..]
+  for piece in before.split('*') {
+    if not piece.is_empty() { rest = try rest.cut_text(piece).1 }
+  }
+
+  start = asked.size - rest.size
+  pieces = after.split('*').list()
+  rest = try rest.strip_suffix(pieces[pieces.size - 1])
+  for piece in reverse pieces[..pieces.size - 1] {
+    if piece.is_empty() { continue }
+    (front, some(_)) = rest.cut_last_text(piece) else return none
+    rest = front
+  }
+
+  if rest.is_empty() { none } else { asked[start..start + rest.size] }
+}

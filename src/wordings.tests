@@ -1,0 +1,45 @@
+fn whole(name: Str) -> Mention { Mention { name, is_whole_path: true } }
+fn loose(name: Str) -> Mention { Mention { name, is_whole_path: false } }
+fn known(line: Str) -> Mention? { recognize(built_in(), [copy line]) }
+
+fn custom(template: Template, lines: List<Text>) -> Mention? {
+  recognize([Wording { template }], lines)
+}
+
+test "the built-in questions" {
+  expect known("cp: overwrite 'out/A b.tif'?") == whole("out/A b.tif")
+  expect known("mv: replace 'a', overriding mode 0444 (r--r--r--)?") == whole("a")
+  expect known("gzip: a.gz already exists; do you wish to overwrite (y or n)?") == whole("a.gz")
+  expect known("replace 'a'? [y]es, [n]o, [A]ll, [N]one, [r]ename:") == whole("'a'")
+  expect known("[3/90] Overwrite “gran…01.tif”? [Y/n]") == loose("gran…01.tif")
+  expect known("File 'a.png' already exists. Overwrite? [y/N]") == loose("a.png")
+}
+
+test "other lines aren't questions" {
+  expect known(each("", "Overwrite a.tif? [y/", "Overwrite a.tif? [y/n] skipped")) is none
+  expect known(each("a.tif already exists. Skip? [y/n]", "Overwrite ? [y/n]")) is none
+}
+
+test "a name may contain the question's own words" {
+  expect known("Overwrite overwrite a? [y/n] b? [y/n]") == loose("overwrite a? [y/n] b")
+}
+
+test "a template may skip text that varies" {
+  expect custom(`* of *: {} (*) exists, redo? `, ["3 of 9: a (1).tif (2 MB) exists, redo?"])
+    == loose("a (1).tif")
+}
+
+test "a question may take several lines" {
+  template: Template = `{} is there.\nRedo?`
+  expect max_lines([Wording { template }]) == 2
+  expect custom(template, ["b is there.", "a is there.", "Redo?"]) == loose("a")
+  expect custom(template, ["Redo?"]) is none
+}
+
+test "a template has to mark off one name" {
+  expect not is_template(each("Replace?", `{} or {}?`, ` {} `, `Replace *{}?`, `Replace {}*`))
+}
+
+test "any name is read back" (name: Text) {
+  expect known("replace x{name}? [y]es, [n]o, [A]ll, [N]one, [r]ename:") == whole("x{name}")
+}
