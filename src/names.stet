@@ -1,0 +1,99 @@
+// Which files a name in a question could stand for. Wherever there's a doubt, this takes in more
+// files and not fewer, since an extra one can only cause a no.
+import glob
+
+// What a tool may put in place of the part of a name that it leaves out.
+const marks: List<Text> = ["…", "...", "~"]
+
+// How much is known about where a name leads from its question's folder.
+pub type Reach =
+  | exact   // it's a whole path
+  | below   // it may be shortened or lack folders, and the file is somewhere below the folder
+  | around  // the same, except that a name which starts with / or ../ leads out of the folder
+
+// `folder` is absolute.
+pub data Question { name: Text, folder: Text, reach: Reach }
+
+// Why a question can't be tied to one file.
+pub type Doubt =
+  | ambiguous(count: Int, examples: List<Text>)
+  | repeated
+  | not_found
+  | too_short
+  | not_plain_file
+  | unreadable(Text)
+
+// A search of the tree at `root`, for the files that a name fits.
+pub type Search {
+  pub readonly root: Text,
+  wildcard: Text,
+  may_name_root: Bool,  // whether the name may begin with some of the root's own folders
+}
+
+pub fn join(folder: Str, name: Str) -> Text {
+  if name.starts_with("/") { name } else { "{folder.trim_suffix("/")}/{name}" }
+}
+
+// Returns the path from `folder`, or the whole path if it isn't below that.
+pub fn relative(path: Str, folder: Str) -> Text { path.trim_prefix("{folder.trim_suffix("/")}/") }
+
+// Whether a name says which folder it starts from.
+fn is_anchored(name: Str) -> Bool { ["/", "./", "../"].any(start => name.starts_with(start)) }
+
+// Returns the parts of a name that lie between its marks. A dot beside a mark may belong to either,
+// as in "gran....tif", so it's left out too.
+fn visible_parts(name: Str) -> List<Text> {
+  var marked: Text = name
+  for mark in marks { marked = marked.replace(mark, "\0") }
+  while marked.contains("\0.") { marked = marked.replace("\0.", "\0") }
+  marked.split('\0').map(part => copy part)
+}
+
+// Returns none if so little of a path is left that the whole machine would have to be searched.
+pub fn Question.search(self) -> Search? {
+  var parts = visible_parts(@name), root = copy @folder
+  if is_anchored(parts[0])
+      and @reach != :below
+      and parts[0].cut_last('/') is (folders, some(rest)) {
+    if folders.is_empty() { return none }
+    root = join(@folder, folders)
+    parts[0] = copy rest
+  }
+
+  may_name_root = parts[0].is_empty() or parts[0].contains("/")
+  while parts[0].cut('/') is ("" | "." | "..", some(rest)) { parts[0] = copy rest }
+
+  Search { root, wildcard: "*/" + parts.map(part => glob.escape(part)).join("*"), may_name_root }
+}
+
+// Returns the path that the name spells out in full, if it does.
+pub fn Question.whole_path(self) -> Text? {
+  is_whole = @reach == :exact
+    or (@reach == :around and is_anchored(@name) and visible_parts(@name).size == 1)
+  if is_whole { join(@folder, @name) } else { none }
+}
+
+// `file` is a path from the root.
+pub fn Search.fits(self, file: Str) -> Bool {
+  glob.matches_wildcard(@wildcard, join(if @may_name_root { @root } else { "/" }, file))
+}
+
+// Returns the one file that the name fits, of those below the root.
+pub fn Search.only_match(self, files: [Text]) -> Text {
+  claim succeeds == (files.count(file => @fits(file)) == 1)
+  claim if succeeds { files.has(result) and @fits(result) }
+
+  // A name that could mean two files is never taken for one of them.
+  claim if succeeds {
+    every file in files {
+      if @fits(file) { file == result }
+    }
+  }
+
+  matches = files.filter(file => @fits(file))
+  match matches {
+    [] => fail Doubt.not_found
+    [only] => only
+    else => fail Doubt.ambiguous(matches.size, copy matches.sorted().first_items(3))
+  }
+}
