@@ -1,0 +1,122 @@
+// Finds the file that a question is about, and takes its fingerprint. This module only reads.
+import codec
+import file_details
+import io
+import sha256
+import system
+import unix
+import ./names { Doubt, Question }
+import ./pictures { Fingerprint, Stamp }
+
+// The files below each folder that has been searched, so that many names can share one walk.
+pub type Listings { by_root: Map<Text, List<Text>> }
+
+pub fn Listings.new() -> Listings { Listings { by_root: Map() } }
+
+// The tool may ask about a file anywhere.
+fn to_path(text: Str) -> Path { system.any_path(text) }
+
+// Returns the real path of the file that a question is about. Fails with a Doubt unless that's just
+// one plain file.
+pub fn locate(question: Question, edit listings: Listings) -> Text {
+  {
+    path = to_path(question.whole_path() else search_for(question, edit listings))
+    _ = plain_file_metadata(path)
+    io.real_path(path)
+  } catch io.Error(e) {
+    fail doubt_from(e)
+  }
+}
+
+// Reads the whole file. Fails with a Doubt if it can't.
+pub fn fingerprint(path: Str) -> Fingerprint {
+  read_fingerprint(to_path(path)) catch io.Error(e) { fail doubt_from(e) }
+}
+
+// Like `fingerprint`, without reading the file.
+pub fn stamp(path: Str) -> Stamp {
+  stamp_of(plain_file_metadata(to_path(path))) catch io.Error(e) { fail doubt_from(e) }
+}
+
+fn stamp_of(found: unix.Metadata) -> Stamp {
+  Stamp { size: found.size, modified: found.modified, mode: found.mode }
+}
+
+fn doubt_from(failure: io.Error) -> Doubt {
+  if failure.reason is :missing | :not_folder {
+    :not_found
+  } else {
+    :unreadable(failure.unquoted())
+  }
+}
+
+fn search_for(question: Question, edit listings: Listings) -> Text {
+  search = question.search() else fail Doubt.too_short
+  if not listings.by_root.has(search.root) {
+    listings.by_root[search.root] = files_below(search.root)
+  }
+
+  names.join(search.root, search.only_match(listings.by_root[search.root]))
+}
+
+// Lists everything but the folders. Unlike io.walk, this follows links to folders, as the tool
+// would. Each link is followed once, so a loop of them ends.
+fn files_below(root: Str) -> List<Text> {
+  var files = List<Text>(), prefixes: List<Text> = [""], followed = Set<(Int, Int)>()
+  while prefixes.pop() is some(prefix) {
+    for entry in entries_of(to_path(names.join(root, prefix))) {
+      name = "{prefix}{entry.text()}"
+      if entry.kind == :folder {
+        prefixes.push("{name}/")
+      } else if entry.kind is :link | :unknown
+          and link_to_folder(to_path(names.join(root, name))) is some(link) {
+        if followed.add(link) { prefixes.push("{name}/") }
+      } else {
+        files.push(name)
+      }
+    }
+  }
+
+  files
+}
+
+fn entries_of(path: Path) -> List<unix.Entry> {
+  // The tool runs as this user too, so it can't mean a file in a folder such as lost+found.
+  if FileInfo.check_access(path, :execute) is :failed(:denied) { return [] }
+
+  folder = io.Folder.open_to_read(path) catch io.Error { reason: :missing, .. } { return [] }
+  match FileInfo.read_folder(folder.handle) {
+    :ok(entries) => entries
+    :failed(reason) => fail io.error(path, reason)
+  }
+}
+
+// Returns the link's own device and inode, if it leads to a folder.
+fn link_to_folder(path: Path) -> (Int, Int)? {
+  // The tool can't follow a link that loops or is closed to this user either.
+  target = try (io.stat(path) catch io.Error { reason: :denied | :invalid | :link, .. } { none })
+  if target.kind != :folder { return none }
+  file_details.metadata(path, follow: false).map(link => (link.device, link.inode))
+}
+
+// Some tools replace a link and some write through it, so there's no telling what a yes for one
+// would mean.
+fn plain_file_metadata(path: Path) -> unix.Metadata {
+  found = file_details.metadata(path, follow: false) else fail Doubt.not_found
+  if found.kind != :file { fail Doubt.not_plain_file }
+  found
+}
+
+fn read_fingerprint(path: Path) -> Fingerprint {
+  before = plain_file_metadata(path)
+  var hash = sha256.Sha256.new()
+  file_details.open_regular_file(path).read_with(chunk => hash.add(chunk))
+
+  // A large file takes a while to read, and may be edited or swapped meanwhile.
+  after = plain_file_metadata(path)
+  if (after.device, after.inode, after.changed) != (before.device, before.inode, before.changed) {
+    fail io.error(path, :changed)
+  }
+
+  Fingerprint { stamp: stamp_of(after), sha256: codec.hex(hash.digest()) }
+}

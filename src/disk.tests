@@ -1,0 +1,60 @@
+import system { FakeDisk }
+
+with Fs, Disk, FileInfo, FileControl = FakeDisk.new()
+
+fn make_files(paths: List<Text>) {
+  for path in paths {
+    io.make_folders(to_path(path.cut_last('/').0))
+    io.save(to_path(path), "abc")
+  }
+}
+
+fn look_up(name: Str) -> Text {
+  var listings = Listings()
+  locate(Question { name, folder: "/out", reach: :around }, edit listings)
+}
+
+test "every spelling of a name leads to the same file" {
+  make_files(["/out/1950/gran.tif", "/out/other.tif"])
+  found = look_up(each("gran.tif", "gr….tif", "../out/1950/gran.tif", "/out/19…"))
+  expect found == "/out/1950/gran.tif"
+  expect fingerprint(found).stamp.size == 3
+  expect fingerprint(found).sha256.starts_with("ba7816bf")
+  expect stamp(found) == fingerprint(found).stamp
+}
+
+test "an edit shows even if it keeps the size and the date" {
+  make_files(["/out/a"])
+  before = fingerprint("/out/a")
+  io.save("/out/a", "abd")
+  file_details.set_times("/out/a", before.stamp.modified, before.stamp.modified)
+  after = fingerprint("/out/a")
+  expect after.stamp == before.stamp and after != before
+}
+
+test "only a plain file has a fingerprint" {
+  make_files(["/out/folder/a"])
+  file_details.make_symlink("/out/folder/a", "/out/link")
+  expect look_up(each("link", "./folder")) fails Doubt.not_plain_file
+  expect look_up(each("gone", "./gone")) fails Doubt.not_found
+  expect stamp("/out/link") fails Doubt.not_plain_file
+}
+
+test "a twin behind a link to a folder is found" {
+  make_files(["/out/a.tif", "/elsewhere/a.tif"])
+  file_details.make_symlink("/elsewhere", "/out/more")
+  expect look_up("a.tif") fails Doubt.ambiguous(2, _)
+}
+
+test "links that loop don't stall a search" {
+  make_files(["/out/a.tif", "/out/folder/b.tif"])
+  file_details.make_symlink("/out/folder", "/out/folder/again")
+  file_details.make_symlink("/out/itself", "/out/itself")
+  expect look_up("a.tif") == "/out/a.tif"
+}
+
+test "a folder that can't be listed leaves the name in doubt" {
+  make_files(["/out/a.tif"])
+  FileInfo.read_folder.answer_next(:failed(:busy))
+  expect look_up("a.tif") fails Doubt.unreadable(_)
+}
