@@ -1,0 +1,125 @@
+// Asks Linux, through /proc, whether a tool is waiting for its keyboard. Text alone can't tell: a
+// line of a log may look like a question, and keys that are typed too early answer the next one.
+import file_details
+import io
+import system
+import unix
+
+// What one thread is doing.
+type Activity =
+  | reading  // it's blocked in a read of the terminal
+  | parked   // it's waiting for another thread or process
+  | working  // it's running, or will go on by itself
+  | unclear  // it's in poll or the like, or the system won't say
+
+// Whether the tool as a whole is listening.
+pub type Attention =
+  | waiting  // one thread is reading the terminal, and no other has anything to do
+  | divided  // one is reading it, and others may be about to print
+  | crowded  // several are reading it, so there's no telling which would get an answer
+  | maybe    // none is seen to read it, but one may be polling it
+  | busy
+
+pub data Survey {
+  attention: Attention,
+  is_at_rest: Bool,  // nothing will happen until something is typed
+  listener: Int?,    // the process that would most likely get it
+}
+
+type Thread { process: Int, activity: Activity }
+
+// The numbers of system calls, by processor.
+// - `reads`: read and readv.
+// - `waits`: wait4, waitid and rt_sigsuspend.
+// - `sleeps`: nanosleep and clock_nanosleep.
+table Machine | reads: [Int] | waits: [Int]   | sleeps: [Int] | futex: Int {
+  x86_64      | [0, 19]      | [61, 247, 130] | [35, 230]     | 202
+  aarch64     | [63, 65]     | [260, 95, 133] | [101, 115]    | 98
+}
+
+// Looks at a process and all its descendants.
+pub fn survey(root: Int) -> Survey {
+  var threads = List<Thread>(), pending: List<Int> = [root]
+  while pending.pop() is some(process) {
+    {
+      for thread in io.list_names("/proc/{process}/task") {
+        folder: Path = "/proc/{process}/task/{thread}"
+        threads.push(Thread { process, activity: activity_of(folder) })
+        pending.append(io.read_text("{folder}/children").words().filter_map(id => id.to_int()))
+      }
+    } catch _ {
+      // It has just ended, or /proc is hidden from this user.
+      threads.push(Thread { process, activity: :unclear })
+    }
+  }
+
+  sum_up(threads)
+}
+
+// Returns none if the system won't say.
+pub fn working_folder(process: Int) -> Text? {
+  io.real_path(trusted("/proc/{process}/cwd")) catch _ { return none }
+}
+
+// Only the kernel makes the links in /proc, so nobody can have planted one.
+fn trusted(link: Path) -> Path { link.any_links() }
+
+// Parents come before their children in `threads`.
+fn sum_up(threads: [Thread]) -> Survey {
+  readers = threads.filter(thread => thread.activity == :reading)
+  listener = readers.first() else threads.last_where(thread => thread.activity == :unclear)
+  is_at_rest =
+    not readers.is_empty() and threads.all(thread => thread.activity is :reading | :parked)
+  attention: Attention = if readers.size > 1 {
+    :crowded
+  } else if is_at_rest {
+    :waiting
+  } else if readers.size == 1 {
+    :divided
+  } else if listener is none {
+    :busy
+  } else {
+    :maybe
+  }
+
+  Survey { attention, is_at_rest, listener: listener?.process }
+}
+
+fn activity_of(thread: Path) -> Activity {
+  // The state follows the program's name, which is in parentheses and may contain anything.
+  status = io.read("{thread}/stat")
+  match status.cut_last(')').1 {
+    some([' ', 'S', ..]) => activity_of_sleeper(thread) catch _ { :unclear }
+    some([' ', 'Z', ..]) => :parked
+    else => :working
+  }
+}
+
+fn activity_of_sleeper(thread: Path) -> Activity {
+  :ok(processor) = Process.uname(:machine) else return :unclear
+  machine = Machine.from_name(processor) else return :unclear
+
+  // This has the call's number and its arguments, or just "running" if the thread has woken up.
+  line = io.read_text("{thread}/syscall")
+  [number, first, _, _, fourth, ..] = line.words().list() else return :working
+  call = number.to_int() else return :unclear
+  if machine.waits.has(call) { return :parked }
+  if machine.sleeps.has(call) { return :working }
+  if call == machine.futex {
+    has_timeout = fourth != "0x0"
+    return if has_timeout { :working } else { :parked }
+  }
+
+  if not machine.reads.has(call) { return :unclear }
+  descriptor = first.trim_prefix("0x").parse_digits(16) else return :unclear
+  activity_of_reader("{thread}/fd/{descriptor}")
+}
+
+fn activity_of_reader(descriptor: Path) -> Activity {
+  source = file_details.metadata(trusted(descriptor), follow: true) else return :unclear
+  match (source.kind, source.major, source.minor) {
+    (:char_device, 5, 0) | (:char_device, 136..=143, _) => :reading  // /dev/tty or /dev/pts/N
+    (:pipe, _, _) => :parked
+    else => :working
+  }
+}

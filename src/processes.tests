@@ -1,0 +1,28 @@
+// The scripts in test/ try this module on real processes.
+fn survey_of(activities: List<Activity>) -> Survey {
+  sum_up(List.filled_by(activities.size, at => Thread { process: at, activity: activities[at] }))
+}
+
+test "a script that waits for the program that asks is waiting" {
+  expect survey_of([:parked, :reading])
+    == Survey { attention: :waiting, is_at_rest: true, listener: 1 }
+}
+
+test "a tool that works while one thread watches the keyboard isn't at rest" {
+  expect survey_of([:reading, each(Activity.working, Activity.unclear)])
+    == Survey { attention: :divided, is_at_rest: false, listener: 0 }
+}
+
+test "of several that poll, the listener is the one that the others started" {
+  expect survey_of([:unclear, :unclear])
+    == Survey { attention: :maybe, is_at_rest: false, listener: 1 }
+}
+
+test "a tool that doesn't read its terminal is busy" {
+  expect survey_of([:parked, each(Activity.working, Activity.parked)])
+    == Survey { attention: :busy, is_at_rest: false, listener: none }
+}
+
+test "two readers are a crowd, whatever the others do" {
+  expect survey_of([:reading, each(Activity.all), :reading]).attention == :crowded
+}
