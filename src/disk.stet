@@ -38,6 +38,12 @@ pub fn stamp(path: Str) -> Stamp {
   stamp_of(plain_file_metadata(to_path(path))) catch io.Error(e) { fail doubt_from(e) }
 }
 
+// Returns a file's device and inode, which its hard links share.
+pub fn identity(path: Str) -> (Int, Int) {
+  found = plain_file_metadata(to_path(path)) catch io.Error(e) { fail doubt_from(e) }
+  (found.device, found.inode)
+}
+
 fn stamp_of(found: unix.Metadata) -> Stamp {
   Stamp { size: found.size, modified: found.modified, mode: found.mode }
 }

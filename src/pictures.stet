@@ -12,7 +12,6 @@ pub data Stamp { size: Int, modified: FileTime, mode: Int }
 pub data Fingerprint { stamp: Stamp, sha256: Text }
 
 pub data Picture {
-  path: Text,  // absolute, with no links in it
   name: Text,  // as the list shows it
   fingerprint: Fingerprint,
   numbering: Numbering? = none,

@@ -9,7 +9,5 @@ pub fn fingerprint(size: Int = 1000, sha256: Str = "original") -> Fingerprint {
   }
 }
 
-// A picture of 1,000 bytes in /out, last modified at the start of 2 January 1970.
-pub fn picture(name: Str) -> Picture {
-  Picture { path: "/out/{name}", name, fingerprint: fingerprint() }
-}
+// A picture of 1,000 bytes, last modified at the start of 2 January 1970.
+pub fn picture(name: Str) -> Picture { Picture { name, fingerprint: fingerprint() } }

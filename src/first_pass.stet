@@ -1,0 +1,69 @@
+// Runs the tool, declines everything, and makes a review of what it asked.
+import tasks
+import ./disk { Listings }
+import ./names { Doubt, Question }
+import ./pictures { Picture }
+import ./reviews { Review }
+import ./series
+import ./session { Ending, Session }
+import ./tools { Tool }
+
+pub fn collect(tool: Tool) -> (Review, Ending) {
+  claim before Session.answer(_, answer, _) { answer == :no }
+
+  (questions, ending) = decline_everything(tool)
+  var review = Review { tool, is_complete: ending is :exited(_) }
+
+  // The files are looked at only now, since one that the tool has made can make a name ambiguous.
+  for (question, path) in locate_all(questions, edit review.unclear) {
+    if not tasks.yield_now() { break }
+    fingerprint = disk.fingerprint(path) catch doubt {
+      review.unclear[question] = doubt
+      continue
+    }
+
+    review.pictures[path] = Picture { name: names.relative(path, tool.base_folder()), fingerprint }
+  }
+
+  number_pictures(edit review.pictures)
+  (review, if tasks.is_canceled() { :interrupted } else { ending })
+}
+
+fn decline_everything(tool: Tool) -> (List<Question>, Ending) {
+  var running = Session.start(tool), questions = List<Question>()
+  loop {
+    match running.next() {
+      :asked(question) => if running.answer(:no, "first pass") { questions.push(question) }
+      :ended(ending) => return (questions, ending)
+    }
+  }
+}
+
+// Returns each question that has a file all to itself, with that file's path. The rest are unclear.
+fn locate_all(questions: [Question], edit unclear: Map<Question, Doubt>) -> List<(Question, Text)> {
+  var listings = Listings(), by_file = Map<(Int, Int), List<(Question, Text)>>()
+  for question in questions {
+    {
+      path = disk.locate(question, edit listings)
+      by_file.get_or_insert(disk.identity(path), []).push((question, path))
+    } catch doubt {
+      unclear[question] = doubt
+    }
+  }
+
+  var located = List<(Question, Text)>()
+  for _, asked in by_file {
+    if asked is [only] {
+      located.push(only)
+    } else {
+      for (question, _) in asked { unclear[question] = :repeated }
+    }
+  }
+
+  located
+}
+
+fn number_pictures(edit by_path: Map<Text, Picture>) {
+  numberings = series.numberings(by_path.map((_, picture) => copy picture.name))
+  for at, path in by_path.keys() { by_path[path].numbering = numberings[at] }
+}

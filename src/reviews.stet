@@ -1,0 +1,13 @@
+// The review: what the first pass found, and what the owner has decided since.
+import ./decisions { Rule }
+import ./names { Doubt, Question }
+import ./pictures { Picture }
+import ./tools { Tool }
+
+pub data Review {
+  tool: Tool,
+  is_complete: Bool = true,               // whether the tool ran to its end
+  pictures: Map<Text, Picture> = Map(),   // by real path
+  unclear: Map<Question, Doubt> = Map(),  // these are always declined
+  rules: List<Rule> = [],
+}

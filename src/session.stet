@@ -1,0 +1,201 @@
+// One run of the tool on a pseudo-terminal. What it prints is shown on standard error.
+import error
+import exec
+import io
+import net
+import printf
+import system
+import tasks
+import ./names { Question }
+import ./pictures { Answer }
+import ./processes { Survey }
+import ./tools { Tool }
+import ./transcript { Transcript }
+import ./wordings { Wording }
+
+// How long a question has to stand before it's answered, unless the tool is plainly waiting.
+const settle_time = 250ms
+
+// How long the tool may sit at a prompt that can't be answered, before it's stopped.
+const patience = 2s
+
+// How long a tool that may be at such a prompt stays silent, before the owner is told.
+const hint_time = 10s
+
+pub const stop_grace = 5s
+
+// Many files in a row may share a shortened name, so a few repeats don't show that a tool is
+// rejecting its answer.
+const max_repeats = 1000
+
+// A wide terminal gives a tool less reason to shorten names.
+const columns = 240
+
+pub type Ending =
+  | exited(Int)
+  | killed(Int)
+  | stuck(prompt: Text)  // it waited at something that isn't a known question
+  | crowded              // it asked several questions at once
+  | rejected             // it kept asking the same question
+  | interrupted
+
+pub type Event = asked(Question) | ended(Ending)
+
+pub type Session {
+  tool: Tool,
+  wordings: List<Wording>,
+  child: exec.Child,
+  terminal: net.ConnId,
+  transcript: Transcript,
+  quiet_since: MonotonicTime,
+  last_prompt: List<Text> = [],
+  repeats: Int = 0,
+}
+
+pub fn Session.start(tool: Tool) -> Session {
+  options = exec.Start {
+    input: :terminal,
+    output: :terminal,
+    error: :terminal,
+    input_permit: exec.any_input(),
+    terminal_modes: exec.TerminalModes {},
+    rows: 24,
+    columns,
+    folder: system.any_path(tool.folder),
+    group: :tree_until_exit,
+    // If this program is killed, the tool still gets a chance to clean up a half-written file.
+    parent_death_signal: :term,
+    ends_group: :after(stop_grace),
+  }
+
+  program = tool.command[0]
+  child = match exec.start(exec.any_program(program, tool.command[1..]), options) {
+    :started(started) => started
+    :not_runnable => fail error.other("can't run {program}: it isn't a program")
+    :failed(cause) => fail error.other("can't run {program} in {tool.folder}: {cause}")
+  }
+
+  terminal = Exec.stream(child, :input) else panic("the tool was given a terminal")
+  known = tool.wordings()
+  lines = Transcript(wordings.max_lines(known))
+  Session {
+    tool,
+    wordings: known,
+    child,
+    terminal,
+    transcript: lines,
+    quiet_since: Clock.monotonic(),
+  }
+}
+
+// Waits until the tool wants the answer to an overwrite question, or has ended.
+pub fn Session.next(edit self) -> Event {
+  var active_at = Clock.monotonic(), has_hinted = false
+  while not tasks.is_canceled() {
+    // A question usually follows soon after other output, so look most often then.
+    if @receive(min(@quiet_time() / 2 + 200us, 50ms)) {
+      active_at = Clock.monotonic()
+      continue
+    }
+
+    if Exec.has_ended(@child) { return :ended(@finish()) }
+
+    survey = @survey()
+    if @is_listening(survey) and @question(survey) is some(question) {
+      return if @repeats < max_repeats { :asked(question) } else { @stop(:rejected) }
+    }
+
+    if not survey.is_at_rest {
+      active_at = Clock.monotonic()
+    } else if Clock.monotonic() - active_at >= patience {
+      return @stop(if survey.attention == :crowded { :crowded } else { :stuck(@last_line()) })
+    }
+
+    if not has_hinted and survey.attention != :busy and @quiet_time() >= hint_time {
+      has_hinted = true
+      show(
+        "seefirst: the tool is silent after \"{@last_line()}\". If it's waiting for an answer, press Ctrl-C, and see --question and --enter."
+      )
+    }
+  }
+
+  @stop(:interrupted)
+}
+
+// Types an answer to the question that `next` returned, and shows it with `reason`. Returns false,
+// having typed nothing, if the tool has moved on meanwhile, as one with a timeout may.
+pub fn Session.answer(edit self, answer: Answer, reason: Str) -> Bool {
+  keys = @tool.keys_for(answer)
+  prompt = @transcript.recent_lines()
+  :ok(modes) = Exec.modes(@terminal) else fail error.other("the tool's terminal can't be read")
+
+  // To a tool that reads single keys, an Enter would accept the next question's default.
+  typed = if modes.has(:icanon) or @tool.always_needs_enter { "{keys}\r" } else { keys }
+
+  // The output is read last, so that a tool that's waiting is known to be at this question.
+  if not tasks.yield_now() or not @is_listening(@survey()) or @receive(0s) { return false }
+  if Net.write(@terminal, typed) is not :sent { return false }
+
+  show("{@transcript.unfinished_line() else ""} {keys}  ({reason})")
+  @repeats = if prompt == @last_prompt { @repeats + 1 } else { 1 }
+  @last_prompt = prompt
+  @transcript.start_over(echo: if modes.has(:echo) { keys } else { "" })
+  @quiet_since = Clock.monotonic()
+  true
+}
+
+fn show(line: Str) {
+  io.print_error(printf.replace_control_chars(line.replace("\t", " ")))
+}
+
+fn Session.quiet_time(self) -> Duration { Clock.monotonic() - @quiet_since }
+fn Session.survey(self) -> Survey { processes.survey(Exec.pid(@child)) }
+fn Session.last_line(self) -> Text { @transcript.recent_lines().last() else "" }
+
+fn Session.is_listening(self, survey: Survey) -> Bool {
+  match survey.attention {
+    :waiting => true
+    :divided => @quiet_time() >= settle_time
+    :maybe => @quiet_time() >= settle_time and @transcript.unfinished_line() is not none
+    :crowded | :busy => false
+  }
+}
+
+fn Session.question(self, survey: Survey) -> Question? {
+  mention = try wordings.recognize(@wordings, @transcript.recent_lines())
+  @tool.question_about(mention, processes.working_folder(try survey.listener) else @tool.folder)
+}
+
+// Returns whether the tool printed anything within `wait`.
+fn Session.receive(edit self, wait: Duration) -> Bool {
+  var output = List<u8>()
+  _ = Net.read_some(@terminal, edit output, 1 << 16)
+  if output.is_empty() and wait > 0s {
+    outcome = tasks.limit_waits(wait, () => Net.read(@terminal, edit output, 1 << 16))
+
+    // A tool that has closed its terminal may open /dev/tty again to ask a question.
+    if outcome is :closed | :malformed { _ = tasks.sleep(wait) }
+  }
+
+  if output.is_empty() { return false }
+
+  for line in @transcript.push(output) { show(line) }
+  @quiet_since = Clock.monotonic()
+  true
+}
+
+fn Session.finish(edit self) -> Ending {
+  while @receive(0s) {}
+  if @transcript.unfinished_line() is some(line) { show(line) }
+  match exec.wait_for_end(@child) {
+    :exited(code) => :exited(code)
+    :killed(signal) => :killed(signal)
+    :timed_out => :interrupted
+    :gone => panic("a session ends once")
+  }
+}
+
+fn Session.stop(self, ending: Ending) -> Event {
+  _ = exec.stop(@child, :term, stop_grace)
+  :ended(ending)
+}

@@ -1,0 +1,73 @@
+// How to run the batch tool, read its questions and answer them. Both passes use the same Tool.
+import ./names { Question, Reach }
+import ./pictures { Answer }
+import ./wordings { Mention, Template, Wording }
+
+// A line break in these would answer a second question, unseen.
+pub type Keys = Text
+  where it.size > 0 and it.bytes.all(byte => byte >= ' ' and byte != 0x7f),
+    "can't be empty or have control characters"
+
+pub type Width = Int where it > 0
+pub type CommandLine = List<Text> where it.size > 0
+
+pub data Tool {
+  command: CommandLine,
+  folder: Text,                    // where it starts
+  templates: List<Template> = [],  // with none, the built-in questions are recognized
+  yes_keys: Keys = "y",
+  no_keys: Keys = "n",
+  always_needs_enter: Bool = false,
+  output_folder: Text? = none,  // where its files are, if the owner has said
+  gives_whole_names: Bool = false,
+  cuts_names_at: Width? = none,  // in characters, for a tool that doesn't mark the cut
+}
+
+pub fn Tool.wordings(self) -> List<Wording> {
+  if @templates.is_empty() { return wordings.built_in() }
+  @templates.map(template => Wording { template })
+}
+
+pub fn Tool.keys_for(self, answer: Answer) -> Text {
+  match answer {
+    :yes => @yes_keys
+    :no => @no_keys
+  }
+}
+
+// The folder that the list's names start from.
+pub fn Tool.base_folder(self) -> Text { @output_folder else @folder }
+
+// `working_folder` is that of the process that asked.
+pub fn Tool.question_about(self, mention: Mention, working_folder: Str) -> Question {
+  name = mention.name
+  if mention.is_whole_path {
+    return Question { name, folder: working_folder, reach: :exact }
+  }
+
+  folder: Text = @output_folder else working_folder
+  reach: Reach = if @output_folder is none { :around } else { :below }
+
+  // Some tools count bytes, and a name has at least as many of those as it has characters.
+  if @cuts_names_at is some(width) and name.size >= width {
+    return Question { name: "{name}…", folder, reach }
+  }
+
+  Question { name, folder, reach: if @gives_whole_names { :exact } else { reach } }
+}
+
+test "the owner's options say where a name leads" {
+  tool = Tool { command: ["export"], folder: "/start" }
+  loose = Mention { name: "a.tif", is_whole_path: false }
+  plain = Question { name: "a.tif", folder: "/now", reach: :around }
+  expect tool.question_about(loose, "/now") == plain
+  expect Tool { ..tool, gives_whole_names: true }.question_about(loose, "/now").reach == :exact
+  expect Tool { ..tool, cuts_names_at: 6 }.question_about(loose, "/now") == plain
+  expect Tool { ..tool, cuts_names_at: 5 }.question_about(loose, "/now").name == "a.tif…"
+
+  confined = Tool { ..tool, output_folder: "/out" }
+  expect confined.question_about(loose, "/now")
+    == Question { ..plain, folder: "/out", reach: :below }
+  expect confined.question_about(Mention { ..loose, is_whole_path: true }, "/now")
+    == Question { ..plain, reach: :exact }
+}
