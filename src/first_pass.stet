@@ -12,7 +12,8 @@ pub fn collect(tool: Tool) -> (Review, Ending) {
   claim before Session.answer(_, answer, _) { answer == :no }
 
   (questions, ending) = decline_everything(tool)
-  var review = Review { tool, is_complete: ending is :exited(_) }
+  has_guessed_folder = questions.any(question => question.is_folder_guessed())
+  var review = Review { tool, is_complete: ending is :exited(_), has_guessed_folder }
 
   // The files are looked at only now, since one that the tool has made can make a name ambiguous.
   for (question, path) in locate_all(questions, edit review.unclear) {

@@ -73,6 +73,9 @@ pub fn Question.whole_path(self) -> Text? {
   if is_whole { join(@folder, @name) } else { none }
 }
 
+// Whether neither the tool nor the owner has said where the file is.
+pub fn Question.is_folder_guessed(self) -> Bool { @reach == :around and not is_anchored(@name) }
+
 // `file` is a path from the root.
 pub fn Search.fits(self, file: Str) -> Bool {
   glob.matches_wildcard(@wildcard, join(if @may_name_root { @root } else { "/" }, file))

@@ -6,7 +6,9 @@ import ./tools { Tool }
 
 pub data Review {
   tool: Tool,
-  is_complete: Bool = true,               // whether the tool ran to its end
+  is_complete: Bool = true,  // whether the tool ran to its end
+  // whether a file was only assumed to be below the tool's folder
+  has_guessed_folder: Bool = false,
   pictures: Map<Text, Picture> = Map(),   // by real path
   unclear: Map<Question, Doubt> = Map(),  // these are always declined
   rules: List<Rule> = [],

@@ -1,0 +1,132 @@
+// Lays out a review for its owner to read.
+import printf
+import shlex
+import unicode
+import zone { Zone }
+import ./decisions
+import ./phrases
+import ./pictures { Answer, Picture }
+import ./reviews { Review }
+
+// A command that names hundreds of files is shown only this far.
+const max_command_bytes = 160
+
+type Row { picture: Picture, answer: Answer, reason: Text }
+type Group { title: Text, rows: List<Row> }
+
+// `obstacles` says, by path, why a file can no longer be replaced whatever was decided.
+pub fn whole_list(review: Review, obstacles: Map<Text, Text>, local: Zone) -> Text {
+  rows = rows_of(review, obstacles)
+  sections: List<Text> = [heading(review)]
+    + grouped(rows).map(group => group.text(local))
+    + [unclear_section(review), rules_section(review, local), totals(review, rows)]
+
+  sections.filter(section => not section.is_empty()).join("\n")
+}
+
+// Just the end of the list.
+pub fn summary(review: Review, obstacles: Map<Text, Text>, local: Zone) -> Text {
+  rules_section(review, local) + totals(review, rows_of(review, obstacles))
+}
+
+// File names may hold anything, so they mustn't reach the terminal as they are.
+pub fn line(text: Str) -> Text { printf.replace_control_chars(text) + "\n" }
+
+// Returns a title with an indented table below it, or nothing if there are no rows.
+pub fn titled_table(title: Str, rows: [List<Text>], alignments: [unicode.Align] = []) -> Text {
+  if rows.is_empty() { return "" }
+  line(title) + unicode.format_table(rows, alignments).lines().map(row => line("  {row}")).join("")
+}
+
+fn rows_of(review: Review, obstacles: Map<Text, Text>) -> List<Row> {
+  review.pictures.map((path, picture) => {
+    if obstacles.get(path) is some(reason) { return Row { picture, answer: :no, reason } }
+    verdict = decisions.settle(picture, review.rules)
+    Row { picture, answer: verdict.answer(), reason: phrases.for_verdict(verdict) }
+  })
+}
+
+// Returns each series in the order of its numbers, and then the files that stand alone.
+fn grouped(rows: [Row]) -> List<Group> {
+  var by_series = Map<Text, List<(Int, Row)>>(), alone = List<Row>()
+  for row in rows.sorted_by(row => row.picture.name[..]) {
+    match row.picture.numbering {
+      some(place) => by_series.get_or_insert(place.series, []).push((place.number, row))
+      none => alone.push(row)
+    }
+  }
+
+  var groups = List<Group>()
+  for series, numbered in by_series {
+    members = numbered.sorted_by(((number, _)) => number).map(((_, row)) => copy row)
+    if members.size == 1 {
+      alone.append(members)
+      continue
+    }
+
+    numbers = phrases.number_ranges(numbered.map(((number, _)) => number))
+    groups.push(Group { title: "Series {series}, numbered {numbers}", rows: members })
+  }
+
+  title = if groups.is_empty() { "Files" } else { "Other files" }
+  groups.push(Group { title, rows: alone.sorted_by(row => row.picture.name[..]) })
+  groups
+}
+
+fn Group.text(self, local: Zone) -> Text {
+  total_size = phrases.size(@rows.sum(row => row.picture.fingerprint.stamp.size))
+  title = "{@title} ({phrases.file_count(@rows.size)}, {total_size})"
+  titled_table(title, @rows.map(row => row.cells(local)), [:left, :left, :right])
+}
+
+fn Row.cells(self, local: Zone) -> List<Text> {
+  stamp = @picture.fingerprint.stamp
+  date = local.format("%Y-%m-%d %H:%M", stamp.modified.moment())
+  [@answer.name, @picture.name, phrases.size(stamp.size), date, @reason]
+}
+
+fn heading(review: Review) -> Text {
+  tool = review.tool
+  command = tool.command.map(word => shlex.quote(word)).join(" ")
+  cut_mark = if command.size > max_command_bytes { "…" } else { "" }
+  var text = line("Tool:   {command.first_bytes(max_command_bytes)}{cut_mark}")
+  text += line("Folder: {tool.base_folder()}")
+  if review.has_guessed_folder {
+    text += line(
+      "The tool didn't say where its files are. If they aren't in that folder, collect again with --in."
+    )
+  }
+
+  if not review.is_complete {
+    text += line("The tool didn't finish, so it may have more questions than these.")
+  }
+
+  text
+}
+
+fn unclear_section(review: Review) -> Text {
+  rows: List<List<Text>> =
+    review.unclear.map((question, doubt) => ["no", question.name, phrases.for_doubt(doubt)])
+  titled_table("Always declined", rows)
+}
+
+fn rules_section(review: Review, local: Zone) -> Text {
+  var rows = List<List<Text>>()
+  for rule in review.rules {
+    covered = phrases.file_count(review.pictures.count((_, picture) => rule.covers(picture)))
+    rows.push([
+      "{rule.number}",
+      rule.answer.name,
+      phrases.for_rule(rule, local),
+      "covers {covered}",
+    ])
+  }
+
+  titled_table("Rules", rows, [:right])
+}
+
+fn totals(review: Review, rows: [Row]) -> Text {
+  replaced = rows.count(row => row.answer == :yes)
+  unclear = if review.unclear.is_empty() { "" } else { ", {review.unclear.size} always declined" }
+  line("{replaced} to replace, {rows.size - replaced} to keep{unclear}.")
+}

@@ -1,0 +1,52 @@
+import ./decisions { Rule }
+import ./names { Question }
+import ./samples { review_of }
+
+test "the list groups series, and says what settled each picture" {
+  var review =
+    review_of(["scan_10.tif", "gran.tif", "scan_9.tif", "scan_2.tif", "page1.jpg", "a.tif"])
+  review.rules = [
+    Rule { number: 1, answer: :yes, conditions: [:named("*.tif"), :larger_than(5)] },
+    Rule { number: 3, answer: :no, conditions: [:numbered(9, 10)] },
+  ]
+  review.pictures["/out/scan_10.tif"].choice = :yes
+  review.unclear[Question { name: "s…f", folder: "/out", reach: :around }] =
+    :ambiguous(2, ["scan_2.tif", "scan_9.tif"])
+
+  expect whole_list(review, Map.of_pairs([("/out/a.tif", "changed")]), Zone.new_utc()) == """
+    Tool:   export
+    Folder: /out
+
+    Series scan_#.tif, numbered 2, 9-10 (3 files, 3.0 kB)
+      yes  scan_2.tif   1.0 kB  1970-01-02 00:00  rule 1
+      no   scan_9.tif   1.0 kB  1970-01-02 00:00  conflict: yes by rule 1, no by rule 3
+      yes  scan_10.tif  1.0 kB  1970-01-02 00:00  your choice
+
+    Other files (3 files, 3.0 kB)
+      no   a.tif      1.0 kB  1970-01-02 00:00  changed
+      yes  gran.tif   1.0 kB  1970-01-02 00:00  rule 1
+      no   page1.jpg  1.0 kB  1970-01-02 00:00  undecided
+
+    Always declined
+      no  s…f  could be 2 files: scan_2.tif, scan_9.tif
+
+    Rules
+      1  yes  named '*.tif', larger than 5 B  covers 5 files
+      3  no   numbered 9-10                   covers 2 files
+
+    3 to replace, 3 to keep, 1 always declined.
+
+    """
+}
+
+test "a name can't forge a row or control the terminal" {
+  listed = whole_list(review_of(["a\n  yes\u{1b}[2J"]), Map(), Zone.new_utc())
+  expect not listed.contains("\n  yes") and not listed.contains("\u{1b}")
+}
+
+test "any date that a disk can hold is listed" {
+  var review = review_of(["a"])
+  review.pictures["/out/a"].fingerprint.stamp.modified.seconds =
+    each(Int.min_value(), Int.max_value())
+  expect whole_list(review, Map(), Zone.new_utc()).contains("undecided")
+}
