@@ -6,6 +6,8 @@ import ./conditions { Condition }
 import ./decisions { Rule, Verdict }
 import ./names { Doubt }
 
+pub const changed = "changed since the first pass"
+
 pub fn size(bytes: Int) -> Text { printf.format_size(bytes, :decimal) }
 pub fn file_count(count: Int) -> Text { count.with_noun("file", "files") }
 

@@ -1,4 +1,5 @@
 // The review: what the first pass found, and what the owner has decided since.
+import json { Json }
 import ./decisions { Rule }
 import ./names { Doubt, Question }
 import ./pictures { Picture }
@@ -12,4 +13,10 @@ pub data Review {
   pictures: Map<Text, Picture> = Map(),   // by real path
   unclear: Map<Question, Doubt> = Map(),  // these are always declined
   rules: List<Rule> = [],
+}
+
+pub Review is Json { is_saved = true }
+
+pub fn Review.has_decisions(self) -> Bool {
+  not @rules.is_empty() or @pictures.any((_, picture) => picture.choice is not none)
 }

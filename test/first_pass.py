@@ -1,0 +1,76 @@
+#!/usr/bin/env python3
+"""The first pass, on a real pseudo-terminal."""
+import signal
+import subprocess
+from pathlib import Path
+
+from harness import EXPORT, PROGRAM, case, expect_in, make, replaced, seefirst
+
+
+@case
+def every_way_of_asking_is_declined():
+    make("out", ["a1.tif", "a2.tif"])
+    for style, options in [
+        ("line", []),
+        ("key", []),
+        ("polling", []),
+        ("teasing", []),
+        ("editor", ["--enter"]),
+        ("stubborn", ["--yes", "replace", "--no", "keep"]),
+    ]:
+        printed = seefirst("collect", *options, *EXPORT, style, "out/a1.tif", "out/a2.tif")
+        expect_in(printed, "Series out/a#.tif, numbered 1-2", "0 to replace, 2 to keep.")
+        assert replaced() == []
+
+
+@case
+def a_name_is_looked_up_where_the_asking_process_is():
+    make(".", ["a.tif", "out/a.tif"])
+    printed = seefirst("collect", "sh", "-c", "(cd out && cp -i ../a.tif a.tif) 2>&1 | cat")
+    expect_in(printed, "no  out/a.tif")
+
+
+@case
+def a_question_may_come_through_dev_tty_on_several_lines():
+    make("out", ["a.tif"])
+    script = "exec <&- >&- 2>&-; sleep 0.2; printf 'Found a.tif\nRedo?\n' >/dev/tty; read _ </dev/tty"
+    printed = seefirst("collect", "--question", r"Found {}\nRedo?", "sh", "-c", script)
+    expect_in(printed, "no  out/a.tif", "collect again with --in")
+
+
+@case
+def an_unknown_question_stops_the_tool_and_keeps_what_was_collected():
+    make(".", ["a.tif", "out/a.tif"])
+    printed = seefirst("collect", "sh", "-c", "cp -i a.tif out; rm -i a.tif", code=1)
+    expect_in(printed, 'waiting at "rm: remove', "didn't finish", "no  out/a.tif")
+    assert Path("a.tif").exists()
+
+
+@case
+def two_questions_at_once_are_not_answered():
+    make(".", ["a", "b"])
+    script = "exec 3<&0; head -1 <&3 >typed & sleep 0.5; cp -i a b"
+    expect_in(seefirst("collect", "sh", "-c", script, code=1), "several questions at once")
+    assert Path("typed").read_text() == ""
+
+
+@case
+def a_tool_that_rejects_its_answer_is_stopped():
+    make("out", ["a.tif"])
+    expect_in(seefirst("collect", *EXPORT, "stubborn", "out/a.tif", code=1), "kept asking")
+
+
+@case
+def a_missing_tool_is_reported():
+    expect_in(seefirst("collect", "./no-such-tool", code=2), "can't run ./no-such-tool")
+
+
+@case
+def a_signal_lets_the_tool_clean_up_and_saves_nothing():
+    script = "trap 'touch cleaned; exit' TERM; echo ready; sleep 30 & wait"
+    run = subprocess.Popen([PROGRAM, "collect", "sh", "-c", script], stderr=subprocess.PIPE)
+    assert run.stderr.readline() == b"ready\n"
+    run.terminate()
+    assert run.wait(20) == -signal.SIGTERM
+    assert Path("cleaned").exists()
+    expect_in(seefirst("list", code=2), "there's no review")

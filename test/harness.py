@@ -1,0 +1,44 @@
+"""Helpers for the scripts that run the built program on real tools and files."""
+import os
+import subprocess
+import sys
+from pathlib import Path
+
+PROGRAM = os.environ["PROGRAM"]
+EXPORT = [sys.executable, str(Path(__file__).resolve().with_name("export_tool.py"))]
+
+
+def seefirst(*arguments, code=0):
+    """Runs a command, checks its exit code, and returns all that it printed."""
+    run = subprocess.run([PROGRAM, *arguments], capture_output=True, text=True, timeout=100)
+    printed = run.stderr + run.stdout
+    assert run.returncode == code, f"{arguments} exited with {run.returncode}:\n{printed[-3000:]}"
+    return printed
+
+
+def expect_in(printed, *phrases):
+    for phrase in phrases:
+        assert phrase in printed, f"expected {phrase!r} in:\n{printed[-3000:]}"
+
+
+def make(folder, names, contents="old"):
+    for name in names:
+        path = Path(folder, name)
+        path.parent.mkdir(parents=True, exist_ok=True)
+        path.write_text(contents)
+
+
+def replaced(folder="out"):
+    """Returns the names of the files that hold what a tool writes."""
+    files = (path for path in Path(folder).rglob("*") if path.is_file())
+    return sorted(str(path.relative_to(folder)) for path in files if path.read_bytes() == b"new")
+
+
+def case(function):
+    """Runs a test at once, in a folder of its own."""
+    top = Path.cwd()
+    print(function.__name__, flush=True)
+    os.mkdir(function.__name__)
+    os.chdir(function.__name__)
+    function()
+    os.chdir(top)
