@@ -11,6 +11,7 @@ import ./disk
 import ./first_pass
 import ./listing
 import ./phrases
+import ./pictures { Answer }
 import ./reviews { Review }
 import ./session { Ending }
 import ./storage
@@ -45,14 +46,43 @@ fn run(given: Arguments) -> Status {
   local = zone.local(system.time_zone())
   match given.action {
     :collect(program, rest, options) =>
-      return collect(folder, options.to_tool(program, rest.texts()), options.start_over, local)
-    :list => {
-      review = storage.load(folder)
-      io.write_stdout(listing.whole_list(review, obstacles(review), local))
-    }
+      collect(folder, options.to_tool(program, rest.texts()), options.start_over, local)
+    :list => list(folder, local)
+    :rule(answer, pattern, selection) => decide(
+      folder,
+      local,
+      review => _ = review.add_rule(answer, selection.conditions(pattern, local)),
+    )
+    :unrule(number) => decide(folder, local, review => review.remove_rule(number))
+    :choose(answer, files) => decide(folder, local, review => choose(edit review, files, answer))
+    :unchoose(files) => decide(folder, local, review => choose(edit review, files, none))
   }
+}
 
+fn list(folder: Path, local: Zone) -> Status {
+  review = storage.load(folder)
+  io.write_stdout(listing.whole_list(review, obstacles(review), local))
   :done
+}
+
+fn decide<E>(folder: Path, local: Zone, change: fn(edit Review) fails E) -> Status {
+  review = storage.update(folder, change)
+  io.write_stdout(listing.summary(review, obstacles(review), local))
+  :done
+}
+
+fn choose(edit review: Review, files: [cli.File], choice: Answer?) {
+  for file in files {
+    real_path = some(io.real_path(file.path())) catch io.Error {
+      reason: :missing | :not_folder,
+      ..,
+    } {
+      none
+    }
+
+    path = review.path_named(file.text(), real_path)
+    review.pictures[path].choice = choice
+  }
 }
 
 fn collect(folder: Path, tool: Tool, may_discard: Bool, local: Zone) -> Status {

@@ -1,6 +1,8 @@
 // These tests run the real main on a simulated machine.
 import exec { Script }
-import server/scenarios { run_command, read_file, write_file }
+import server/scenarios {
+  check_all_or_nothing, check_concurrent, run_command, read_file, write_file,
+}
 import ./fake_tool { asking }
 
 with scenarios
@@ -79,4 +81,64 @@ test "mistakes on the command line are refused" {
     expect refusal("collect --in /out/gran.jpg export").contains("folder")
     expect Exec.calls.size == 1
   })
+}
+
+test "rules and choices settle the list, and can be taken back" {
+  with_review(() => {
+    expect succeed("rule yes '*.tif'").ends_with("covers 2 files\n2 to replace, 1 to keep.\n")
+    _ = succeed("rule no 'scan_*' --numbers 2")
+    expect listed("scan_1.tif") == "yes: rule 1"
+    expect listed("scan_2.tif") == "no: conflict: yes by rule 1, no by rule 2"
+
+    _ = succeed("choose yes scan_2.tif /out/gran.jpg")
+    _ = succeed("choose no scan_1.tif")
+    expect listed("scan_1.tif") == "no: your choice"
+    expect listed("scan_2.tif") == "yes: your choice"
+
+    _ = succeed("unchoose scan_1.tif scan_2.tif")
+    _ = succeed("unrule 1")
+    expect listed("scan_1.tif") == "no: undecided"
+    expect listed("scan_2.tif") == "no: rule 2"
+    expect listed("gran.jpg") == "yes: your choice"
+  })
+}
+
+test "a rule can go by size and by date" {
+  with_review(() => {
+    expect succeed("rule yes '*' --larger-than 3 --smaller-than 1kB").contains("covers 1 file\n")
+    expect listed("scan_2.tif") == "yes: rule 1"
+    _ = succeed("rule no '*' --since 9000-01-01")
+    _ = succeed("rule yes '*' --before 9000-01-01")
+    expect listed("gran.jpg") == "yes: rule 3"
+  })
+}
+
+test "a decision with a mistake in it changes nothing" {
+  with_review(() => {
+    expect refusal("choose yes gran.jpg nobody.jpg").contains(`"nobody.jpg" isn't one of the files`)
+    expect refusal("unrule 1").contains("there's no rule 1")
+    expect refusal("rule yes '*' --numbers 9-1").contains("10-40")
+    expect refusal("rule yes '*' --larger-than big").contains("20MB")
+    expect listed("gran.jpg") == "no: undecided"
+  })
+}
+
+test "collecting again discards decisions only if she says so" {
+  with_review(() => {
+    _ = succeed(each("choose yes gran.jpg", "rule yes '*'"))
+    expect refusal("collect --in /out export").contains("--start-over")
+    expect listed("gran.jpg").starts_with("yes")
+    _ = succeed("collect --start-over --in /out export")
+    expect listed("gran.jpg") == "no: undecided"
+  })
+}
+
+test "two decisions at once are both kept" {
+  with_review(() => check_concurrent("rule yes '*'", "choose no gran.jpg", reads: ["list"], busy: [
+    "in use",
+  ]))
+}
+
+test "whatever fails, a decision is saved whole or not at all" {
+  with_review(() => check_all_or_nothing("choose yes gran.jpg scan_1.tif", reads: ["list"]))
 }

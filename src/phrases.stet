@@ -40,7 +40,6 @@ pub fn for_doubt(doubt: Doubt) -> Text {
 }
 
 pub fn for_rule(rule: Rule, local: Zone) -> Text {
-  if rule.conditions.is_empty() { return "every file" }
   rule.conditions.map(condition => for_condition(condition, local)).join(", ")
 }
 

@@ -1,8 +1,10 @@
 // The review: what the first pass found, and what the owner has decided since.
+import error
 import json { Json }
+import ./conditions { Condition }
 import ./decisions { Rule }
 import ./names { Doubt, Question }
-import ./pictures { Picture }
+import ./pictures { Answer, Picture }
 import ./tools { Tool }
 
 pub data Review {
@@ -19,4 +21,33 @@ pub Review is Json { is_saved = true }
 
 pub fn Review.has_decisions(self) -> Bool {
   not @rules.is_empty() or @pictures.any((_, picture) => picture.choice is not none)
+}
+
+// Returns the new rule's number.
+pub fn Review.add_rule(edit self, answer: Answer, take conditions: List<Condition>) -> Int {
+  // A number in the list stands for just one rule.
+  claim every rule in old @rules { rule.number != result }
+
+  number = (@rules.map(rule => rule.number).max() else 0) + 1
+  @rules.push(Rule { number, answer, conditions })
+  number
+}
+
+// The other rules keep their numbers.
+pub fn Review.remove_rule(edit self, number: Int) {
+  at = @rules.find_where(rule => rule.number == number)
+    else fail error.other("there's no rule {number}")
+  _ = @rules.remove(at)
+}
+
+// Returns the path of the picture that the owner means by `name`. That may be a name from the list,
+// or a path from her own folder, which leads to `real_path`.
+pub fn Review.path_named(self, name: Str, real_path: Text?) -> Text {
+  var paths: List<Text> = [names.join(@tool.base_folder(), name)]
+  if real_path is some(path) { _ = paths.push_unique(path) }
+  match paths.filter(path => @pictures.has(path)) {
+    [] => fail error.other("{name} isn't one of the files that can be decided")
+    [only] => only
+    else => fail error.other("{name} could be {paths.join(" or ")}, so give its whole path")
+  }
 }

@@ -36,6 +36,15 @@ pub fn load(folder: Path) -> Review { find(folder) else fail no_review(folder) }
 // The caller has to hold the lock.
 pub fn save(folder: Path, review: Review) { io.save(file_in(folder), json.encode(review)) }
 
+// Saves all of a change or, if it fails, none. Returns the review as it is now.
+pub fn update<E>(folder: Path, change: fn(edit Review) fails E) -> Review {
+  _lock = lock(folder)
+  var review = load(folder)
+  change(edit review)
+  save(folder, review)
+  review
+}
+
 fn file_in(folder: Path) -> Path { "{folder}/review.json" }
 
 fn no_review(folder: Path) -> error.Error {
