@@ -1,0 +1,97 @@
+// Runs the tool again, and types the owner's decisions.
+import ./decisions { Verdict, is_approved }
+import ./disk { Listings }
+import ./names { Doubt, Question }
+import ./phrases
+import ./pictures { Answer }
+import ./reviews { Review }
+import ./session { Ending, Session }
+
+// Why a question gets the answer that it does.
+pub type Reason = settled(Verdict) | unclear(Doubt) | not_reviewed | changed
+
+// `path` is the file that the question was about, if that's known.
+pub data Reply { path: Text?, reason: Reason }
+
+pub fn Reason.answer(self) -> Answer {
+  match self {
+    :settled(verdict) => verdict.answer()
+    :unclear(_) | :not_reviewed | :changed => :no
+  }
+}
+
+pub fn Reason.phrase(self) -> Text {
+  match self {
+    :settled(verdict) => phrases.for_verdict(verdict)
+    :unclear(doubt) => phrases.for_doubt(doubt)
+    :not_reviewed => "not in the review"
+    :changed => phrases.changed
+  }
+}
+
+// Returns the replies that were typed, in order.
+pub fn apply(review: Review) -> (List<Reply>, Ending) {
+  // What's typed is the reply that was just worked out, for the question that was just asked.
+  claim before Session.answer(_, answer, _) {
+    last Session.next returned :asked(asked)
+      and last reply_to(used, question, _) returned reply
+      and identical(used, review)
+      and question == asked
+      and answer == reply.reason.answer()
+  }
+
+  var running = Session.start(review.tool), replies = List<Reply>(), answered = Set<Text>()
+  loop {
+    question = match running.next() {
+      :asked(asked) => asked
+      :ended(ending) => return (replies, ending)
+    }
+
+    reply = reply_to(review, question, answered)
+    if not running.answer(reply.reason.answer(), reply.reason.phrase()) { continue }
+    if reply.path is some(path) { answered.add(path) }
+    replies.push(reply)
+  }
+}
+
+// Looks at the disk afresh for each question, since the tool and other programs keep changing it.
+// `answered` has the files that this run has already been asked about.
+fn reply_to(review: Review, question: Question, answered: Set<Text>) -> Reply {
+  // A yes is for the one file that the question leads to. She reviewed and approved that file, and
+  // it has just been read and found unchanged.
+  claim if result.reason.answer() == :yes {
+    result.path is some(path)
+      and last disk.locate(question, _) returned path
+      and review.pictures.get(path) is some(reviewed)
+      and is_approved(reviewed, review.rules)
+      and last disk.fingerprint(path) returned now
+      and now == reviewed.fingerprint
+  }
+
+  // What the list shows as always declined is declined, and so is a second question about a file.
+  claim if review.unclear.has(question) { result.reason.answer() == :no }
+  claim if result.path is some(path) and answered.has(path) { result.reason.answer() == :no }
+
+  if review.unclear.get(question) is some(doubt) {
+    return Reply { path: none, reason: :unclear(doubt) }
+  }
+
+  var listings = Listings()
+  path = disk.locate(question, edit listings) catch doubt {
+    return Reply { path: none, reason: :unclear(doubt) }
+  }
+
+  if answered.has(path) { return Reply { path, reason: :unclear(:repeated) } }
+
+  picture = review.pictures.get(path) else return Reply { path, reason: :not_reviewed }
+  verdict = decisions.settle(picture, review.rules)
+  if verdict.answer() == :yes {
+    fingerprint = disk.fingerprint(path) catch doubt {
+      return Reply { path, reason: :unclear(doubt) }
+    }
+
+    if fingerprint != picture.fingerprint { return Reply { path, reason: :changed } }
+  }
+
+  Reply { path, reason: :settled(verdict) }
+}
