@@ -24,6 +24,7 @@ pub type Action =
   | unrule(number: Int)                   // take back a rule
   | choose(answer: Answer, files: Files)  // decide single files, whatever the rules say
   | unchoose(files: Files)                // leave these files to the rules again
+  | apply                                 // run the tool again, and type your decisions
 
 pub type Files = List<cli.File> where it.size > 0
 

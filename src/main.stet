@@ -10,9 +10,11 @@ import ./arguments { Arguments }
 import ./disk
 import ./first_pass
 import ./listing
+import ./outcome { Outcome }
 import ./phrases
 import ./pictures { Answer }
 import ./reviews { Review }
+import ./second_pass
 import ./session { Ending }
 import ./storage
 import ./tools { Tool }
@@ -56,6 +58,7 @@ fn run(given: Arguments) -> Status {
     :unrule(number) => decide(folder, local, review => review.remove_rule(number))
     :choose(answer, files) => decide(folder, local, review => choose(edit review, files, answer))
     :unchoose(files) => decide(folder, local, review => choose(edit review, files, none))
+    :apply => apply(folder)
   }
 }
 
@@ -108,11 +111,23 @@ fn collect(folder: Path, tool: Tool, may_discard: Bool, local: Zone) -> Status {
   if review.is_complete { :done } else { :incomplete }
 }
 
+fn apply(folder: Path) -> Status {
+  // The lock is held throughout, so that a change of mind is refused and not silently ignored.
+  _lock = storage.lock(folder)
+  review = storage.load(folder)
+  (replies, ending) = interruptibly(() => second_pass.apply(review))
+  report_ending(ending)
+
+  typed = Outcome(review, replies)
+  io.write_stdout(typed.report())
+  if ending == :exited(0) and typed.misses.is_empty() { :done } else { :incomplete }
+}
+
 // Lets a pass stop its tool at Ctrl-C. The signal then ends this program when main returns.
 fn interruptibly<R, E>(pass: fn() -> R fails E) -> R {
-  (outcome, received) = sockets.until_signal([:int, :term, :hup], session.stop_grace * 2, pass)
+  (value, received) = sockets.until_signal([:int, :term, :hup], session.stop_grace * 2, pass)
   if received is some(signal) { Signals.exit_with_signal(signal) }
-  outcome
+  value
 }
 
 fn report_ending(ending: Ending) {

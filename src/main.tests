@@ -1,7 +1,8 @@
 // These tests run the real main on a simulated machine.
 import exec { Script }
+import tasks
 import server/scenarios {
-  check_all_or_nothing, check_concurrent, run_command, read_file, write_file,
+  check_all_or_nothing, check_concurrent, run_command, read_file, start_command, write_file,
 }
 import ./fake_tool { asking }
 
@@ -141,4 +142,39 @@ test "two decisions at once are both kept" {
 
 test "whatever fails, a decision is saved whole or not at all" {
   with_review(() => check_all_or_nothing("choose yes gran.jpg scan_1.tif", reads: ["list"]))
+}
+
+test "the second pass types her decisions, and reports one that it couldn't" {
+  with_review(() => {
+    _ = succeed("rule yes '*.tif'")
+    Exec.register_once("export", asking(["scan_1.tif", "scan_2.tif", "gran.jpg"]))
+    expect succeed("apply") == "Typed 2 yes and 1 no.\n"
+    expect Exec.stdin_of(1) == "y\ry\rn\r"
+
+    write_file("/out/scan_2.tif", "retouched")
+    Exec.register_once("export", asking(["scan_2.tif"]))
+    again = run_command("apply")
+    expect again.exit_code == 1
+    expect again.stdout == """
+      Approved, but not replaced
+        scan_2.tif  changed since the first pass
+        scan_1.tif  no question was clearly about it
+      Typed 0 yes and 1 no.
+
+      """
+  })
+}
+
+test "while the tool runs, the review can be read but not changed or run again" {
+  with_review(() => {
+    Exec.register_once("export", Script { steps: [:sleep(20s)] })
+    running = start_command("apply")
+    _ = tasks.sleep(1s)
+    for command in ["choose yes gran.jpg", "apply", "collect export"] {
+      expect refusal(command).contains("in use")
+    }
+
+    expect listed("gran.jpg") == "no: undecided"
+    expect running.wait_for_exit(1m) == 0
+  })
 }

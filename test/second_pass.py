@@ -1,0 +1,115 @@
+#!/usr/bin/env python3
+"""Both passes, with real tools and files."""
+import gzip
+import os
+import shutil
+import zipfile
+from pathlib import Path
+
+from harness import EXPORT, case, expect_in, make, replaced, seefirst
+
+
+@case
+def every_way_of_asking_gets_the_right_answers():
+    names = ["a1.tif", "a2.tif", "a3.tif"]
+    for style, options in [
+        ("line", []),
+        ("key", []),
+        ("polling", []),
+        ("editor", ["--enter"]),
+        ("stubborn", ["--yes", "replace", "--no", "keep"]),
+    ]:
+        make("out", names)
+        seefirst("collect", "--start-over", *options, *EXPORT, style, *(f"out/{n}" for n in names))
+        seefirst("choose", "yes", "out/a2.tif")
+        seefirst("apply")
+        assert replaced() == ["a2.tif"], style
+
+
+@case
+def questions_are_matched_by_file_in_another_order_and_from_another_folder():
+    names = [f"scan_{number}.tif" for number in range(1, 10)]
+    make("in", names + ["fresh.tif"], "new")
+    make("out", names)
+    Path("export.sh").write_text("cp -i $(ls in/*) out")
+    seefirst("collect", "sh", "export.sh")
+    seefirst("rule", "yes", "*", "--numbers", "1-4")
+    seefirst("rule", "no", "*", "--numbers", "3-9")
+    seefirst("choose", "yes", "out/scan_4.tif")
+    seefirst("choose", "no", "out/scan_1.tif")
+
+    # Newer versions of cp exit with 1 when they're declined.
+    Path("export.sh").write_text("cp -i $(ls -r in/*) out || true")
+    os.chdir("in")
+    printed = seefirst("--review", "../.seefirst", "apply")
+    expect_in(printed, "fresh.tif'? n  (not in the review)", "scan_2.tif'? y  (rule 1)")
+    assert replaced("../out") == ["fresh.tif", "scan_2.tif", "scan_4.tif"]
+
+
+@case
+def an_edit_during_the_second_pass_is_kept_though_its_size_and_date_are_the_same():
+    make("in", ["a", "b"], "new")
+    make("out", ["a", "b"])
+    Path("between.sh").write_text("")
+    seefirst("collect", "sh", "-c", "cp -i in/a out; sh between.sh; cp -i in/b out; true")
+    seefirst("rule", "yes", "*")
+    Path("between.sh").write_text("cp -p out/b was; printf OLD >out/b; touch -r was out/b")
+    expect_in(seefirst("apply", code=1), "out/b  changed since the first pass")
+    assert replaced() == ["a"]
+
+
+@case
+def a_shortened_name_gets_a_yes_only_if_it_fits_one_file():
+    shown = {
+        "gran_wedding_1.tif": "gran…1.tif",
+        "gran_wedding_2.tif": "gran…2.tif",
+        "1950/cover.tif": "cover.tif",
+        "a_very_long_name_1.tif": "a_very_long_name",
+        "b_very_long_name_1.tif": "b_very_long_name",
+    }
+    make("out", [*shown, "gran_birthday_1.tif", "1960/cover.tif", "a_very_long_name"])
+    paths = [f"out/{name}={short}" for name, short in shown.items()]
+    seefirst("collect", "--in", "out", "--cut-at", "16", *EXPORT, "line", *paths)
+    expect_in(seefirst("rule", "yes", "*"), "2 to replace, 0 to keep, 3 always declined.")
+    seefirst("choose", "yes", "gran_wedding_1.tif", code=2)
+    seefirst("apply")
+    assert replaced() == ["b_very_long_name_1.tif", "gran_wedding_2.tif"]
+
+
+@case
+def odd_names_survive_the_terminal():
+    names = ["Ann's \"best\"", "café", "a\nb", "a'? b", "\x1b[2J", " a ", "a...", os.fsdecode(b"\xe9")]
+    make("in", names + ["a"], "new")
+    for locale in ["C", "C.UTF-8"]:
+        make("out", names + ["a"])
+        seefirst("collect", "--start-over", "sh", "-c", f"LC_ALL={locale} cp -ri in/. out; true")
+        seefirst("choose", "yes", *(f"out/{name}" for name in names))
+        seefirst("apply")
+        assert replaced() == sorted(names)
+
+
+@case
+def gzip_is_understood_and_its_exit_code_is_reported():
+    make(".", ["a", "b"], "new")
+    make(".", ["a.gz", "b.gz"])
+    seefirst("collect", "gzip", "-k", "a", "b")
+    seefirst("choose", "yes", "b.gz")
+    expect_in(seefirst("apply", code=1), "exited with code 2", "Typed 1 yes and 1 no.")
+    assert Path("a.gz").read_text() == "old"
+    assert gzip.decompress(Path("b.gz").read_bytes()) == b"new"
+
+
+@case
+def mv_and_unzip_are_understood():
+    make("in", ["a", "b"], "new")
+    with zipfile.ZipFile("in.zip", "w") as archive:
+        archive.writestr("a", "new")
+        archive.writestr("b", "new")
+
+    scripts = ["mv -i in/a in/b out; true"] + (["unzip in.zip -d out"] if shutil.which("unzip") else [])
+    for script in scripts:
+        make("out", ["a", "b"])
+        seefirst("collect", "--start-over", "sh", "-c", script)
+        seefirst("choose", "yes", "out/a")
+        seefirst("apply")
+        assert replaced() == ["a"], script
