@@ -51,16 +51,16 @@ fn visible_parts(name: Str) -> List<Text> {
 
 // Returns none if so little of a path is left that the whole machine would have to be searched.
 pub fn Question.search(self) -> Search? {
-  var parts = visible_parts(@name), root = copy @folder
+  var parts = visible_parts(@name), root = copy @folder, may_name_root = true
   if is_anchored(parts[0])
       and @reach != :below
       and parts[0].cut_last('/') is (folders, some(rest)) {
     if folders.is_empty() { return none }
     root = join(@folder, folders)
     parts[0] = copy rest
+    may_name_root = false
   }
 
-  may_name_root = parts[0].is_empty() or parts[0].contains("/")
   while parts[0].cut('/') is ("" | "." | "..", some(rest)) { parts[0] = copy rest }
 
   Search { root, wildcard: "*/" + parts.map(part => glob.escape(part)).join("*"), may_name_root }

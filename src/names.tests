@@ -40,6 +40,10 @@ test "a file that's really named like a shortened one doesn't settle the doubt" 
   expect search("a...z").only_match(["a...z", "abcz"]) fails :ambiguous(2, _)
 }
 
+test "what's left of a name may be the start of its folder's" {
+  expect search("ou…01.tif").only_match(["outing_01.tif", "gran_01.tif"]) fails :ambiguous(2, _)
+}
+
 test "a name isn't a pattern" {
   expect search("a[1]*.tif").only_match(files) == "a[1]*.tif"
   expect search("gran*02.tif").only_match(files) fails :not_found
