@@ -1,4 +1,5 @@
 // Runs the tool, declines everything, and makes a review of what it asked.
+import net
 import tasks
 import ./disk { Listings }
 import ./names { Doubt, Question }
@@ -10,6 +11,7 @@ import ./tools { Tool }
 
 pub fn collect(tool: Tool) -> (Review, Ending) {
   claim before Session.answer(_, answer, _) { answer == :no }
+  claim never uses Net.write except [Session.answer]
 
   (questions, ending) = decline_everything(tool)
   has_guessed_folder = questions.any(question => question.is_folder_guessed())

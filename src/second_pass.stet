@@ -1,4 +1,5 @@
 // Runs the tool again, and types the owner's decisions.
+import net
 import ./decisions { Verdict, is_approved }
 import ./disk { Listings }
 import ./names { Doubt, Question }
@@ -39,6 +40,8 @@ pub fn apply(review: Review) -> (List<Reply>, Ending) {
       and question == asked
       and answer == reply.reason.answer()
   }
+
+  claim never uses Net.write except [Session.answer]
 
   var running = Session.start(review.tool), replies = List<Reply>(), answered = Set<Text>()
   loop {

@@ -125,6 +125,15 @@ pub fn Session.next(edit self) -> Event {
 // Types an answer to the question that `next` returned, and shows it with `reason`. Returns false,
 // having typed nothing, if the tool has moved on meanwhile, as one with a timeout may.
 pub fn Session.answer(edit self, answer: Answer, reason: Str) -> Bool {
+  spec expected = if answer == :yes {
+    (old @tool).yes_keys.bytes
+  } else {
+    (old @tool).no_keys.bytes
+  }
+
+  claim before Net.write(_, sent) { sent == expected or sent == expected + ['\r'] }
+  claim Net.write.calls.size <= 1
+
   keys = @tool.keys_for(answer)
   prompt = @transcript.recent_lines()
   :ok(modes) = Exec.modes(@terminal) else fail error.other("the tool's terminal can't be read")
