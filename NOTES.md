@@ -12,3 +12,19 @@
 5. If my rules disagree about a picture, or nothing decides it, the answer is no.
 6. A shortened name that could mean two files is always declined.
 7. The list shows me the choice or the rules that really settled each picture.
+
+## Other rules that a user would notice
+- "Changed" counts from the end of the first pass. `list` notices a new size, date or permissions, and only `apply` compares the contents.
+- A file that the tool creates in the first pass isn't in the review, so it's declined in the second.
+- A name with no folder counts as shortened, unless it's from one of the tools that README.md names. So cover.tif is declined if two subfolders have one, whether or not the tool asked about both.
+- The search follows links to folders, and a file that it reaches by two paths counts as two.
+- A symbolic link, or a file that can't be read, is always declined. Two hard links that the first pass asks about count as one file asked about twice.
+- Not even an individual choice can approve what's listed as always declined.
+- A picture's number is the run of digits that puts it in the largest series, or else the last one before its extension.
+- In a rule's pattern, case matters. One with no slash matches in every folder. Dates are local, and 1 MB is a million bytes.
+- `--question` replaces the built-in questions.
+- Nothing is typed at an unknown question, or while two processes are reading the terminal. A tool that's plainly waiting there is stopped after 2 seconds. If that isn't plain, she's told after 10 seconds, and the tool runs on.
+- A tool that asks the same question over 1,000 times in a row is taken to be rejecting the answer, and is stopped.
+- If the first pass ends early, what it collected is saved and marked as unfinished. After Ctrl-C, or a failure before any question, the earlier review stays. A tool's error code doesn't fail a `collect` that found questions.
+- `collect` won't discard decisions without `--start-over`, and never carries them over to files that she hasn't seen.
+- While a pass runs, its review can be listed but not changed.
