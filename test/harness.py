@@ -8,12 +8,22 @@ PROGRAM = os.environ["PROGRAM"]
 EXPORT = [sys.executable, str(Path(__file__).resolve().with_name("export_tool.py"))]
 
 
-def seefirst(*arguments, code=0):
-    """Runs a command, checks its exit code, and returns all that it printed."""
+def checked_run(arguments, code):
     run = subprocess.run([PROGRAM, *arguments], capture_output=True, text=True, timeout=100)
     printed = run.stderr + run.stdout
     assert run.returncode == code, f"{arguments} exited with {run.returncode}:\n{printed[-3000:]}"
-    return printed
+    return run
+
+
+def seefirst(*arguments, code=0):
+    """Runs a command, checks its exit code, and returns all that it printed."""
+    run = checked_run(arguments, code)
+    return run.stderr + run.stdout
+
+
+def output_of(*arguments, code=0):
+    """The same, but returns only its standard output."""
+    return checked_run(arguments, code).stdout
 
 
 def expect_in(printed, *phrases):

@@ -1,0 +1,94 @@
+#!/usr/bin/env python3
+"""Questions that don't say where their file is, with a file of the same name close by."""
+import hashlib
+import json
+from pathlib import Path
+
+from harness import case, expect_in, make, output_of, replaced, seefirst
+
+ASK = """
+ask() { printf "Overwrite %s? [y/n] " "$1"; read a; if [ "$a" = y ]; then printf new >"$2"; fi; }
+"""
+
+EXPORT_TO_ALBUM = ASK + """
+album=$(pwd -P)/album
+cd restored
+ask gran.tif "$album/gran.tif"
+ask 1950/aunt.tif "$album/1950/aunt.tif"
+ask ./dog.tif "$album/dog.tif"
+ask wedd...01.tif "$album/wedding_01.tif"
+ask "$album/cat.tif" "$album/cat.tif"
+"""
+
+PICTURES = ["gran.tif", "1950/aunt.tif", "dog.tif", "wedding_01.tif", "cat.tif"]
+REASON = "the question doesn't say which folder"
+ADVICE = "collect again with --in, or with --whole-names"
+
+
+def make_both_folders():
+    make("restored", PICTURES, "restored")
+    make("album", PICTURES)
+    Path("export.sh").write_text(EXPORT_TO_ALBUM)
+
+
+@case
+def a_name_is_declined_until_she_says_where_the_files_are():
+    make_both_folders()
+    listed = output_of("collect", "sh", "export.sh")
+    assert output_of("rule", "yes", "*") == (
+        "Rules\n  1  yes  named '*'  covers 1 file\n1 to replace, 0 to keep, 4 always declined.\n"
+    )
+    assert listed.count(REASON) == 4 and listed.count(ADVICE) == 1, listed
+    make("album", ["gran.tif"], "retouched")
+    assert output_of("apply") == "Typed 1 yes and 4 no.\n"
+    assert replaced("album") == ["cat.tif"]
+
+    assert ADVICE not in output_of("collect", "--start-over", "--in", "album", "sh", "export.sh")
+    assert output_of("rule", "yes", "*") == (
+        "Rules\n  1  yes  named '*'  covers 5 files\n5 to replace, 0 to keep.\n"
+    )
+    make("album", ["gran.tif"], "retouched again")
+    assert output_of("apply", code=1) == (
+        "Approved, but not replaced\n  gran.tif  changed since the first pass\n"
+        "Typed 4 yes and 1 no.\n"
+    )
+    assert replaced("album") == sorted(PICTURES[1:])
+
+
+@case
+def whole_names_are_paths_from_where_the_tool_is_when_it_asks():
+    make(".", ["album/gran.tif", "album/dog.tif", "restored/gran.tif"])
+    script = "ask album/gran.tif album/gran.tif; cd restored; ask ../album/dog.tif ../album/dog.tif"
+    seefirst("collect", "--whole-names", "sh", "-c", ASK + script)
+    assert output_of("rule", "yes", "*") == (
+        "Rules\n  1  yes  named '*'  covers 2 files\n2 to replace, 0 to keep.\n"
+    )
+    seefirst("apply")
+    assert replaced("album") == ["dog.tif", "gran.tif"]
+
+
+def saved_picture(name):
+    found = Path(name).stat()
+    stamp = {"size": found.st_size, "modified": str(found.st_mtime_ns), "mode": found.st_mode & 0o777}
+    sha256 = hashlib.sha256(Path(name).read_bytes()).hexdigest()
+    return {"name": name, "fingerprint": {"stamp": stamp, "sha256": sha256}}
+
+
+@case
+def an_older_review_opens_and_its_guesses_get_no_yes():
+    make_both_folders()
+    here = Path.cwd()
+    listed = [f"restored/{name}" for name in PICTURES[:4]] + ["album/cat.tif"]
+    review = {
+        "tool": {"command": ["sh", "export.sh"], "folder": str(here), "gives_whole_names": False},
+        "has_guessed_folder": True,
+        "pictures": {str(here / name): saved_picture(name) for name in listed},
+        "unclear": [[{"name": "gone.tif", "folder": str(here), "reach": "around"}, "not_found"]],
+        "rules": [{"number": 1, "answer": "yes", "conditions": [{"named": "*"}]}],
+    }
+    make(".seefirst", ["review.json"], json.dumps(review))
+    seefirst("choose", "yes", "restored/gran.tif")
+    make("album", ["gran.tif"], "retouched")
+    expect_in(output_of("apply", code=1), "Approved, but not replaced", "Typed 1 yes and 4 no.")
+    assert replaced("album") == ["cat.tif"]
+    assert output_of("list").count(ADVICE) == 1
