@@ -6,9 +6,9 @@ import ./tools { Tool }
 
 pub fn tool() -> Tool { Tool { command: ["export"], folder: "/out" } }
 
-pub fn make_files(files: List<Text>) {
+pub fn make_files(files: List<Text>, folder: Str = "/out") {
   for file in files {
-    path = "/out/{file}"
+    path = "{folder}/{file}"
     io.make_folders(system.any_path(path.cut_last('/').0))
     io.save(system.any_path(path), "old")
   }

@@ -41,6 +41,11 @@ pub fn apply(review: Review) -> (List<Reply>, Ending) {
       and answer == reply.reason.answer()
   }
 
+  // Whatever the review holds, a file whose folder would be a guess is never replaced.
+  claim before Session.answer(_, answer, _) {
+    last Session.next returned :asked(asked) and (answer == :no or not asked.is_folder_guessed())
+  }
+
   claim never uses Net.write except [Session.answer]
 
   var running = Session.start(review.tool), replies = List<Reply>(), answered = Set<Text>()

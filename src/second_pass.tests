@@ -3,18 +3,19 @@ import io
 import system { FakeDisk }
 import ./fake_tool { asking, make_files }
 import ./first_pass
+import ./tools { Tool }
 
 with Exec, Scripts = FakeExec.new(),
   Net = FakeStreams.new(),
   Fs, Disk, FileInfo, FileControl = FakeDisk.new()
 
-fn collected(shown_names: List<Text>) -> Review {
+fn collected(shown_names: List<Text>, tool: Tool = fake_tool.tool()) -> Review {
   Exec.register_once("export", asking(shown_names))
-  first_pass.collect(fake_tool.tool()).0
+  first_pass.collect(tool).0
 }
 
-fn all_approved(shown_names: List<Text>) -> Review {
-  var review = collected(shown_names)
+fn all_approved(shown_names: List<Text>, tool: Tool = fake_tool.tool()) -> Review {
+  var review = collected(shown_names, tool)
   _ = review.add_rule(:yes, [:named("*")])
   review
 }
@@ -82,4 +83,43 @@ test "what's typed matches a model, in any order of questions" (
   }
 
   expect typed(review, order.map(photo => "{photo.name}")) == expected
+}
+
+// The ways that a tool in /out may name /album/1950/NAME.tif.
+table Naming         | prefix: Str    | suffix: Str {
+  bare               | ""             | ".tif"
+  subfolder          | "1950/"        | ".tif"
+  here               | "./1950/"      | ".tif"
+  parent             | "../1950/"     | ".tif"
+  home               | "~/1950/"      | ".tif"
+  shortened          | "19…/"         | "..."
+  absolute           | "/album/1950/" | ".tif"
+  absolute_shortened | "/album/…/"    | ".tif"
+}
+
+data Export { photo: Photo, naming: Naming }
+
+test "a yes goes by the file that the tool writes, and never by its namesake" (
+  drawn: List<Export>,
+  retouched: List<Photo>,
+  has_said_where: Bool,
+) {
+  for folder in ["/album/1950", "/out/1950", "/1950"] {
+    make_files(Photo.all.map(photo => "{photo.name}.tif"), folder)
+  }
+
+  exports = Map.of(drawn, export => (export.photo, export.naming))
+  shown_names: List<Text> =
+    exports.map((photo, naming) => "{naming.prefix}{photo.name}{naming.suffix}")
+  output_folder: Text? = if has_said_where { "/album" } else { none }
+  review = all_approved(shown_names, Tool { ..fake_tool.tool(), output_folder })
+  for photo in retouched { io.save("/album/1950/{photo.name}.tif", "retouched") }
+
+  var expected = ""
+  for photo, naming in exports {
+    is_placed = has_said_where or naming is :absolute | :absolute_shortened
+    expected += if is_placed and not retouched.has(photo) { "y" } else { "n" }
+  }
+
+  expect typed(review, shown_names) == expected
 }

@@ -40,6 +40,11 @@ pub fn Tool.base_folder(self) -> Text { @output_folder else @folder }
 
 // `working_folder` is that of the process that asked.
 pub fn Tool.question_about(self, mention: Mention, working_folder: Str) -> Question {
+  // The folder is known just when the tool's own words, or else the owner's, say where it is.
+  spec tool_says = mention.name.starts_with("/") or mention.is_whole_path
+  spec owner_says = @output_folder is not none or @gives_whole_names
+  claim result.is_folder_guessed() == not (tool_says or owner_says)
+
   name = mention.name
   if mention.is_whole_path {
     return Question { name, folder: working_folder, reach: :exact }
