@@ -12,11 +12,14 @@
 5. If my rules disagree about a picture, or nothing decides it, the answer is no.
 6. A shortened name that could mean two files is always declined.
 7. The list shows me the choice or the rules that really settled each picture.
+8. Yes is never typed for a file whose folder was only guessed.
+9. Once I've said where the files are, each approved, unchanged picture still gets its yes.
 
 ## Other rules that a user would notice
 - "Changed" counts from the end of the first pass. `list` notices a new size, date or permissions, and only `apply` compares the contents.
 - A file that the tool creates in the first pass isn't in the review, so it's declined in the second.
-- A name with no folder counts as shortened, unless it's from one of the tools that README.md names. So cover.tif is declined if two subfolders have one, whether or not the tool asked about both.
+- Under `--in` alone, a name with no folder counts as shortened, unless it's from one of the tools that README.md names. So cover.tif is declined if two subfolders have one, whether or not the tool asked about both.
+- An older review doesn't record which of its pictures were found by a guess, so its list may show a yes for one. `apply` declines the question, and reports that picture as approved but not replaced.
 - The search follows links to folders, and a file that it reaches by two paths counts as two.
 - A symbolic link, or a file that can't be read, is always declined. Two hard links that the first pass asks about count as one file asked about twice.
 - Not even an individual choice can approve what's listed as always declined.

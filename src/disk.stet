@@ -19,6 +19,8 @@ fn to_path(text: Str) -> Path { system.any_path(text) }
 // Returns the real path of the file that a question is about. Fails with a Doubt unless that's just
 // one plain file.
 pub fn locate(question: Question, edit listings: Listings) -> Text {
+  if question.is_folder_guessed() { fail Doubt.no_folder }
+
   {
     path = to_path(question.whole_path() else search_for(question, edit listings))
     _ = plain_file_metadata(path)

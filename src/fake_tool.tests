@@ -4,7 +4,9 @@ import io
 import system
 import ./tools { Tool }
 
-pub fn tool() -> Tool { Tool { command: ["export"], folder: "/out" } }
+pub fn tool() -> Tool {
+  Tool { command: ["export"], folder: "/out", output_folder: "/out" }
+}
 
 pub fn make_files(files: List<Text>, folder: Str = "/out") {
   for file in files {

@@ -14,8 +14,7 @@ pub fn collect(tool: Tool) -> (Review, Ending) {
   claim never uses Net.write except [Session.answer]
 
   (questions, ending) = decline_everything(tool)
-  has_guessed_folder = questions.any(question => question.is_folder_guessed())
-  var review = Review { tool, is_complete: ending is :exited(_), has_guessed_folder }
+  var review = Review { tool, is_complete: ending is :exited(_) }
 
   // The files are looked at only now, since one that the tool has made can make a name ambiguous.
   for (question, path) in locate_all(questions, edit review.unclear) {

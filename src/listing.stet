@@ -91,9 +91,9 @@ fn heading(review: Review) -> Text {
   cut_mark = if command.size > max_command_bytes { "…" } else { "" }
   var text = line("Tool:   {command.first_bytes(max_command_bytes)}{cut_mark}")
   text += line("Folder: {tool.base_folder()}")
-  if review.has_guessed_folder {
+  if review.lacks_folder() {
     text += line(
-      "The tool didn't say where its files are. If they aren't in that folder, collect again with --in."
+      "A file whose folder isn't known is never replaced, so collect again with --in, or with --whole-names if the names are paths from the tool's working folder."
     )
   }
 

@@ -178,3 +178,22 @@ test "while the tool runs, the review can be read but not changed or run again" 
     expect running.wait_for_exit(1m) == 0
   })
 }
+
+test "questions that give no folder are saved as always declined, with one piece of advice" {
+  with_review(() => {
+    Exec.register_once("export", asking(["gran.jpg", "./gran.jpg", "../out/scan…"]))
+    list = succeed("collect export")
+    expect succeed("list") == list
+    expect list.count("collect again with --in, or with --whole-names") == 1
+    expect list.ends_with("""
+      Always declined
+        no  gran.jpg      the question doesn't say which folder
+        no  ./gran.jpg    the question doesn't say which folder
+        no  ../out/scan…  the question doesn't say which folder
+
+      0 to replace, 0 to keep, 3 always declined.
+
+      """)
+    expect refusal("choose yes /out/gran.jpg").contains("isn't one of the files")
+  })
+}

@@ -7,9 +7,10 @@ const marks: List<Text> = ["…", "...", "~"]
 
 // How much is known about where a name leads from its question's folder.
 pub type Reach =
-  | exact   // it's a whole path
-  | below   // it may be shortened or lack folders, and the file is somewhere below the folder
-  | around  // the same, except that a name which starts with / or ../ leads out of the folder
+  | exact    // it's a whole path
+  | below    // it may be shortened or lack folders, and the file is somewhere below the folder
+  | around   // the same, except that a name which starts with / or ../ leads out of the folder
+  | unknown  // the file could be anywhere
 
 // `folder` is absolute.
 pub data Question { name: Text, folder: Text, reach: Reach }
@@ -22,6 +23,7 @@ pub type Doubt =
   | too_short
   | not_plain_file
   | unreadable(Text)
+  | no_folder
 
 // A search of the tree at `root`, for the files that a name fits.
 pub type Search {
@@ -74,7 +76,7 @@ pub fn Question.whole_path(self) -> Text? {
 }
 
 // Whether neither the tool nor the owner has said where the file is.
-pub fn Question.is_folder_guessed(self) -> Bool { @reach == :around and not is_anchored(@name) }
+pub fn Question.is_folder_guessed(self) -> Bool { @reach == :unknown }
 
 // `file` is a path from the root.
 pub fn Search.fits(self, file: Str) -> Bool {

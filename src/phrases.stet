@@ -36,6 +36,7 @@ pub fn for_doubt(doubt: Doubt) -> Text {
     :too_short => "too little of its path is shown; see --in"
     :not_plain_file => "a link, or not a plain file"
     :unreadable(why) => "can't be checked: {why}"
+    :no_folder => "the question doesn't say which folder"
   }
 }
 

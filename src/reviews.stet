@@ -10,7 +10,7 @@ import ./tools { Tool }
 pub data Review {
   tool: Tool,
   is_complete: Bool = true,  // whether the tool ran to its end
-  // whether a file was only assumed to be below the tool's folder
+  // Only older reviews set this, if some picture was assumed to be below the tool's folder.
   has_guessed_folder: Bool = false,
   pictures: Map<Text, Picture> = Map(),   // by real path
   unclear: Map<Question, Doubt> = Map(),  // these are always declined
@@ -21,6 +21,12 @@ pub Review is Json { is_saved = true }
 
 pub fn Review.has_decisions(self) -> Bool {
   not @rules.is_empty() or @pictures.any((_, picture) => picture.choice is not none)
+}
+
+// Whether a question is declined because nothing says where its file is.
+pub fn Review.lacks_folder(self) -> Bool {
+  @unclear.any((_, doubt) => doubt == :no_folder)
+    or (@has_guessed_folder and not @tool.gives_whole_names)
 }
 
 // Returns the new rule's number.

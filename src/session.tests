@@ -15,7 +15,7 @@ fn start_tool(steps: List<ScriptStep>) -> Session {
 test "a question is answered once it's complete" {
   var running =
     start_tool([:stdout("Overwrite a"), :sleep(1s), :stdout(".tif? [y/n] "), :read_until("n")])
-  expect running.next() == :asked(Question { name: "a.tif", folder: "/", reach: :around })
+  expect running.next() == :asked(Question { name: "a.tif", folder: "/", reach: :unknown })
   expect running.answer(:no, "")
   expect Exec.stdin_of(0) == "n\r"
   expect running.next() == :ended(:exited(3))

@@ -51,7 +51,13 @@ pub fn Tool.question_about(self, mention: Mention, working_folder: Str) -> Quest
   }
 
   folder: Text = @output_folder else working_folder
-  reach: Reach = if @output_folder is none { :around } else { :below }
+  reach: Reach = if @output_folder is not none {
+    :below
+  } else if @gives_whole_names or name.starts_with("/") {
+    :around
+  } else {
+    :unknown
+  }
 
   // Some tools count bytes, and a name has at least as many of those as it has characters.
   if @cuts_names_at is some(width) and name.size >= width {
@@ -64,11 +70,13 @@ pub fn Tool.question_about(self, mention: Mention, working_folder: Str) -> Quest
 test "the owner's options say where a name leads" {
   tool = Tool { command: ["export"], folder: "/start" }
   loose = Mention { name: "a.tif", is_whole_path: false }
-  plain = Question { name: "a.tif", folder: "/now", reach: :around }
+  plain = Question { name: "a.tif", folder: "/now", reach: :unknown }
   expect tool.question_about(loose, "/now") == plain
   expect Tool { ..tool, gives_whole_names: true }.question_about(loose, "/now").reach == :exact
   expect Tool { ..tool, cuts_names_at: 6 }.question_about(loose, "/now") == plain
   expect Tool { ..tool, cuts_names_at: 5 }.question_about(loose, "/now").name == "a.tif…"
+  expect Tool { ..tool, cuts_names_at: 5 }.question_about(loose, "/now").reach == :unknown
+  expect tool.question_about(Mention { ..loose, name: "/a.tif" }, "/now").reach == :around
 
   confined = Tool { ..tool, output_folder: "/out" }
   expect confined.question_about(loose, "/now")

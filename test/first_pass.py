@@ -18,7 +18,8 @@ def every_way_of_asking_is_declined():
         ("editor", ["--enter"]),
         ("stubborn", ["--yes", "replace", "--no", "keep"]),
     ]:
-        printed = seefirst("collect", *options, *EXPORT, style, "out/a1.tif", "out/a2.tif")
+        tool = [*EXPORT, style, "out/a1.tif", "out/a2.tif"]
+        printed = seefirst("collect", "--whole-names", *options, *tool)
         expect_in(printed, "Series out/a#.tif, numbered 1-2", "0 to replace, 2 to keep.")
         assert replaced() == []
 
@@ -34,8 +35,10 @@ def a_name_is_looked_up_where_the_asking_process_is():
 def a_question_may_come_through_dev_tty_on_several_lines():
     make("out", ["a.tif"])
     script = "exec <&- >&- 2>&-; sleep 0.2; printf 'Found a.tif\nRedo?\n' >/dev/tty; read _ </dev/tty"
-    printed = seefirst("collect", "--question", r"Found {}\nRedo?", "sh", "-c", script)
-    expect_in(printed, "no  out/a.tif", "collect again with --in")
+    tool = ["--question", r"Found {}\nRedo?", "sh", "-c", script]
+    printed = seefirst("collect", *tool)
+    expect_in(printed, "no  a.tif  the question doesn't say which folder", "collect again with --in")
+    expect_in(seefirst("collect", "--in", ".", *tool), "no  out/a.tif")
 
 
 @case

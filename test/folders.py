@@ -67,6 +67,17 @@ def whole_names_are_paths_from_where_the_tool_is_when_it_asks():
     assert replaced("album") == ["dog.tif", "gran.tif"]
 
 
+@case
+def a_whole_name_that_is_cut_off_still_gets_its_yes():
+    make("album", ["wedding_01.tif"])
+    script = "ask album/weddin album/wedding_01.tif"
+    listed = output_of("collect", "--whole-names", "--cut-at", "12", "sh", "-c", ASK + script)
+    assert ADVICE not in listed
+    seefirst("rule", "yes", "*")
+    seefirst("apply")
+    assert replaced("album") == ["wedding_01.tif"]
+
+
 def saved_picture(name):
     found = Path(name).stat()
     stamp = {"size": found.st_size, "modified": str(found.st_mtime_ns), "mode": found.st_mode & 0o777}

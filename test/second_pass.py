@@ -20,7 +20,8 @@ def every_way_of_asking_gets_the_right_answers():
         ("stubborn", ["--yes", "replace", "--no", "keep"]),
     ]:
         make("out", names)
-        seefirst("collect", "--start-over", *options, *EXPORT, style, *(f"out/{n}" for n in names))
+        tool = [*EXPORT, style, *(f"out/{name}" for name in names)]
+        seefirst("collect", "--start-over", "--whole-names", *options, *tool)
         seefirst("choose", "yes", "out/a2.tif")
         seefirst("apply")
         assert replaced() == ["a2.tif"], style
