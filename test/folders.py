@@ -2,6 +2,7 @@
 """Questions that don't say where their file is, with a file of the same name close by."""
 import hashlib
 import json
+import os
 from pathlib import Path
 
 from harness import case, expect_in, make, output_of, replaced, seefirst
@@ -76,6 +77,29 @@ def a_whole_name_that_is_cut_off_still_gets_its_yes():
     seefirst("rule", "yes", "*")
     seefirst("apply")
     assert replaced("album") == ["wedding_01.tif"]
+
+
+@case
+def a_path_from_a_working_folder_that_cannot_be_seen_needs_in():
+    make("album", ["gran.tif"])
+    make("start", ["export.tif"], "new")
+    os.chdir("start")
+    for options, command in [
+        ([], "cp -i ../export.tif ../album/gran.tif; true"),
+        (["--whole-names"], "ask ../album/gran.tif ../album/gran.tif"),
+    ]:
+        make("album", ["gran.tif"])
+        tool = [*options, "sh", "-c", f"{ASK} mkdir gone; cd gone; rmdir ../gone; {command}"]
+        listed = output_of("collect", "--start-over", *tool)
+        seefirst("rule", "yes", "*")
+        make("album", ["gran.tif"], "retouched")
+        assert output_of("apply") == "Typed 0 yes and 1 no.\n"
+        expect_in(listed, REASON, ADVICE)
+
+        seefirst("collect", "--start-over", "--in", "album", *tool)
+        seefirst("choose", "yes", "gran.tif")
+        seefirst("apply")
+        assert replaced("album") == ["gran.tif"]
 
 
 def saved_picture(name):
