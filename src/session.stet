@@ -172,7 +172,7 @@ fn Session.is_listening(self, survey: Survey) -> Bool {
 
 fn Session.question(self, survey: Survey) -> Question? {
   mention = try wordings.recognize(@wordings, @transcript.recent_lines())
-  @tool.question_about(mention, processes.working_folder(try survey.listener) else @tool.folder)
+  @tool.question_about(mention, processes.working_folder(try survey.listener))
 }
 
 // Returns whether the tool printed anything within `wait`.

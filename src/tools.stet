@@ -38,19 +38,21 @@ pub fn Tool.keys_for(self, answer: Answer) -> Text {
 // The folder that the list's names start from.
 pub fn Tool.base_folder(self) -> Text { @output_folder else @folder }
 
-// `working_folder` is that of the process that asked.
-pub fn Tool.question_about(self, mention: Mention, working_folder: Str) -> Question {
+// `working_folder` is that of the process that asked, or none if the system won't say.
+pub fn Tool.question_about(self, mention: Mention, working_folder: Text?) -> Question {
   // The folder is known just when the tool's own words, or else the owner's, say where it is.
-  spec tool_says = mention.name.starts_with("/") or mention.is_whole_path
-  spec owner_says = @output_folder is not none or @gives_whole_names
+  // A path from the working folder says so only if that can be seen.
+  spec is_seen = working_folder is not none
+  spec tool_says = mention.name.starts_with("/") or (mention.is_whole_path and is_seen)
+  spec owner_says = @output_folder is not none or (@gives_whole_names and is_seen)
   claim result.is_folder_guessed() == not (tool_says or owner_says)
 
   name = mention.name
   if mention.is_whole_path {
-    return Question { name, folder: working_folder, reach: :exact }
+    return Question { name, folder: working_folder else @folder, reach: :exact }
   }
 
-  folder: Text = @output_folder else working_folder
+  folder: Text = @output_folder else working_folder else @folder
   reach: Reach = if @output_folder is not none {
     :below
   } else if @gives_whole_names or name.starts_with("/") {
