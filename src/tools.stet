@@ -48,14 +48,15 @@ pub fn Tool.question_about(self, mention: Mention, working_folder: Text?) -> Que
   claim result.is_folder_guessed() == not (tool_says or owner_says)
 
   name = mention.name
-  if mention.is_whole_path {
-    return Question { name, folder: working_folder else @folder, reach: :exact }
-  }
+  start: Text = working_folder else @folder
+  can_follow = name.starts_with("/")
+    or (working_folder is not none and (mention.is_whole_path or @gives_whole_names))
+  if mention.is_whole_path and can_follow { return Question { name, folder: start, reach: :exact } }
 
-  folder: Text = @output_folder else working_folder else @folder
+  folder: Text = @output_folder else start
   reach: Reach = if @output_folder is not none {
     :below
-  } else if @gives_whole_names or name.starts_with("/") {
+  } else if can_follow {
     :around
   } else {
     :unknown
@@ -66,7 +67,9 @@ pub fn Tool.question_about(self, mention: Mention, working_folder: Text?) -> Que
     return Question { name: "{name}…", folder, reach }
   }
 
-  Question { name, folder, reach: if @gives_whole_names { :exact } else { reach } }
+  // A path such as cp's never starts from the output folder, so there it has to be searched for.
+  is_exact = @gives_whole_names and reach != :unknown and not mention.is_whole_path
+  Question { name, folder, reach: if is_exact { :exact } else { reach } }
 }
 
 test "the owner's options say where a name leads" {
@@ -85,4 +88,13 @@ test "the owner's options say where a name leads" {
     == Question { ..plain, folder: "/out", reach: :below }
   expect confined.question_about(Mention { ..loose, is_whole_path: true }, "/now")
     == Question { ..plain, reach: :exact }
+}
+
+test "with no working folder to go by, only the output folder places a relative path" {
+  tool = Tool { command: ["export"], folder: "/start", gives_whole_names: each(false, true) }
+  path = Mention { name: "out/a.tif", is_whole_path: true }
+  expect tool.question_about(path, none).reach == :unknown
+  expect tool.question_about(Mention { ..path, name: "/out/a.tif" }, none).reach == :exact
+  expect Tool { ..tool, output_folder: "/out" }.question_about(path, none)
+    == Question { name: "out/a.tif", folder: "/out", reach: :below }
 }
