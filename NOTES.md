@@ -28,6 +28,7 @@
 - A picture's number is the run of digits that puts it in the largest series, or else the last one before its extension.
 - In a rule's pattern, case matters. One with no slash matches in every folder. Dates are local, and 1 MB is a million bytes.
 - `--question` replaces the built-in questions.
+- `profile 1.tif already exists` can also be read as "file 1.tif already exists". If a file fits the longer name, the question is always declined, until `--question` says which wording her tool uses.
 - Nothing is typed at an unknown question, or while two processes are reading the terminal. A tool that's plainly waiting there is stopped after 2 seconds. If that isn't plain, she's told after 10 seconds, and the tool runs on.
 - A tool that asks the same question over 1,000 times in a row is taken to be rejecting the answer, and is stopped.
 - If the first pass ends early, what it collected is saved and marked as unfinished. After Ctrl-C, or a failure before any question, the earlier review stays. A tool's error code doesn't fail a `collect` that found questions.

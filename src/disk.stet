@@ -21,6 +21,15 @@ fn to_path(text: Str) -> Path { system.any_path(text) }
 pub fn locate(question: Question, edit listings: Listings) -> Text {
   if question.is_folder_guessed() { fail Doubt.no_folder }
 
+  for rival in question.rivals {
+    _ = find_file(question.read_as(rival), edit listings) catch Doubt.not_found { continue }
+    fail Doubt.two_readings(rival.name)
+  }
+
+  find_file(question, edit listings)
+}
+
+fn find_file(question: Question, edit listings: Listings) -> Text {
   {
     path = to_path(question.whole_path() else search_for(question, edit listings))
     _ = plain_file_metadata(path)

@@ -12,8 +12,14 @@ pub type Reach =
   | around   // the same, except that a name which starts with / or ../ leads out of the folder
   | unknown  // the file could be anywhere
 
-// `folder` is absolute.
-pub data Question { name: Text, folder: Text, reach: Reach }
+pub data Question {
+  name: Text,
+  folder: Text,  // absolute
+  reach: Reach,
+  rivals: List<Reading> = [],  // other ways to read the same words, each with a longer name
+}
+
+pub data Reading { name: Text, reach: Reach }
 
 // Why a question can't be tied to one file.
 pub type Doubt =
@@ -24,6 +30,7 @@ pub type Doubt =
   | not_plain_file
   | unreadable(Text)
   | no_folder
+  | two_readings(longer_name: Text)
 
 // A search of the tree at `root`, for the files that a name fits.
 pub type Search {
@@ -73,6 +80,10 @@ pub fn Question.whole_path(self) -> Text? {
   is_whole = @reach == :exact
     or (@reach == :around and is_anchored(@name) and visible_parts(@name).size == 1)
   if is_whole { join(@folder, @name) } else { none }
+}
+
+pub fn Question.read_as(self, reading: Reading) -> Question {
+  Question { ..self, name: reading.name, reach: reading.reach, rivals: [] }
 }
 
 // Whether neither the tool nor the owner has said where the file is.

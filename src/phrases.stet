@@ -37,6 +37,7 @@ pub fn for_doubt(doubt: Doubt) -> Text {
     :not_plain_file => "a link, or not a plain file"
     :unreadable(why) => "can't be checked: {why}"
     :no_folder => "the question doesn't say which folder"
+    :two_readings(name) => "the question may be about {name}; see --question"
   }
 }
 

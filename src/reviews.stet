@@ -29,6 +29,11 @@ pub fn Review.lacks_folder(self) -> Bool {
     or (@has_guessed_folder and not @tool.gives_whole_names)
 }
 
+// Returns why the first pass set this question apart, if it did. Older reviews have no rivals.
+pub fn Review.doubt_about(self, question: Question) -> Doubt? {
+  copy (@unclear.get(question) else @unclear.get(Question { ..question, rivals: [] }))
+}
+
 // Returns the new rule's number.
 pub fn Review.add_rule(edit self, answer: Answer, take conditions: List<Condition>) -> Int {
   // A number in the list stands for just one rule.

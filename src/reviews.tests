@@ -1,3 +1,4 @@
+import ./names { Reading }
 import ./samples { review_of }
 
 test "a picture is named as it's listed, or by a path" {
@@ -11,4 +12,14 @@ test "a picture is named as it's listed, or by a path" {
 test "a name that means one picture in the list and another from here is refused" {
   expect review_of(["a.tif", "1950/a.tif"])
     .path_named("a.tif", "/out/1950/a.tif") fails error.Error { .. }
+}
+
+test "a question that an older review set apart still is, though it has rivals now" {
+  plain = Question { name: "a", folder: "/out", reach: :below }
+  var review = review_of([])
+  review.unclear[plain] = :repeated
+  expect review.doubt_about(Question {
+    ..plain,
+    rivals: [Reading { name: "File a", reach: :below }],
+  }) == :repeated
 }

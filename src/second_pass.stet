@@ -80,7 +80,7 @@ fn reply_to(review: Review, question: Question, answered: Set<Text>) -> Reply {
   claim if review.unclear.has(question) { result.reason.answer() == :no }
   claim if result.path is some(path) and answered.has(path) { result.reason.answer() == :no }
 
-  if review.unclear.get(question) is some(doubt) {
+  if review.doubt_about(question) is some(doubt) {
     return Reply { path: none, reason: :unclear(doubt) }
   }
 

@@ -1,5 +1,5 @@
 // How to run the batch tool, read its questions and answer them. Both passes use the same Tool.
-import ./names { Question, Reach }
+import ./names { Question, Reach, Reading }
 import ./pictures { Answer }
 import ./wordings { Mention, Template, Wording }
 
@@ -47,6 +47,16 @@ pub fn Tool.question_about(self, mention: Mention, working_folder: Text?) -> Que
   spec owner_says = @output_folder is not none or (@gives_whole_names and is_seen)
   claim result.is_folder_guessed() == not (tool_says or owner_says)
 
+  rivals = mention.longer_names.map(name => {
+    rival = @place(Mention { name, is_whole_path: mention.is_whole_path }, working_folder)
+    Reading { name: rival.name, reach: rival.reach }
+  })
+
+  Question { ..@place(mention, working_folder), rivals }
+}
+
+// Says where one reading of a name leads.
+fn Tool.place(self, mention: Mention, working_folder: Text?) -> Question {
   name = mention.name
   start: Text = working_folder else @folder
   can_follow = name.starts_with("/")

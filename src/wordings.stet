@@ -17,8 +17,9 @@ pub type Spelling =
 
 pub data Wording { template: Template, spelling: Spelling = :unknown }
 
-// A file's name as a question gave it.
-pub data Mention { name: Text, is_whole_path: Bool }
+// A file's name as a question gave it. In "profile 1.tif already exists", "file " may be the
+// question's own word or part of the name, so `longer_names` has the other ways to read it.
+pub data Mention { name: Text, is_whole_path: Bool, longer_names: List<Text> = [] }
 
 fn is_template(text: Str) -> Bool {
   text.count(name_mark) == 1
@@ -67,17 +68,30 @@ pub fn max_lines(wordings: [Wording]) -> Size {
 // Returns the file that the last of these lines asks about, if it's a question.
 pub fn recognize(wordings: [Wording], lines: [Text]) -> Mention? {
   for wording in wordings {
-    template = wording.lines()
-    asked = lines.last_items(template.size).join("\n")
-    name = find_name(template.join("\n"), asked) else continue
+    name = wording.name_in(lines) else continue
     return match wording.spelling {
       :shell_quoted => Mention { name: quoting.shell_unquote(name) else name, is_whole_path: true }
       :bare => Mention { name, is_whole_path: true }
-      :unknown => Mention { name: quoting.strip_quotes(name), is_whole_path: false }
+      :unknown => loose_mention(quoting.strip_quotes(name), wordings, lines)
     }
   }
 
   none
+}
+
+fn loose_mention(name: Str, wordings: [Wording], lines: [Text]) -> Mention {
+  // A slash after the question's own words plainly begins a path.
+  if name.starts_with("/") { return Mention { name, is_whole_path: false } }
+
+  longer_names = wordings
+    .filter_map(wording => wording.name_in(lines))
+    .filter(other => other != name and other.ends_with(name))
+  Mention { name, is_whole_path: false, longer_names }
+}
+
+fn Wording.name_in(self, lines: [Text]) -> Text? {
+  template = @lines()
+  find_name(template.join("\n"), lines.last_items(template.size).join("\n"))
 }
 
 // The template is matched inward from both ends, so the name is as long as it can be. A name that

@@ -43,3 +43,11 @@ test "a template has to mark off one name" {
 test "any name is read back" (name: Text) {
   expect known("replace x{name}? [y]es, [n]o, [A]ll, [N]one, [r]ename:") == whole("x{name}")
 }
+
+test "a name that begins with a question's words is also read whole" {
+  expect known("profile 1.tif already exists. Replace? (y/n)")
+    == Mention { ..loose("1.tif"), longer_names: ["profile 1.tif"] }
+  expect known("Replace don't overwrite 1.tif? [y/n]")
+    == Mention { ..loose("1.tif"), longer_names: ["don't overwrite 1.tif"] }
+  expect known("File /a.tif already exists. Replace? (y/n)") == loose("/a.tif")
+}

@@ -127,3 +127,25 @@ def an_older_review_opens_and_its_guesses_get_no_yes():
     expect_in(output_of("apply", code=1), "Approved, but not replaced", "Typed 1 yes and 4 no.")
     assert replaced("album") == ["cat.tif"]
     assert output_of("list").count(ADVICE) == 1
+
+
+@case
+def a_name_with_the_questions_own_words_is_not_taken_for_a_shorter_one():
+    script = ASK.replace("Overwrite %s?", "%s already exists. Replace?") + """
+    ask "profile 1.tif" "album/profile 1.tif"
+    ask "File 2.tif" "album/File 2.tif"
+    ask "File 3.tif" album/3.tif
+    """
+    for options in [[], ["--whole-names"]]:
+        make("album", ["1.tif", "profile 1.tif", "2.tif", "File 2.tif", "3.tif"])
+        collect = ["collect", "--start-over", "--in", "album", *options]
+        listed = output_of(*collect, "sh", "-c", script)
+        seefirst("rule", "yes", "*")
+        seefirst("apply")
+        assert replaced("album") == ["3.tif"]
+        expect_in(listed, "no  1.tif  the question may be about profile 1.tif; see --question")
+
+        seefirst(*collect, "--question", "{} already exists. Replace? [y/n]", "sh", "-c", script)
+        seefirst("choose", "yes", "profile 1.tif")
+        seefirst("apply")
+        assert replaced("album") == ["3.tif", "profile 1.tif"]
