@@ -22,6 +22,7 @@
 - A file that the tool creates in the first pass isn't in the review, so it's declined in the second.
 - Under `--in` alone, a name with no folder counts as shortened, unless it's from one of the tools that README.md names. So cover.tif is declined if two subfolders have one, whether or not the tool asked about both.
 - An older review doesn't record which of its pictures were found by a guess, so its list may show a yes for one. `apply` declines the question, and reports that picture as approved but not replaced.
+- If the folder after `--in` is reached through a link, a name may begin with the path that she gave or with the real one. Other paths to it aren't known.
 - The search follows links to folders, and a file that it reaches by two paths counts as two.
 - A symbolic link, or a file that can't be read, is always declined. Two hard links that the first pass asks about count as one file asked about twice.
 - Not even an individual choice can approve what's listed as always declined.

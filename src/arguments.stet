@@ -5,6 +5,7 @@ import settings
 import time
 import zone { Zone }
 import ./conditions { Condition, NamePattern }
+import ./names
 import ./pictures { Answer }
 import ./tools { Keys, Tool, Width }
 import ./wordings { Template }
@@ -65,14 +66,18 @@ Collect is cli.Cli {
 }
 
 pub fn Collect.to_tool(self, program: Text, words: [Text]) -> Tool {
+  folder = io.real_path(".")
+  output_folder = @output_folder.map(given => real_folder(given.path()))
+  as_given = @output_folder.map(given => names.tidy(names.join(folder, given.text())))
   Tool {
     command: [program] + words,
-    folder: io.real_path("."),
+    folder,
     templates: @question,
     yes_keys: @yes,
     no_keys: @no,
     always_needs_enter: @enter,
-    output_folder: @output_folder.map(folder => real_folder(folder.path())),
+    output_folder,
+    output_alias: if as_given == output_folder { none } else { as_given },
     gives_whole_names: @whole_names,
     cuts_names_at: @cut_at,
   }

@@ -16,6 +16,7 @@ pub data Question {
   name: Text,
   folder: Text,  // absolute
   reach: Reach,
+  folder_alias: Text? = none,  // another path to the folder, through a link
   rivals: List<Reading> = [],  // other ways to read the same words, each with a longer name
 }
 
@@ -36,7 +37,7 @@ pub type Doubt =
 pub type Search {
   pub readonly root: Text,
   wildcard: Text,
-  may_name_root: Bool,  // whether the name may begin with some of the root's own folders
+  starts: List<Text>,  // what may come before a file's path from the root, in the tool's eyes
 }
 
 pub fn join(folder: Str, name: Str) -> Text {
@@ -45,6 +46,20 @@ pub fn join(folder: Str, name: Str) -> Text {
 
 // Returns the path from `folder`, or the whole path if it isn't below that.
 pub fn relative(path: Str, folder: Str) -> Text { path.trim_prefix("{folder.trim_suffix("/")}/") }
+
+// Takes the steps . and .. out of an absolute path, going only by its spelling.
+pub fn tidy(path: Str) -> Text {
+  var steps = List<Str>()
+  for step in path.split('/') {
+    match step {
+      "" | "." => {}
+      ".." => _ = steps.pop()
+      else => steps.push(step)
+    }
+  }
+
+  "/" + steps.join("/")
+}
 
 // Whether a name says which folder it starts from.
 fn is_anchored(name: Str) -> Bool { ["/", "./", "../"].any(start => name.starts_with(start)) }
@@ -60,19 +75,20 @@ fn visible_parts(name: Str) -> List<Text> {
 
 // Returns none if so little of a path is left that the whole machine would have to be searched.
 pub fn Question.search(self) -> Search? {
-  var parts = visible_parts(@name), root = copy @folder, may_name_root = true
+  var parts = visible_parts(@name), root = copy @folder, starts: List<Text> = [@folder]
+  if @folder_alias is some(alias) { starts.push(alias) }
   if is_anchored(parts[0])
       and @reach != :below
       and parts[0].cut_last('/') is (folders, some(rest)) {
     if folders.is_empty() { return none }
     root = join(@folder, folders)
     parts[0] = copy rest
-    may_name_root = false
+    starts = ["/"]
   }
 
   while parts[0].cut('/') is ("" | "." | "..", some(rest)) { parts[0] = copy rest }
 
-  Search { root, wildcard: "*/" + parts.map(part => glob.escape(part)).join("*"), may_name_root }
+  Search { root, wildcard: "*/" + parts.map(part => glob.escape(part)).join("*"), starts }
 }
 
 // Returns the path that the name spells out in full, if it does.
@@ -91,7 +107,7 @@ pub fn Question.is_folder_guessed(self) -> Bool { @reach == :unknown }
 
 // `file` is a path from the root.
 pub fn Search.fits(self, file: Str) -> Bool {
-  glob.matches_wildcard(@wildcard, join(if @may_name_root { @root } else { "/" }, file))
+  @starts.any(start => glob.matches_wildcard(@wildcard, join(start, file)))
 }
 
 // Returns the one file that the name fits, of those below the root.

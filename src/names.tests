@@ -44,6 +44,19 @@ test "what's left of a name may be the start of its folder's" {
   expect search("ou…01.tif").only_match(["outing_01.tif", "gran_01.tif"]) fails :ambiguous(2, _)
 }
 
+test "a name may begin with either path to its folder" {
+  question = Question { ..ask(each("al…/a.tif", "ou…/a.tif"), :below), folder_alias: "/album" }
+  found = question.search() else panic("it can be searched for")
+  expect found.only_match(["a.tif", "b.tif"]) == "a.tif"
+  expect found.only_match(["a.tif", "alps/a.tif"]) fails :ambiguous(2, _)
+}
+
+test tidy {
+  "/a/./b//c/" => "/a/b/c"
+  "/a/b/../c"  => "/a/c"
+  "/.."        => "/"
+}
+
 test "a name isn't a pattern" {
   expect search("a[1]*.tif").only_match(files) == "a[1]*.tif"
   expect search("gran*02.tif").only_match(files) fails :not_found

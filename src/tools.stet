@@ -19,6 +19,7 @@ pub data Tool {
   no_keys: Keys = "n",
   always_needs_enter: Bool = false,
   output_folder: Text? = none,  // where its files are, if the owner has said
+  output_alias: Text? = none,   // her own path to that folder, if it goes through a link
   gives_whole_names: Bool = false,
   cuts_names_at: Width? = none,  // in characters, for a tool that doesn't mark the cut
 }
@@ -72,14 +73,16 @@ fn Tool.place(self, mention: Mention, working_folder: Text?) -> Question {
     :unknown
   }
 
+  question = Question { name, folder, reach, folder_alias: @output_alias }
+
   // Some tools count bytes, and a name has at least as many of those as it has characters.
   if @cuts_names_at is some(width) and name.size >= width {
-    return Question { name: "{name}…", folder, reach }
+    return Question { ..question, name: "{name}…" }
   }
 
   // A path such as cp's never starts from the output folder, so there it has to be searched for.
   is_exact = @gives_whole_names and reach != :unknown and not mention.is_whole_path
-  Question { name, folder, reach: if is_exact { :exact } else { reach } }
+  if is_exact { Question { ..question, reach: :exact } } else { question }
 }
 
 test "the owner's options say where a name leads" {

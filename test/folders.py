@@ -149,3 +149,15 @@ def a_name_with_the_questions_own_words_is_not_taken_for_a_shorter_one():
         seefirst("choose", "yes", "profile 1.tif")
         seefirst("apply")
         assert replaced("album") == ["3.tif", "profile 1.tif"]
+
+
+@case
+def a_name_may_begin_with_the_link_that_she_gave_as_the_folder():
+    make("photos", ["gran.tif", "alps/gran.tif", "dog.tif"])
+    os.symlink("photos", "album")
+    script = ASK + "ask al.../gran.tif album/gran.tif; ask album/dog.tif album/dog.tif"
+    listed = output_of("collect", "--in", "./album/", "sh", "-c", script)
+    seefirst("rule", "yes", "*")
+    seefirst("apply")
+    assert replaced("photos") == ["dog.tif"]
+    expect_in(listed, "could be 2 files: alps/gran.tif, gran.tif")
