@@ -23,7 +23,7 @@
 - Under `--in` alone, a name with no folder counts as shortened, unless it's from one of the tools that README.md names. So cover.tif is declined if two subfolders have one, whether or not the tool asked about both.
 - An older review doesn't record which of its pictures were found by a guess, so its list may show a yes for one. `apply` declines the question, and reports that picture as approved but not replaced.
 - If the folder after `--in` is reached through a link, a name may begin with the path that she gave or with the real one. Other paths to it aren't known.
-- The search follows links to folders, and a file that it reaches by two paths counts as two.
+- The search follows links to folders, and a file that it reaches by two paths counts as two. It goes round a loop of links once. If it meets a link again by another path over 1,000 times in all, it gives up, and the name is declined.
 - A symbolic link, or a file that can't be read, is always declined. Two hard links that the first pass asks about count as one file asked about twice.
 - Not even an individual choice can approve what's listed as always declined.
 - A picture's number is the run of digits that puts it in the largest series, or else the last one before its extension.

@@ -8,6 +8,12 @@ import unix
 import ./names { Doubt, Question }
 import ./pictures { Fingerprint, Stamp }
 
+// Folders that all link to each other have more paths than a search could ever follow.
+const max_repeated_links = 1000
+
+// A folder that's still to be listed, with the links on the way there, so that a loop of them ends.
+data Branch { prefix: Text = "", links: List<(Int, Int)> = [] }
+
 // The files below each folder that has been searched, so that many names can share one walk.
 pub type Listings { by_root: Map<Text, List<Text>> }
 
@@ -77,17 +83,21 @@ fn search_for(question: Question, edit listings: Listings) -> Text {
 }
 
 // Lists everything but the folders. Unlike io.walk, this follows links to folders, as the tool
-// would. Each link is followed once, so a loop of them ends.
+// would, and by every path to them, since a name may fit just one of those.
 fn files_below(root: Str) -> List<Text> {
-  var files = List<Text>(), prefixes: List<Text> = [""], followed = Set<(Int, Int)>()
-  while prefixes.pop() is some(prefix) {
-    for entry in entries_of(to_path(names.join(root, prefix))) {
-      name = "{prefix}{entry.text()}"
+  var files = List<Text>(), pending: List<Branch> = [Branch {}]
+  var followed = Set<(Int, Int)>(), repeats = 0
+  while pending.pop() is some(branch) {
+    for entry in entries_of(to_path(names.join(root, branch.prefix))) {
+      name = "{branch.prefix}{entry.text()}"
       if entry.kind == :folder {
-        prefixes.push("{name}/")
+        pending.push(Branch { prefix: "{name}/", links: copy branch.links })
       } else if entry.kind is :link | :unknown
           and link_to_folder(to_path(names.join(root, name))) is some(link) {
-        if followed.add(link) { prefixes.push("{name}/") }
+        if branch.links.has(link) { continue }
+        if not followed.add(link) { repeats += 1 }
+        if repeats > max_repeated_links { fail Doubt.unreadable("its links form too many paths") }
+        pending.push(Branch { prefix: "{name}/", links: branch.links + [link] })
       } else {
         files.push(name)
       }

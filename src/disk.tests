@@ -53,6 +53,27 @@ test "links that loop don't stall a search" {
   expect look_up("a.tif") == "/out/a.tif"
 }
 
+test "a link that's reached by several paths is followed by each" {
+  make_files(["/elsewhere/x.tif", "/out/1950/b/x.tif"])
+  file_details.make_symlink("/out/1950", "/out/best")
+  file_details.make_symlink("/elsewhere", "/out/1950/more")
+  expect files_below("/out").sorted()
+    == ["1950/b/x.tif", "1950/more/x.tif", "best/b/x.tif", "best/more/x.tif"]
+  expect look_up(each("1950/…/x.tif", "best/…/x.tif")) fails Doubt.ambiguous(2, _)
+}
+
+test "a tangle of links leaves the name in doubt" {
+  make_files(["/out/a.tif"])
+  for from in 0..12 { make_files(["/out/{from}/b.tif"]) }
+  for from in 0..12 {
+    for to in 0..12 {
+      file_details.make_symlink(to_path("/out/{to}"), "/out/{from}/{to}")
+    }
+  }
+
+  expect look_up("a.tif") fails Doubt.unreadable(_)
+}
+
 test "a folder that can't be listed leaves the name in doubt" {
   make_files(["/out/a.tif"])
   FileInfo.read_folder.answer_next(:failed(:busy))
