@@ -1,9 +1,6 @@
 // Which files a name in a question could stand for. Wherever there's a doubt, this takes in more
 // files and not fewer, since an extra one can only cause a no.
-import glob
-
-// What a tool may put in place of the part of a name that it leaves out.
-const marks: List<Text> = ["…", "...", "~"]
+import ./shortening { Pattern }
 
 // How much is known about where a name leads from its question's folder.
 pub type Reach =
@@ -36,7 +33,7 @@ pub type Doubt =
 // A search of the tree at `root`, for the files that a name fits.
 pub type Search {
   pub readonly root: Text,
-  wildcard: Text,
+  pattern: Pattern,
   starts: List<Text>,  // what may come before a file's path from the root, in the tool's eyes
 }
 
@@ -64,37 +61,31 @@ pub fn tidy(path: Str) -> Text {
 // Whether a name says which folder it starts from.
 fn is_anchored(name: Str) -> Bool { ["/", "./", "../"].any(start => name.starts_with(start)) }
 
-// Returns the parts of a name that lie between its marks. A dot beside a mark may belong to either,
-// as in "gran....tif", so it's left out too.
-fn visible_parts(name: Str) -> List<Text> {
-  var marked: Text = name
-  for mark in marks { marked = marked.replace(mark, "\0") }
-  while marked.contains("\0.") { marked = marked.replace("\0.", "\0") }
-  marked.split('\0').map(part => copy part)
+// Takes any /, ./ and ../ off the start of a name.
+fn unanchored(name: Str) -> Str {
+  var rest = name
+  while rest.cut('/') is ("" | "." | "..", some(after)) { rest = after }
+  rest
 }
 
 // Returns none if so little of a path is left that the whole machine would have to be searched.
 pub fn Question.search(self) -> Search? {
-  var parts = visible_parts(@name), root = copy @folder, starts: List<Text> = [@folder]
-  if @folder_alias is some(alias) { starts.push(alias) }
-  if is_anchored(parts[0])
-      and @reach != :below
-      and parts[0].cut_last('/') is (folders, some(rest)) {
-    if folders.is_empty() { return none }
-    root = join(@folder, folders)
-    parts[0] = copy rest
-    starts = ["/"]
+  shown = @name[..shortening.find_mark(@name)]
+  if is_anchored(shown) and @reach != :below and shown.find_last('/') is some(slash) {
+    if slash == 0 { return none }
+    root = join(@folder, @name[..slash])
+    return Search { root, pattern: Pattern(@name[slash..]), starts: ["/"] }
   }
 
-  while parts[0].cut('/') is ("" | "." | "..", some(rest)) { parts[0] = copy rest }
-
-  Search { root, wildcard: "*/" + parts.map(part => glob.escape(part)).join("*"), starts }
+  var starts: List<Text> = [@folder]
+  if @folder_alias is some(alias) { starts.push(alias) }
+  Search { root: @folder, pattern: Pattern("/{unanchored(@name)}"), starts }
 }
 
 // Returns the path that the name spells out in full, if it does.
 pub fn Question.whole_path(self) -> Text? {
   is_whole = @reach == :exact
-    or (@reach == :around and is_anchored(@name) and visible_parts(@name).size == 1)
+    or (@reach == :around and is_anchored(@name) and shortening.find_mark(@name) == @name.size)
   if is_whole { join(@folder, @name) } else { none }
 }
 
@@ -107,7 +98,7 @@ pub fn Question.is_folder_guessed(self) -> Bool { @reach == :unknown }
 
 // `file` is a path from the root.
 pub fn Search.fits(self, file: Str) -> Bool {
-  @starts.any(start => glob.matches_wildcard(@wildcard, join(start, file)))
+  @starts.any(start => @pattern.matches(join(start, file)))
 }
 
 // Returns the one file that the name fits, of those below the root.

@@ -89,7 +89,7 @@ test "a name fits its file, whichever part is left out" (
   hidden: List<Letter>,
   tail: List<Letter>,
 ) {
-  for mark in marks {
+  for mark in ["…", "...", "~"] {
     expect search("{spell(head)}{mark}{spell(tail)}").fits(spell(head + hidden + tail))
   }
 }

@@ -1,0 +1,103 @@
+// Matches a name that a tool may have shortened against the end of a path.
+part proofs/shortening
+
+// What a tool may put in place of the part of a name that it leaves out.
+const marks: List<Text> = ["…", "...", "~"]
+
+// The size of the mark that `name` begins with, or 0.
+pub spec fn leading_mark(name: [u8]) -> Int {
+  if name.starts_with("…") or name.starts_with("...") {
+    3
+  } else if name.starts_with("~") {
+    1
+  } else {
+    0
+  }
+}
+
+pub spec fn has_no_mark(name: [u8]) -> Bool {
+  every at in 0..name.size { leading_mark(name[at..]) == 0 }
+}
+
+// Whether a tool could show `whole` as `name`. Each byte of the name is either the next one of
+// `whole`, or begins a mark that stands for any number of them.
+pub spec fn is_short_for(name: [u8], whole: [u8]) -> Bool {
+  decreases name.size
+
+  if name.size == 0 { return whole.size == 0 }
+  mark = leading_mark(name)
+  (whole.size > 0 and name[0] == whole[0] and is_short_for(name[1..], whole[1..]))
+    or (mark > 0 and any hidden in 0..=whole.size { is_short_for(name[mark..], whole[hidden..]) })
+}
+
+// Whether the name could be short for some ending of the path.
+pub spec fn is_short_for_end(name: [u8], path: [u8]) -> Bool {
+  any start in 0..=path.size { is_short_for(name, path[start..]) }
+}
+
+// The parts of a name that lie between its marks.
+pub type Pattern { parts: List<List<u8>> } where parts.size > 0
+
+pub fn Pattern.new(name: [u8]) -> Pattern {
+  // No path is missed whose end the name could be short for.
+  claim every path: List<u8> {
+    every start in 0..=path.size {
+      if is_short_for(name, path[start..]) { result.accepts(path) }
+    }
+  } by {
+    never_missed(name, path, start)
+  }
+
+  claim if has_no_mark(name) {
+    every path: List<u8> { result.accepts(path) == path.ends_with(name) }
+  }
+
+  var parts = List<List<u8>>(), rest = name
+  loop {
+    invariant parts + parts_of(rest) == parts_of(name)
+
+    at = find_mark(rest)
+    parts.push(copy rest[..at])
+    if at == rest.size { return Pattern { parts } }
+
+    // A dot beside a mark may belong to either, as in "gran....tif", so it's left out too.
+    rest = rest[at + mark_size(rest[at..])..]
+    rest = rest[rest.skip(0, ".")..]
+  }
+}
+
+pub spec fn Pattern.accepts(self, path: [u8]) -> Bool { ends_with_parts(path, @parts) }
+
+pub fn Pattern.matches(self, path: [u8]) -> Bool {
+  claim result == @accepts(path)
+
+  var rest = path
+  for done in 0..@parts.size - 1 {
+    invariant ends_with_parts(rest, @parts[done..]) == ends_with_parts(path, @parts)
+
+    at = rest.find_bytes(@parts[done]) else return false
+    rest = rest[at + @parts[done].size..]
+  }
+
+  rest.ends_with(@parts[@parts.size - 1])
+}
+
+// Returns where the first mark begins, or the name's size if it has none.
+pub fn find_mark(name: [u8]) -> Size {
+  claim result == first_mark(name)
+
+  var at = 0
+  while at < name.size and mark_size(name[at..]) == 0 {
+    invariant every i in 0..at { leading_mark(name[i..]) == 0 }
+
+    at += 1
+  }
+
+  at
+}
+
+fn mark_size(name: [u8]) -> Size {
+  claim result == leading_mark(name)
+
+  marks.first_where(mark => name.starts_with(mark))?.size else 0
+}
