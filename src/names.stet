@@ -1,6 +1,6 @@
 // Which files a name in a question could stand for. Wherever there's a doubt, this takes in more
 // files and not fewer, since an extra one can only cause a no.
-import ./shortening { Pattern }
+import ./shortening { Pattern, has_no_mark, is_short_for, is_short_for_end }
 
 // How much is known about where a name leads from its question's folder.
 pub type Reach =
@@ -37,7 +37,14 @@ pub type Search {
   starts: List<Text>,  // what may come before a file's path from the root, in the tool's eyes
 }
 
+pub spec fn joined(folder: [u8], name: [u8]) -> [u8] {
+  if name.starts_with("/") { return name }
+  if folder.ends_with("/") { folder + name } else { folder + "/" + name }
+}
+
 pub fn join(folder: Str, name: Str) -> Text {
+  claim result == joined(folder, name)
+
   if name.starts_with("/") { name } else { "{folder.trim_suffix("/")}/{name}" }
 }
 
@@ -61,29 +68,123 @@ pub fn tidy(path: Str) -> Text {
 // Whether a name says which folder it starts from.
 fn is_anchored(name: Str) -> Bool { ["/", "./", "../"].any(start => name.starts_with(start)) }
 
-// Takes any /, ./ and ../ off the start of a name.
+// The size of the /, ./ or ../ that a name begins with, or 0.
+spec fn leading_anchor(name: [u8]) -> Int {
+  if name.starts_with("/") { return 1 }
+  if name.starts_with("./") { return 2 }
+  if name.starts_with("../") { 3 } else { 0 }
+}
+
+spec fn without_anchors(name: [u8]) -> [u8] {
+  decreases name.size
+
+  if leading_anchor(name) == 0 { name } else { without_anchors(name[leading_anchor(name)..]) }
+}
+
 fn unanchored(name: Str) -> Str {
+  claim result == without_anchors(name)
+
   var rest = name
-  while rest.cut('/') is ("" | "." | "..", some(after)) { rest = after }
+  while rest.cut('/') is ("" | "." | "..", some(after)) {
+    invariant without_anchors(rest) == without_anchors(name)
+
+    rest = after
+  }
+
   rest
+}
+
+// Whether the name says for itself where it starts. Otherwise its file is below the folder.
+pub spec fn Question.leads_out(self) -> Bool { @reach != :below and leading_anchor(@name) > 0 }
+
+// The folders that the name spells out before its first mark.
+spec fn Question.shown_folders(self) -> [u8] {
+  shown = @name.bytes[..shortening.first_mark(@name)]
+  shown[..shown.find_last('/') else 0]
+}
+
+// Whether the name could be short for the path of `file` in `folder`, or for that path without some
+// of its first folders.
+spec fn Question.could_end(self, folder: [u8], file: [u8]) -> Bool {
+  is_short_for_end("/" + without_anchors(@name), joined(folder, file))
+}
+
+// Whether a tool could have shown this name for `file`, which is a path from the search's root.
+pub spec fn Question.could_mean(self, file: [u8]) -> Bool {
+  if @leads_out() {
+    return is_short_for(@name, @shown_folders() + joined("/", file))
+  }
+
+  @could_end(@folder, file) or (@folder_alias is some(alias) and @could_end(alias, file))
 }
 
 // Returns none if so little of a path is left that the whole machine would have to be searched.
 pub fn Question.search(self) -> Search? {
+  claim (result is none) == (@leads_out() and @shown_folders().size == 0)
+  claim if result is some(search) {
+    search.root == if @leads_out() { joined(@folder, @shown_folders()) } else { @folder.bytes }
+  }
+
+  // The search takes in every file that the name could mean.
+  claim if result is some(search) {
+    every file: Text {
+      if @could_mean(file) { search.takes_in(file) }
+    }
+  }
+
+  // For a name with no mark in it, it takes in no others.
+  claim if result is some(search)
+      and not @leads_out()
+      and has_no_mark("/" + without_anchors(@name)) {
+    every file: Text {
+      if search.takes_in(file) { @could_mean(file) }
+    }
+  }
+
   shown = @name[..shortening.find_mark(@name)]
   if is_anchored(shown) and @reach != :below and shown.find_last('/') is some(slash) {
     if slash == 0 { return none }
     root = join(@folder, @name[..slash])
-    return Search { root, pattern: Pattern(@name[slash..]), starts: ["/"] }
+    pattern = Pattern(@name[slash..])
+    prove @shown_folders() == @name[..slash]
+    prove every file: Text {
+      if @could_mean(file) { pattern.accepts(joined("/", file)) }
+    } by {
+      shortening.start_is_shown(@name, @shown_folders() + joined("/", file), slash)
+      prove (@shown_folders() + joined("/", file))[slash..] == joined("/", file)[0..]
+      shortening.accepts_what_it_could_mean(pattern, @name[slash..], joined("/", file))
+    }
+
+    return Search { root, pattern, starts: ["/"] }
   }
 
   var starts: List<Text> = [@folder]
   if @folder_alias is some(alias) { starts.push(alias) }
-  Search { root: @folder, pattern: Pattern("/{unanchored(@name)}"), starts }
+  ending = "/{unanchored(@name)}"
+  pattern = Pattern(ending)
+  prove ending == "/" + without_anchors(@name)
+  prove every file: Text {
+    every start in starts {
+      if @could_end(start, file) {
+        pattern.accepts(joined(start, file))
+      } else {
+        not has_no_mark(ending) or not pattern.accepts(joined(start, file))
+      }
+    }
+  } by {
+    shortening.accepts_what_it_could_mean(pattern, ending, joined(start, file))
+  }
+
+  Search { root: @folder, pattern, starts }
 }
 
 // Returns the path that the name spells out in full, if it does.
 pub fn Question.whole_path(self) -> Text? {
+  // A name with a mark in it is only whole if that's known, and so is one that may lack folders.
+  claim (result is not none)
+    == (@reach == :exact or (@reach == :around and @leads_out() and has_no_mark(@name)))
+  claim if result is some(path) { path == joined(@folder, @name) }
+
   is_whole = @reach == :exact
     or (@reach == :around and is_anchored(@name) and shortening.find_mark(@name) == @name.size)
   if is_whole { join(@folder, @name) } else { none }
@@ -96,8 +197,14 @@ pub fn Question.read_as(self, reading: Reading) -> Question {
 // Whether neither the tool nor the owner has said where the file is.
 pub fn Question.is_folder_guessed(self) -> Bool { @reach == :unknown }
 
+pub spec fn Search.takes_in(self, file: [u8]) -> Bool {
+  any start in @starts { @pattern.accepts(joined(start, file)) }
+}
+
 // `file` is a path from the root.
 pub fn Search.fits(self, file: Str) -> Bool {
+  claim result == @takes_in(file)
+
   @starts.any(start => @pattern.matches(join(start, file)))
 }
 

@@ -39,18 +39,7 @@ pub spec fn is_short_for_end(name: [u8], path: [u8]) -> Bool {
 pub type Pattern { parts: List<List<u8>> } where parts.size > 0
 
 pub fn Pattern.new(name: [u8]) -> Pattern {
-  // No path is missed whose end the name could be short for.
-  claim every path: List<u8> {
-    every start in 0..=path.size {
-      if is_short_for(name, path[start..]) { result.accepts(path) }
-    }
-  } by {
-    never_missed(name, path, start)
-  }
-
-  claim if has_no_mark(name) {
-    every path: List<u8> { result.accepts(path) == path.ends_with(name) }
-  }
+  claim result.is_made_from(name)
 
   var parts = List<List<u8>>(), rest = name
   loop {
@@ -66,7 +55,27 @@ pub fn Pattern.new(name: [u8]) -> Pattern {
   }
 }
 
+pub spec fn Pattern.is_made_from(self, name: [u8]) -> Bool { @parts == parts_of(name) }
 pub spec fn Pattern.accepts(self, path: [u8]) -> Bool { ends_with_parts(path, @parts) }
+
+pub proof fn accepts_what_it_could_mean(pattern: Pattern, name: [u8], path: [u8]) {
+  require pattern.is_made_from(name)
+
+  // No path is missed whose end the name could be short for.
+  claim if is_short_for_end(name, path) { pattern.accepts(path) }
+
+  // A name with no mark matches just the paths that end in it.
+  claim if has_no_mark(name) { pattern.accepts(path) == path.ends_with(name) }
+  claim if has_no_mark(name) { pattern.accepts(path) == is_short_for_end(name, path) }
+
+  prove every start in 0..=path.size {
+    if is_short_for(name, path[start..]) { pattern.accepts(path) }
+  } by {
+    never_missed(name, path, start)
+  }
+
+  is_short_for_itself(name)
+}
 
 pub fn Pattern.matches(self, path: [u8]) -> Bool {
   claim result == @accepts(path)

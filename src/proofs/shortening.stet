@@ -136,3 +136,5 @@ proof fn never_missed(name: [u8], path: [u8], start: Int) {
     longer_path_matches(path, parts_of(name), start)
   }
 }
+
+proof fn is_short_for_itself(name: [u8]) { claim is_short_for(name, name) }
