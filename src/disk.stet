@@ -15,16 +15,59 @@ const max_repeated_links = 1000
 data Branch { prefix: Text = "", links: List<(Int, Int)> = [] }
 
 // The files below each folder that has been searched, so that many names can share one walk.
-pub type Listings { by_root: Map<Text, List<Text>> }
+pub type Listings { pub readonly by_root: Map<Text, List<Text>> }
 
 pub fn Listings.new() -> Listings { Listings { by_root: Map() } }
 
 // The tool may ask about a file anywhere.
 fn to_path(text: Str) -> Path { system.any_path(text) }
 
+// Whether the question can only be about `path`, given the files that have been listed.
+pub spec fn leads_to(question: Question, path: Text, listed: Map<Text, List<Text>>) -> Bool {
+  if question.whole_path() is some(whole) { return path == whole }
+  question.search() is some(search)
+    and listed.get(search.root) is some(files)
+    and question.singles_out(path, files)
+}
+
+// Whether the name has to be searched for, and either can't be or didn't fit just one file.
+spec fn is_unclear(question: Question, listed: Map<Text, List<Text>>) -> Bool {
+  if question.whole_path() is not none { return false }
+  search = question.search() else return true
+  listed.get(search.root) is some(files) and files.count(file => search.fits(file)) != 1
+}
+
+// Whether each listing is an earlier one, or has just been read from the disk.
+spec fn are_from_disk(listed: Map<Text, List<Text>>, earlier: Map<Text, List<Text>>) -> Bool {
+  every root, files in listed {
+    earlier.get(root) == files or files_below(root) returned files
+  }
+}
+
 // Returns the real path of the file that a question is about. Fails with a Doubt unless that's just
 // one plain file.
 pub fn locate(question: Question, edit listings: Listings) -> Text {
+  claim if succeeds {
+    not question.is_folder_guessed()
+      and last real_file(path) returned result
+      and leads_to(question, path, listings.by_root)
+  }
+
+  claim are_from_disk(listings.by_root, old listings.by_root)
+
+  // No file answers to another reading of the question.
+  claim if succeeds {
+    every rival in question.rivals { find_file(question.read_as(rival), _) failed :not_found }
+  }
+
+  // A question with one reading is only given up on for one of these reasons.
+  claim if fails and question.rivals.is_empty() {
+    question.is_folder_guessed()
+      or is_unclear(question, listings.by_root)
+      or files_below failed _
+      or real_file failed _
+  }
+
   if question.is_folder_guessed() { fail Doubt.no_folder }
 
   for rival in question.rivals {
@@ -36,10 +79,16 @@ pub fn locate(question: Question, edit listings: Listings) -> Text {
 }
 
 fn find_file(question: Question, edit listings: Listings) -> Text {
+  path = question.whole_path()
+    else (search_for(question, edit listings) catch io.Error(e) { fail doubt_from(e) })
+  real_file(path)
+}
+
+// Returns the real path of a plain file. Fails with a Doubt if there's none at `path`.
+fn real_file(path: Text) -> Text {
   {
-    path = to_path(question.whole_path() else search_for(question, edit listings))
-    _ = plain_file_metadata(path)
-    io.real_path(path)
+    _ = plain_file_metadata(to_path(path))
+    io.real_path(to_path(path))
   } catch io.Error(e) {
     fail doubt_from(e)
   }

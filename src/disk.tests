@@ -40,6 +40,11 @@ test "only a plain file has a fingerprint" {
   expect stamp("/out/link") fails Doubt.not_plain_file
 }
 
+test "a path that's cut too short isn't searched for" {
+  make_files(["/out/a.tif"])
+  expect look_up("/o…/a.tif") fails Doubt.too_short
+}
+
 test "a twin behind a link to a folder is found" {
   make_files(["/out/a.tif", "/elsewhere/a.tif"])
   file_details.make_symlink("/elsewhere", "/out/more")

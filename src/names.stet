@@ -118,12 +118,23 @@ pub spec fn Question.could_mean(self, file: [u8]) -> Bool {
   @could_end(@folder, file) or (@folder_alias is some(alias) and @could_end(alias, file))
 }
 
+pub spec fn Question.root(self) -> [u8] {
+  if @leads_out() { joined(@folder, @shown_folders()) } else { @folder.bytes }
+}
+
+// Whether `path` is that of one of the files below the root, and the name could mean no other.
+pub spec fn Question.singles_out(self, path: [u8], files: [Text]) -> Bool {
+  any file in files {
+    path == joined(@root(), file) and every other in files {
+      if @could_mean(other) { other == file }
+    }
+  }
+}
+
 // Returns none if so little of a path is left that the whole machine would have to be searched.
 pub fn Question.search(self) -> Search? {
   claim (result is none) == (@leads_out() and @shown_folders().size == 0)
-  claim if result is some(search) {
-    search.root == if @leads_out() { joined(@folder, @shown_folders()) } else { @folder.bytes }
-  }
+  claim if result is some(search) { search.root == @root() }
 
   // The search takes in every file that the name could mean.
   claim if result is some(search) {
