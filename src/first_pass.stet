@@ -11,6 +11,8 @@ import ./tools { Tool }
 
 pub fn collect(tool: Tool) -> (Review, Ending) {
   claim before Session.answer(_, answer, _) { answer == :no }
+  claim before Session.answer(running, _, _) { running.tool == tool }
+  claim before Session.next(running) { running.tool == tool }
   claim never uses Net.write except [Session.answer]
 
   (questions, ending) = decline_everything(tool)

@@ -46,6 +46,9 @@ pub fn apply(review: Review) -> (List<Reply>, Ending) {
     last Session.next returned :asked(asked) and (answer == :no or not asked.is_folder_guessed())
   }
 
+  // Questions are read, and answers typed, by the options that the review was collected with.
+  claim before Session.next(running) { running.tool == review.tool }
+  claim before Session.answer(running, _, _) { running.tool == review.tool }
   claim never uses Net.write except [Session.answer]
 
   var running = Session.start(review.tool), replies = List<Reply>(), answered = Set<Text>()

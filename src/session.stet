@@ -42,7 +42,7 @@ pub type Ending =
 pub type Event = asked(Question) | ended(Ending)
 
 pub type Session {
-  tool: Tool,
+  pub readonly tool: Tool,
   wordings: List<Wording>,
   child: exec.Child,
   terminal: net.ConnId,
@@ -51,8 +51,11 @@ pub type Session {
   last_prompt: List<Text> = [],
   repeats: Int = 0,
 }
+  claim every pub method { @tool == old @tool and @wordings == old @wordings }
 
 pub fn Session.start(tool: Tool) -> Session {
+  claim if succeeds { result.tool == tool and result.wordings == tool.wordings() }
+
   options = exec.Start {
     input: :terminal,
     output: :terminal,
@@ -90,6 +93,18 @@ pub fn Session.start(tool: Tool) -> Session {
 
 // Waits until the tool wants the answer to an overwrite question, or has ended.
 pub fn Session.next(edit self) -> Event {
+  // The question is the one that has just been recognized, placed by this tool's options and by
+  // the working folder of the process that's listening.
+  claim if result is :asked(question) {
+    last wordings.recognize(known, lines) returned some(mention)
+      and known == @wordings
+      and lines == @transcript.recent_lines()
+      and last processes.survey returned survey
+      and last processes.working_folder(process) returned folder
+      and survey.listener == process
+      and question == @tool.question_about(mention, folder)
+  }
+
   var active_at = Clock.monotonic(), has_hinted = false
   while not tasks.is_canceled() {
     // A question usually follows soon after other output, so look most often then.
@@ -133,6 +148,14 @@ pub fn Session.answer(edit self, answer: Answer, reason: Str) -> Bool {
 
   claim before Net.write(_, sent) { sent == expected or sent == expected + ['\r'] }
   claim Net.write.calls.size <= 1
+  claim if succeeds { result == (Net.write returned :sent) }
+
+  // Nothing is typed unless the tool is still listening, and has printed nothing more.
+  claim before Net.write(_, _) {
+    last Session.is_listening returned true
+      and Session.receive returned false
+      and Session.receive never returned true
+  }
 
   keys = @tool.keys_for(answer)
   prompt = @transcript.recent_lines()

@@ -1,6 +1,7 @@
 // How to run the batch tool, read its questions and answer them. Both passes use the same Tool.
 import ./names { Question, Reach, Reading }
 import ./pictures { Answer }
+import ./shortening { has_no_mark }
 import ./wordings { Mention, Template, Wording }
 
 // A line break in these would answer a second question, unseen.
@@ -47,6 +48,39 @@ pub fn Tool.question_about(self, mention: Mention, working_folder: Text?) -> Que
   spec tool_says = mention.name.starts_with("/") or (mention.is_whole_path and is_seen)
   spec owner_says = @output_folder is not none or (@gives_whole_names and is_seen)
   claim result.is_folder_guessed() == not (tool_says or owner_says)
+
+  // A path such as cp's starts where the asking process is. Any other name starts from the folder
+  // that she gave, or from that process's if she gave none.
+  spec is_tools_path = mention.is_whole_path and tool_says
+  claim if is_tools_path or @output_folder is none {
+    working_folder is none or result.folder == working_folder
+  } else {
+    result.folder == @output_folder
+      and result.folder_alias == @output_alias
+      and result.reach is :exact | :below
+  }
+
+  // The name is the one that was shown, with a mark where it may have been cut.
+  spec may_be_cut =
+    not is_tools_path and @cuts_names_at is some(width) and mention.name.size >= width
+  claim result.name == if may_be_cut { mention.name + "…" } else { mention.name }
+
+  // A name that may be shortened is never taken for a whole path. It's whole only if the tool or
+  // the owner vouches for that, or if it starts at / and has no mark in it.
+  spec is_vouched_for = is_tools_path or (@gives_whole_names and not may_be_cut)
+  claim if result.whole_path() is not none {
+    is_vouched_for
+      or (not may_be_cut and mention.name.starts_with("/") and has_no_mark(mention.name))
+  }
+
+  // Every other reading of the question is kept, and placed in the same way.
+  claim result.rivals.size == mention.longer_names.size
+  claim every at, name in mention.longer_names {
+    rival = @place(Mention { name, is_whole_path: mention.is_whole_path }, working_folder)
+    result.rivals[at] == Reading { name: rival.name, reach: rival.reach }
+  }
+
+  prove shortening.leading_mark((mention.name + "…")[mention.name.size..]) > 0
 
   rivals = mention.longer_names.map(name => {
     rival = @place(Mention { name, is_whole_path: mention.is_whole_path }, working_folder)
