@@ -31,6 +31,12 @@ pub fn Review.lacks_folder(self) -> Bool {
 
 // Returns why the first pass set this question apart, if it did. Older reviews have no rivals.
 pub fn Review.doubt_about(self, question: Question) -> Doubt? {
+  claim if result is some(doubt) {
+    any listed, why in @unclear {
+      listed.name == question.name and listed.folder == question.folder and why == doubt
+    }
+  }
+
   copy (@unclear.get(question) else @unclear.get(Question { ..question, rivals: [] }))
 }
 

@@ -30,6 +30,14 @@ pub fn Reason.phrase(self) -> Text {
   }
 }
 
+spec fn has_no_second_yes(replies: [Reply]) -> Bool {
+  every at, reply in replies {
+    if reply.reason.answer() == :yes {
+      every earlier in replies[..at] { earlier.path != reply.path }
+    }
+  }
+}
+
 // Returns the replies that were typed, in order.
 pub fn apply(review: Review) -> (List<Reply>, Ending) {
   // What's typed is the reply that was just worked out, for the question that was just asked.
@@ -46,6 +54,31 @@ pub fn apply(review: Review) -> (List<Reply>, Ending) {
     last Session.next returned :asked(asked) and (answer == :no or not asked.is_folder_guessed())
   }
 
+  // The reason that's shown is that reply's too.
+  claim before Session.answer(_, _, shown) {
+    last reply_to returned reply and shown == reply.reason.phrase()
+  }
+
+  // No question is passed over, and the pass goes on until the session ends.
+  claim before Session.next(_) { Session.answer.calls.size == Session.next.calls.size }
+  claim if succeeds {
+    last Session.next returned :ended(ending) and result.1 == ending
+  }
+
+  // A file only counts as answered if an earlier question was about it.
+  claim before reply_to(_, _, answered) {
+    every path in answered {
+      any reply_to(_, _, _) returned earlier { earlier.path == path }
+    }
+  }
+
+  // Each answer that was typed is reported, and only the first about a file can be yes.
+  claim if succeeds {
+    result.0.size == Session.answer.calls.count(call => call.result == true)
+  }
+
+  claim if succeeds { has_no_second_yes(result.0) }
+
   // Questions are read, and answers typed, by the options that the review was collected with.
   claim before Session.next(running) { running.tool == review.tool }
   claim before Session.answer(running, _, _) { running.tool == review.tool }
@@ -53,6 +86,11 @@ pub fn apply(review: Review) -> (List<Reply>, Ending) {
 
   var running = Session.start(review.tool), replies = List<Reply>(), answered = Set<Text>()
   loop {
+    invariant has_no_second_yes(replies)
+    invariant every reply in replies {
+      if reply.path is some(path) { answered.has(path) }
+    }
+
     question = match running.next() {
       :asked(asked) => asked
       :ended(ending) => return (replies, ending)
@@ -79,8 +117,42 @@ fn reply_to(review: Review, question: Question, answered: Set<Text>) -> Reply {
       and now == reviewed.fingerprint
   }
 
+  // The folders that the name was matched against were listed for this very question.
+  claim before disk.locate(_, listings) { listings.by_root.is_empty() }
+
+  // Unless it was set apart, a question is looked up, and so is the fingerprint of an approved
+  // file. If that's unchanged, the file gets its yes.
+  claim review.doubt_about(question) is not none
+    or disk.locate(question, _) failed _
+    or (last disk.locate(question, _) returned path and result.path == path)
+  claim if result.path is some(path)
+      and not answered.has(path)
+      and review.pictures.get(path) is some(reviewed)
+      and is_approved(reviewed, review.rules) {
+    result.reason.answer() == :yes
+      or disk.fingerprint(path) failed _
+      or (last disk.fingerprint(path) returned now and now != reviewed.fingerprint)
+  }
+
+  // The verdict is the one on the list. It's only set aside for a file that she approved.
+  claim if result.reason is :settled(verdict) {
+    result.path is some(path)
+      and review.pictures.get(path) is some(reviewed)
+      and verdict == decisions.settle(reviewed, review.rules)
+  }
+
+  claim if result.path is some(path)
+      and not answered.has(path)
+      and review.pictures.get(path) is some(reviewed)
+      and not is_approved(reviewed, review.rules) {
+    result.reason is :settled(_)
+  }
+
   // What the list shows as always declined is declined, and so is a second question about a file.
-  claim if review.unclear.has(question) { result.reason.answer() == :no }
+  claim if review.unclear.has(question) or review.unclear.has(Question { ..question, rivals: [] }) {
+    result.reason.answer() == :no
+  }
+
   claim if result.path is some(path) and answered.has(path) { result.reason.answer() == :no }
 
   if review.doubt_about(question) is some(doubt) {
