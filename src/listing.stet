@@ -16,6 +16,8 @@ type Group { title: Text, rows: List<Row> }
 
 // `obstacles` says, by path, why a file can no longer be replaced whatever was decided.
 pub fn whole_list(review: Review, obstacles: Map<Text, Text>, local: Zone) -> Text {
+  claim before grouped(rows) { rows == rows_of(review, obstacles) }
+
   rows = rows_of(review, obstacles)
   sections: List<Text> = [heading(review)]
     + grouped(rows).map(group => group.text(local))
@@ -39,6 +41,19 @@ pub fn titled_table(title: Str, rows: [List<Text>], alignments: [unicode.Align] 
 }
 
 fn rows_of(review: Review, obstacles: Map<Text, Text>) -> List<Row> {
+  // Each picture has one row. Unless there's an obstacle, it has the verdict that `apply` goes by.
+  claim result.size == review.pictures.size
+  claim every at, entry in review.pictures.entry_list() {
+    row = result[at]
+    verdict = decisions.settle(entry.value, review.rules)
+    row.picture == entry.value
+      and if obstacles.get(entry.key) is some(reason) {
+        row.answer == :no and row.reason == reason
+      } else {
+        row.answer == verdict.answer() and row.reason == phrases.for_verdict(verdict)
+      }
+  }
+
   review.pictures.map((path, picture) => {
     if obstacles.get(path) is some(reason) { return Row { picture, answer: :no, reason } }
     verdict = decisions.settle(picture, review.rules)
@@ -80,6 +95,11 @@ fn Group.text(self, local: Zone) -> Text {
 }
 
 fn Row.cells(self, local: Zone) -> List<Text> {
+  claim result is [answer, name, _, _, reason]
+    and answer == @answer.name
+    and name == @picture.name
+    and reason == @reason
+
   stamp = @picture.fingerprint.stamp
   date = local.format("%Y-%m-%d %H:%M", stamp.modified.moment())
   [@answer.name, @picture.name, phrases.size(stamp.size), date, @reason]

@@ -63,6 +63,10 @@ fn run(given: Arguments) -> Status {
 }
 
 fn list(folder: Path, local: Zone) -> Status {
+  claim before listing.whole_list(shown, _, _) {
+    last storage.load(folder) returned saved and identical(shown, saved)
+  }
+
   review = storage.load(folder)
   io.write_stdout(listing.whole_list(review, obstacles(review), local))
   :done
@@ -112,6 +116,11 @@ fn collect(folder: Path, tool: Tool, may_discard: Bool, local: Zone) -> Status {
 }
 
 fn apply(folder: Path) -> Status {
+  // The pass goes by the review that `list` shows.
+  claim before second_pass.apply(used) {
+    last storage.load(folder) returned saved and identical(used, saved)
+  }
+
   // The lock is held throughout, so that a change of mind is refused and not silently ignored.
   _lock = storage.lock(folder)
   review = storage.load(folder)
@@ -147,6 +156,14 @@ fn report_ending(ending: Ending) {
 // Says which files can already be seen to have changed. Their contents are compared only in the
 // second pass, since reading them all takes a while.
 fn obstacles(review: Review) -> Map<Text, Text> {
+  // A verdict is only set aside for a file that can't be looked at, or whose stamp has changed.
+  claim every path, _ in result {
+    review.pictures.get(path) is some(picture)
+      and (disk.stamp(path) failed _ or any disk.stamp(looked_at) returned now {
+        looked_at == path and now != picture.fingerprint.stamp
+      })
+  }
+
   var found = Map<Text, Text>()
   for path, picture in review.pictures {
     stamp = disk.stamp(path) catch doubt {

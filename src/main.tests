@@ -197,3 +197,106 @@ test "questions that give no folder are saved as always declined, with one piece
     expect refusal("choose yes /out/gran.jpg").contains("isn't one of the files")
   })
 }
+
+table Photo | file: Str {
+  first     | "scan_1.tif"
+  second    | "scan_2.tif"
+  gran      | "gran.jpg"
+}
+
+table Scope | words: Str             | photos: [Photo] {
+  all       | "'*'"                  | [:first, :second, :gran]
+  scans     | "'*.tif'"              | [:first, :second]
+  numbered  | "'*' --numbers 2-9"    | [:second]
+  small     | "'*' --smaller-than 4" | [:first, :gran]
+}
+
+type Step =
+  | rule(Answer, Scope)
+  | unrule_oldest
+  | choose(Answer, Photo)
+  | unchoose(Photo)
+  | retouch(Photo)
+
+type Steps = List<Step> where it.size <= 8
+
+data ModelRule { number: Int, answer: Answer, scope: Scope }
+
+// The spec's words, with none of the program's code.
+data Model {
+  rules: List<ModelRule> = [],
+  choices: Map<Photo, Answer> = Map(),
+  retouched: Set<Photo> = Set(),
+}
+
+// Takes the step in the program too.
+fn Model.follow(edit self, step: Step) {
+  match step {
+    :rule(answer, scope) => {
+      _ = succeed("rule {answer.name} {scope.words}")
+      @rules.push(ModelRule { number: (@rules.last()?.number else 0) + 1, answer, scope })
+    }
+    :unrule_oldest => if not @rules.is_empty() { _ = succeed("unrule {@rules.remove(0).number}") }
+    :choose(answer, photo) => {
+      _ = succeed("choose {answer.name} {photo.file}")
+      @choices[photo] = answer
+    }
+    :unchoose(photo) => {
+      _ = succeed("unchoose {photo.file}")
+      _ = @choices.swap_remove(photo)
+    }
+    :retouch(photo) => {
+      write_file("/out/{photo.file}", "retouched")
+      @retouched.add(photo)
+    }
+  }
+}
+
+fn Model.rules_saying(self, answer: Answer, photo: Photo) -> Text? {
+  numbers = @rules
+    .filter(rule => rule.answer == answer and rule.scope.photos.has(photo))
+    .map(rule => "{rule.number}")
+  match numbers {
+    [] => none
+    [only] => "rule {only}"
+    else => "rules {numbers.join(" and ")}"
+  }
+}
+
+fn Model.decision(self, photo: Photo) -> (Answer, Text) {
+  if @choices.get(photo) is some(choice) { return (choice, "your choice") }
+  match (@rules_saying(:yes, photo), @rules_saying(:no, photo)) {
+    (some(yes), some(no)) => (:no, "conflict: yes by {yes}, no by {no}")
+    (some(yes), none) => (:yes, yes)
+    (none, some(no)) => (:no, no)
+    (none, none) => (:no, "undecided")
+  }
+}
+
+test "the list and the second pass both agree with a model" (steps: Steps, is_reversed: Bool) {
+  with_review(() => {
+    var model = Model {}
+    for step in steps { model.follow(step) }
+
+    order: List<Photo> = if is_reversed { Photo.all.reversed() } else { copy Photo.all }
+    var keys = "", shown = "", exit_code = 0
+    for photo in order {
+      (decided, why) = model.decision(photo)
+      is_changed = model.retouched.has(photo)
+      changed = "changed since the first pass"
+      expect listed(photo.file)
+        == if is_changed { "no: {changed}" } else { "{decided.name}: {why}" }
+
+      is_missed = decided == :yes and is_changed
+      key = if decided == :yes and not is_changed { "y" } else { "n" }
+      keys += "{key}\r"
+      shown += "Overwrite {photo.file}? [y/n] {key}  ({if is_missed { changed } else { why[..] }})\n"
+      if is_missed { exit_code = 1 }
+    }
+
+    Exec.register_once("export", asking(order.map(photo => copy photo.file)))
+    applied = run_command("apply")
+    expect Exec.stdin_of(1) == keys
+    expect applied.stderr == shown and applied.exit_code == exit_code
+  })
+}
