@@ -6,7 +6,7 @@ import io
 import sockets
 import system
 import zone { Zone }
-import ./arguments { Arguments }
+import ./arguments { Action, Arguments }
 import ./disk
 import ./first_pass
 import ./listing
@@ -28,6 +28,13 @@ claim never uses files except [
   storage.save,
 ]
 
+// What's saved is either a first pass's own review, or the saved one with other decisions. So no
+// command can add a picture to a review, or bring its fingerprint up to date.
+claim before storage.save(_, now) {
+  (last first_pass.collect returned (collected, _) and identical(now, collected))
+    or (last storage.load returned was and now.has_same_findings(was))
+}
+
 table Status | exit_code: u8 {
   done       | 0
   incomplete | 1  // the tool ran, but not everything went as planned
@@ -43,7 +50,35 @@ fn main() -> u8 {
   status.exit_code
 }
 
+spec fn is_decision_for(action: Action, was: Review, now: Review) -> Bool {
+  match action {
+    :rule(answer, _, _) => identical(now.pictures, was.pictures)
+      and now.rules.last() is some(added)
+      and added.answer == answer
+      and now.rules == was.rules + [added]
+    :unrule(number) => identical(now.pictures, was.pictures)
+      and any at, rule in was.rules { rule.number == number and now.rules == was.rules.without(at) }
+    :choose(answer, _) => now.rules == was.rules and has_named_choices(was, now, answer)
+    :unchoose(_) => now.rules == was.rules and has_named_choices(was, now, none)
+    :collect(_, _, _) | :list | :apply => false
+  }
+}
+
+// Whether each picture that she named has this choice, and each other one has the choice it had.
+spec fn has_named_choices(was: Review, now: Review, choice: Answer?) -> Bool {
+  every path, picture in now.pictures {
+    was.pictures.get(path) is some(earlier)
+      and picture.choice == if Review.path_named returned path { choice } else { earlier.choice }
+  }
+}
+
 fn run(given: Arguments) -> Status {
+  // A command for rules leaves the choices alone, and one for choices leaves the rules alone.
+  claim before storage.save(_, now) {
+    given.action is :collect(_, _, _)
+      or (last storage.load returned was and is_decision_for(given.action, was, now))
+  }
+
   folder: Path = given.review?.path() else ".seefirst"
   local = zone.local(system.time_zone())
   match given.action {
@@ -79,7 +114,14 @@ fn decide<E>(folder: Path, local: Zone, change: fn(edit Review) fails E) -> Stat
 }
 
 fn choose(edit review: Review, files: [cli.File], choice: Answer?) {
+  claim review.has_same_findings(old review) and review.rules == old review.rules
+  claim has_named_choices(old review, review, choice)
+  claim if succeeds { Review.path_named.calls.size == files.size }
+
   for file in files {
+    invariant review.has_same_findings(old review) and review.rules == old review.rules
+    invariant has_named_choices(old review, review, choice)
+
     real_path = some(io.real_path(file.path())) catch io.Error {
       reason: :missing | :not_folder,
       ..,

@@ -40,10 +40,21 @@ pub fn Review.doubt_about(self, question: Question) -> Doubt? {
   copy (@unclear.get(question) else @unclear.get(Question { ..question, rivals: [] }))
 }
 
+// Whether the two differ only in the owner's decisions.
+pub spec fn Review.has_same_findings(self, other: Review) -> Bool {
+  identical(self, Review { ..other, pictures: @pictures, rules: @rules })
+    and (every path, _ in other.pictures { @pictures.has(path) })
+    and every path, picture in @pictures {
+      other.pictures.get(path) is some(was) and picture == Picture { ..was, choice: picture.choice }
+    }
+}
+
 // Returns the new rule's number.
 pub fn Review.add_rule(edit self, answer: Answer, take conditions: List<Condition>) -> Int {
   // A number in the list stands for just one rule.
   claim every rule in old @rules { rule.number != result }
+  claim @rules == old @rules + [Rule { number: result, answer, conditions }]
+  claim identical(self, Review { ..old self, rules: @rules })
 
   number = (@rules.map(rule => rule.number).max() else 0) + 1
   @rules.push(Rule { number, answer, conditions })
@@ -52,6 +63,13 @@ pub fn Review.add_rule(edit self, answer: Answer, take conditions: List<Conditio
 
 // The other rules keep their numbers.
 pub fn Review.remove_rule(edit self, number: Int) {
+  claim succeeds == (any rule in old @rules { rule.number == number })
+  claim if succeeds {
+    any at, rule in old @rules { rule.number == number and @rules == (old @rules).without(at) }
+  }
+
+  claim identical(self, Review { ..old self, rules: @rules })
+
   at = @rules.find_where(rule => rule.number == number)
     else fail error.other("there's no rule {number}")
   _ = @rules.remove(at)
@@ -60,6 +78,15 @@ pub fn Review.remove_rule(edit self, number: Int) {
 // Returns the path of the picture that the owner means by `name`. That may be a name from the list,
 // or a path from her own folder, which leads to `real_path`.
 pub fn Review.path_named(self, name: Str, real_path: Text?) -> Text {
+  // It's the only picture that the name can mean.
+  spec as_listed = names.join(@tool.base_folder(), name)
+  claim if succeeds {
+    @pictures.has(result) and (result == as_listed or result == real_path)
+  }
+
+  claim if succeeds and @pictures.has(as_listed) { result == as_listed }
+  claim if succeeds and real_path is some(path) and @pictures.has(path) { result == path }
+
   var paths: List<Text> = [names.join(@tool.base_folder(), name)]
   if real_path is some(path) { _ = paths.push_unique(path) }
   match paths.filter(path => @pictures.has(path)) {
