@@ -1,4 +1,5 @@
 import system { FakeDisk }
+import tasks
 
 with Fs, Disk, FileInfo, FileControl = FakeDisk.new()
 
@@ -30,6 +31,31 @@ test "an edit shows even if it keeps the size and the date" {
   file_details.set_times("/out/a", before.stamp.modified, before.stamp.modified)
   after = fingerprint("/out/a")
   expect after.stamp == before.stamp and after != before
+}
+
+test "a file that's saved while it's read never gets a fingerprint of half of each" {
+  make_files(["/out/a"])
+  simulate(only: [], () => {
+    (found, _) = tasks.all(
+      () => some(fingerprint("/out/a")) catch Doubt.unreadable(_) { none },
+      () => io.save("/out/a", "longer", durable: false),
+    )
+    if found is some(taken) {
+      expect (taken.stamp.size == 3) == taken.sha256.starts_with("ba7816bf")
+    }
+  })
+}
+
+test "a folder that the tool can't enter either doesn't stop a search" {
+  make_files(["/out/a.tif", "/out/lost+found/a.tif"])
+  file_details.chmod("/out/lost+found", 0)
+  expect look_up("a.tif") == "/out/a.tif"
+}
+
+test "a folder that the tool can enter, but that can't be listed, leaves the name in doubt" {
+  make_files(["/out/a.tif", "/out/private/a.tif"])
+  file_details.chmod("/out/private", 0o300)
+  expect look_up("a.tif") fails Doubt.unreadable(_)
 }
 
 test "only a plain file has a fingerprint" {

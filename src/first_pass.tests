@@ -29,6 +29,23 @@ test "a name that fits two files, or none, is set apart" {
   expect review.unclear.values() == [:ambiguous(2, ["a1z", "a2z"]), :not_found]
 }
 
+test "a file that can't be read is set apart, and the rest are listed" {
+  make_files(["a", "b"])
+  file_details.chmod("/out/a", 0)
+  review = review_of(["a", "b"])
+  expect review.pictures.keys() == ["/out/b"]
+  expect review.unclear.values() is [:unreadable(_)]
+}
+
+test "whichever disk call fails, each question is listed once" {
+  make_files(["a", "b"])
+  Fs.failing_calls = [each(0..60)]
+  review = review_of(["a", "b"])
+  listed = review.pictures.map((_, picture) => copy picture.name)
+    + review.unclear.map((question, _) => copy question.name)
+  expect listed.sorted() == ["a", "b"]
+}
+
 test "a file that's asked about twice is set apart, by whatever names" {
   make_files(["a1z"])
   file_details.make_hard_link("/out/a1z", "/out/twin")

@@ -1,6 +1,7 @@
 import exec { FakeExec, FakeStreams, Scripts }
+import file_details
 import io
-import system { FakeDisk }
+import system { FakeDisk, FileTime }
 import ./fake_tool { asking, make_files }
 import ./first_pass
 import ./tools { Tool }
@@ -44,6 +45,42 @@ test "a name that fits two files is declined, even if both are approved or one h
   review = all_approved(["a1z", "a2z", "a…z"])
   if each(false, true) { io.remove("/out/a2z") }
   expect typed(review, ["a…z"]) == "n"
+}
+
+type Change = contents | date | permissions | link | removal | unreadable
+
+test "any one change costs a file its yes, and no other file" {
+  make_files(["a", "b"])
+  review = all_approved(["a", "b"])
+  date = review.pictures["/out/a"].fingerprint.stamp.modified
+  match each(Change.all) {
+    :contents => {
+      io.save("/out/a", "OLD")
+      file_details.set_times("/out/a", date, date)
+    }
+    :date => file_details.set_times("/out/a", FileTime.from_seconds(date.seconds - 1), date)
+    :permissions => file_details.chmod("/out/a", 0o444)
+    :link => {
+      io.rename("/out/a", "/out/moved")
+      file_details.make_symlink("/out/moved", "/out/a")
+    }
+    :removal => io.remove("/out/a")
+    :unreadable => Disk.read_at_yielding.answer_next(:failed(:busy))
+  }
+
+  expect typed(review, ["a", "b"]) == "ny"
+}
+
+test "a disk call that fails never turns a no into a yes" {
+  make_files(["changed", "a1z", "b1z"])
+  review = all_approved(["changed", "a…z", "b…z"])
+  io.save("/out/changed", "OLD")
+  make_files(["more/a2z"])
+  make_files(["b2z"], "/elsewhere")
+  file_details.make_symlink("/elsewhere", "/out/link")
+
+  Fs.failing_calls = [each(0..150)]
+  expect typed(review, ["changed", "a…z", "b…z"]) == "nnn"
 }
 
 type Photo = ann | bob | cat | dan
