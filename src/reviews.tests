@@ -23,3 +23,10 @@ test "a question that an older review set apart still is, though it has rivals n
     rivals: [Reading { name: "File a", reach: :below }],
   }) == :repeated
 }
+
+test "an older review's guesses need advice, unless its names were whole" {
+  var review = Review { ..review_of(["a"]), has_guessed_folder: true }
+  expect review.lacks_folder()
+  review.tool.gives_whole_names = true
+  expect not review.lacks_folder()
+}

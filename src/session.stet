@@ -185,6 +185,13 @@ fn Session.survey(self) -> Survey { processes.survey(Exec.pid(@child)) }
 fn Session.last_line(self) -> Text { @transcript.recent_lines().last() else "" }
 
 fn Session.is_listening(self, survey: Survey) -> Bool {
+  // Unless the tool is plainly waiting, it has to have been silent for a while.
+  claim if survey.attention == :waiting { result }
+  claim if survey.attention is :crowded | :busy { not result }
+  claim if result and survey.attention != :waiting {
+    last Session.quiet_time returned quiet and quiet >= settle_time
+  }
+
   match survey.attention {
     :waiting => true
     :divided => @quiet_time() >= settle_time

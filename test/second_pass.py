@@ -5,6 +5,7 @@ import os
 import shutil
 import zipfile
 from pathlib import Path
+from unittest import mock
 
 from harness import EXPORT, case, expect_in, make, replaced, seefirst
 
@@ -114,3 +115,37 @@ def mv_and_unzip_are_understood():
         seefirst("choose", "yes", "out/a")
         seefirst("apply")
         assert replaced() == ["a"], script
+
+
+@case
+def an_edit_at_the_end_of_a_large_picture_is_kept():
+    make("in", ["a"], "new")
+    make("out", ["a"], "x" * 20_000_000)
+    seefirst("collect", "sh", "-c", "cp -i in/a out; true")
+    seefirst("rule", "yes", "*")
+    was = os.stat("out/a")
+    make("out", ["a"], "x" * 19_999_999 + "y")
+    os.utime("out/a", ns=(was.st_atime_ns, was.st_mtime_ns))
+    expect_in(seefirst("apply", code=1), "out/a  changed since the first pass")
+    assert replaced() == []
+
+
+@case
+def a_rule_goes_by_her_own_midnight_and_by_decimal_sizes():
+    midnight = 1_796_101_200  # the start of 1 December 2026, five hours west of Greenwich
+    make("in", ["early", "late"], "new")
+    for rule, expected in [
+        (["--before", "2026-12-01"], ["early"]),
+        (["--since", "2026-12-01"], ["late"]),
+        (["--larger-than", "1kB"], ["late"]),
+        (["--smaller-than", "1kB"], ["early"]),
+    ]:
+        for name, size, moment in [("early", 999, midnight - 1), ("late", 1001, midnight)]:
+            make("out", [name], "x" * size)
+            os.utime(f"out/{name}", (moment, moment))
+
+        seefirst("collect", "--start-over", "sh", "-c", "cp -i in/* out; true")
+        with mock.patch.dict(os.environ, TZ="EST5"):
+            seefirst("rule", "yes", "*", *rule)
+        seefirst("apply")
+        assert replaced() == expected, rule
