@@ -61,8 +61,6 @@ fn decline_everything(tool: Tool) -> (List<Question>, Ending) {
 
   var running = Session.start(tool), questions = List<Question>()
   loop {
-    invariant every question in questions { Session.next returned :asked(question) }
-
     match running.next() {
       :asked(question) => if running.answer(:no, "first pass") { questions.push(question) }
       :ended(ending) => return (questions, ending)

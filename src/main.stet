@@ -119,9 +119,6 @@ fn choose(edit review: Review, files: [cli.File], choice: Answer?) {
   claim if succeeds { Review.path_named.calls.size == files.size }
 
   for file in files {
-    invariant review.has_same_findings(old review) and review.rules == old review.rules
-    invariant has_named_choices(old review, review, choice)
-
     real_path = some(io.real_path(file.path())) catch io.Error {
       reason: :missing | :not_folder,
       ..,

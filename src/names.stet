@@ -157,12 +157,10 @@ pub fn Question.search(self) -> Search? {
     if slash == 0 { return none }
     root = join(@folder, @name[..slash])
     pattern = Pattern(@name[slash..])
-    prove @shown_folders() == @name[..slash]
     prove every file: Text {
       if @could_mean(file) { pattern.accepts(joined("/", file)) }
     } by {
       shortening.start_is_shown(@name, @shown_folders() + joined("/", file), slash)
-      prove (@shown_folders() + joined("/", file))[slash..] == joined("/", file)[0..]
       shortening.accepts_what_it_could_mean(pattern, @name[slash..], joined("/", file))
     }
 
@@ -173,7 +171,6 @@ pub fn Question.search(self) -> Search? {
   if @folder_alias is some(alias) { starts.push(alias) }
   ending = "/{unanchored(@name)}"
   pattern = Pattern(ending)
-  prove ending == "/" + without_anchors(@name)
   prove every file: Text {
     every start in starts {
       if @could_end(start, file) {

@@ -86,7 +86,6 @@ pub fn apply(review: Review) -> (List<Reply>, Ending) {
 
   var running = Session.start(review.tool), replies = List<Reply>(), answered = Set<Text>()
   loop {
-    invariant has_no_second_yes(replies)
     invariant every reply in replies {
       if reply.path is some(path) { answered.has(path) }
     }

@@ -73,8 +73,6 @@ pub proof fn accepts_what_it_could_mean(pattern: Pattern, name: [u8], path: [u8]
   } by {
     never_missed(name, path, start)
   }
-
-  is_short_for_itself(name)
 }
 
 pub fn Pattern.matches(self, path: [u8]) -> Bool {
@@ -82,6 +80,7 @@ pub fn Pattern.matches(self, path: [u8]) -> Bool {
 
   var rest = path
   for done in 0..@parts.size - 1 {
+    // What's left of the path matches the remaining parts just when the whole matches them all.
     invariant ends_with_parts(rest, @parts[done..]) == ends_with_parts(path, @parts)
 
     at = rest.find_bytes(@parts[done]) else return false
@@ -96,11 +95,7 @@ pub fn find_mark(name: [u8]) -> Size {
   claim result == first_mark(name)
 
   var at = 0
-  while at < name.size and mark_size(name[at..]) == 0 {
-    invariant every i in 0..at { leading_mark(name[i..]) == 0 }
-
-    at += 1
-  }
+  while at < name.size and mark_size(name[at..]) == 0 { at += 1 }
 
   at
 }

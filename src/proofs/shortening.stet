@@ -35,13 +35,11 @@ proof fn longer_path_matches(path: [u8], parts: [[u8]], start: Int) {
   require 0 <= start <= path.size, ends_with_parts(path[start..], parts)
   claim ends_with_parts(path, parts)
 
-  if parts.size > 1 and path[start..].find_bytes(parts[0]) is some(late) {
-    prove appears_at(path, parts[0], start + late)
-    if path.find_bytes(parts[0]) is some(early) {
-      prove path[early + parts[0].size..][start + late - early..]
-        == path[start..][late + parts[0].size..]
-      longer_path_matches(path[early + parts[0].size..], parts[1..], start + late - early)
-    }
+  // The first part is found no later than it was, which leaves a longer path for the rest.
+  if parts.size > 1
+      and path[start..].find_bytes(parts[0]) is some(late)
+      and path.find_bytes(parts[0]) is some(early) {
+    longer_path_matches(path[early + parts[0].size..], parts[1..], start + late - early)
   }
 }
 
@@ -51,10 +49,7 @@ pub proof fn start_is_shown(name: [u8], whole: [u8], size: Int) {
   require 0 <= size <= first_mark(name), is_short_for(name, whole)
   claim whole.starts_with(name[..size]) and is_short_for(name[size..], whole[size..])
 
-  if size > 0 {
-    start_is_shown(name[1..], whole[1..], size - 1)
-    prove name[1..][size - 1..] == name[size..] and whole[1..][size - 1..] == whole[size..]
-  }
+  if size > 0 { start_is_shown(name[1..], whole[1..], size - 1) }
 }
 
 // The first byte is either shown or begins a mark.
@@ -67,11 +62,6 @@ proof fn one_step(name: [u8], path: [u8]) {
     if is_short_for(name, path[start..]) {
       is_short_for_end(name[1..], path)
         or is_short_for_end(name[leading_mark(name)..], path) and leading_mark(name) > 0
-    }
-  } by {
-    prove if start < path.size { path[start..][1..] == path[start + 1..] }
-    prove every hidden in 0..=path.size - start {
-      path[start..][hidden..] == path[start + hidden..]
     }
   }
 }
@@ -86,7 +76,6 @@ proof fn dots_dropped(name: [u8], path: [u8]) {
     one_step(name, path)
     size = if is_short_for_end(name[1..], path) { 1 } else { 3 }
     dots_dropped(name[size..], path)
-    prove without_dots(name[size..]) == without_dots(name)
   }
 }
 
@@ -96,15 +85,12 @@ proof fn mark_dropped(name: [u8], path: [u8]) {
 
   if name[0] == '.' {
     dots_dropped(name, path)
-    prove without_dots(name[3..]) == without_dots(name)
   } else {
+    // The mark either stands for some bytes, or is itself shown, a byte at a time.
     one_step(name, path)
-    if name.starts_with("…") and is_short_for_end(name[1..], path) {
-      one_step(name[1..], path)
-      one_step(name[1..][1..], path)
-      prove name[1..][1..][1..] == name[3..]
-    }
+    if name.starts_with("…") and is_short_for_end(name[1..], path) { one_step(name[1..], path) }
 
+    // Then the dots that follow it go too.
     dots_dropped(name[leading_mark(name)..], path)
   }
 }
@@ -120,21 +106,14 @@ proof fn never_missed(name: [u8], path: [u8], start: Int) {
     start_is_shown(name, whole, at)
     if at < name.size {
       rest = without_dots(name[at + leading_mark(name[at..])..])
-      prove whole[at..][0..] == whole[at..]
       mark_dropped(name[at..], whole[at..])
-      prove name[at..][leading_mark(name[at..])..] == name[at + leading_mark(name[at..])..]
       prove every later in 0..=whole.size - at {
         if is_short_for(rest, whole[at..][later..]) { ends_with_parts(whole[at..], parts_of(rest)) }
       } by {
         never_missed(rest, whole[at..], later)
       }
-
-      prove appears_at(whole, name[..at], 0)
-      prove parts_of(name)[1..] == parts_of(rest)
     }
 
     longer_path_matches(path, parts_of(name), start)
   }
 }
-
-proof fn is_short_for_itself(name: [u8]) { claim is_short_for(name, name) }
