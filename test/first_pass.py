@@ -83,9 +83,10 @@ def a_signal_lets_the_tool_clean_up_and_saves_nothing():
 def a_signal_after_some_questions_keeps_the_earlier_review():
     make(".", ["a", "b", "c"])
     seefirst("collect", "sh", "-c", "cp -i a b; true")
-    script = "cp -i a c; echo ready; sleep 30 & wait"
+    script = "cp -i a c; printf 'Overwrite d? [y/n] '; read _; echo ready; sleep 30 & wait"
     run = subprocess.Popen([PROGRAM, "collect", "sh", "-c", script], stderr=subprocess.PIPE)
-    assert b"(first pass)" in run.stderr.readline() and run.stderr.readline() == b"ready\n"
+    lines = [run.stderr.readline() for _ in range(3)]
+    assert [line.endswith(b"(first pass)\n") for line in lines] == [True, True, False], lines
     run.terminate()
     assert run.wait(20) == -signal.SIGTERM
     expect_in(seefirst("list"), "no  b ", "0 to replace, 1 to keep.")
