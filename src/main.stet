@@ -98,8 +98,12 @@ fn run(given: Arguments) -> Status {
 }
 
 fn list(folder: Path, local: Zone) -> Status {
-  claim before listing.whole_list(shown, _, _) {
-    last storage.load(folder) returned saved and identical(shown, saved)
+  claim before listing.whole_list(shown, set_aside, _) {
+    last storage.load(folder) returned saved
+      and identical(shown, saved)
+      and last obstacles(checked) returned found
+      and identical(checked, saved)
+      and identical(set_aside, found)
   }
 
   review = storage.load(folder)
