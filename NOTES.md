@@ -3,6 +3,7 @@
 ## Open questions
 - cp, mv, gzip, unzip and `--whole-names` are meant to need no `--in`. But if the tool's working folder can't be seen (it was removed, or the tool runs as another user), where a relative path leads is a guess. Rule 8 wins there, so it's declined unless she gives `--in`. Is that what she wants?
 - If several of a tool's processes are polling and none is seen to read the terminal, /proc doesn't show which one asked. The working folder of the last one found is used. Should a relative path be declined if their folders differ?
+- A memory card or an exFAT drive ignores case, but the search doesn't. If the tool says gran.tif for GRAN.TIF, and a subfolder has a gran.tif, the wrong one is listed and checked. Ignoring case everywhere would decline a.tif beside A.tif on other disks. Does she export to such a drive?
 - The spec doesn't say which export tool she uses, so the wording of its question is unknown. Some common wordings are built in, and any other can be given on the command line.
 - If the tool asks twice about what looks like one file, does it mean one file or two? The question doesn't tell, so that file is always declined.
 
