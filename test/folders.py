@@ -161,3 +161,15 @@ def a_name_may_begin_with_the_link_that_she_gave_as_the_folder():
     seefirst("apply")
     assert replaced("photos") == ["dog.tif"]
     expect_in(listed, "could be 2 files: alps/gran.tif, gran.tif")
+
+
+@case
+def a_link_that_has_come_to_lead_to_another_folder_gets_no_yes():
+    make(".", ["2026/gran.tif", "2027/gran.tif"])
+    os.symlink("2026", "album")
+    seefirst("collect", "--in", "album", "sh", "-c", ASK + "ask gran.tif album/gran.tif")
+    seefirst("rule", "yes", "*")
+    os.remove("album")
+    os.symlink("2027", "album")
+    expect_in(seefirst("apply", code=1), "no longer leads to the same folder")
+    assert replaced(".") == []
