@@ -55,6 +55,11 @@ pub fn locate(question: Question, edit listings: Listings) -> Text {
 
   claim are_from_disk(listings.by_root, old listings.by_root)
 
+  // The folder that's looked in is the one that the owner's path leads to now.
+  claim if succeeds and question.folder_alias is some(alias) {
+    is_same_folder(alias, question.folder) returned true
+  }
+
   // No file answers to another reading of the question.
   claim if succeeds {
     every rival in question.rivals { find_file(question.read_as(rival), _) failed :not_found }
@@ -76,6 +81,11 @@ pub fn locate(question: Question, edit listings: Listings) -> Text {
   }
 
   find_file(question, edit listings)
+}
+
+// Fails with a Doubt if it can't tell.
+pub fn is_same_folder(first: Text, second: Text) -> Bool {
+  io.is_same_file(to_path(first), to_path(second)) catch io.Error(e) { fail doubt_from(e) }
 }
 
 fn find_file(question: Question, edit listings: Listings) -> Text {
