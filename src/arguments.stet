@@ -5,6 +5,7 @@ import settings
 import time
 import zone { Zone }
 import ./conditions { Condition, NamePattern }
+import ./disk
 import ./names
 import ./pictures { Answer }
 import ./tools { Keys, Tool, Width }
@@ -68,7 +69,7 @@ Collect is cli.Cli {
 pub fn Collect.to_tool(self, program: Text, words: [Text]) -> Tool {
   folder = io.real_path(".")
   output_folder = @output_folder.map(given => real_folder(given.path()))
-  as_given = @output_folder.map(given => names.tidy(names.join(folder, given.text())))
+  as_given = @output_folder.map(given => disk.tidy_folder(names.join(folder, given.text())))
   Tool {
     command: [program] + words,
     folder,

@@ -68,12 +68,18 @@ pub fn locate(question: Question, edit listings: Listings) -> Text {
   // A question with one reading is only given up on for one of these reasons.
   claim if fails and question.rivals.is_empty() {
     question.is_folder_guessed()
+      or (question.folder_alias is some(alias)
+        and is_same_folder(alias, question.folder) called
+        and is_same_folder never returned true)
       or is_unclear(question, listings.by_root)
       or files_below failed _
       or real_file failed _
   }
 
   if question.is_folder_guessed() { fail Doubt.no_folder }
+  if question.folder_alias is some(alias) and not is_same_folder(alias, question.folder) {
+    fail Doubt.relinked(alias)
+  }
 
   for rival in question.rivals {
     _ = find_file(question.read_as(rival), edit listings) catch Doubt.not_found { continue }
@@ -83,8 +89,14 @@ pub fn locate(question: Question, edit listings: Listings) -> Text {
   find_file(question, edit listings)
 }
 
+// Tidies a folder's path, unless that would lead elsewhere, as a .. after a link does.
+pub fn tidy_folder(path: Str) -> Text {
+  tidy = names.tidy(path)
+  if io.is_same_file(to_path(tidy), to_path(path)) { tidy } else { path }
+}
+
 // Fails with a Doubt if it can't tell.
-pub fn is_same_folder(first: Text, second: Text) -> Bool {
+fn is_same_folder(first: Text, second: Text) -> Bool {
   io.is_same_file(to_path(first), to_path(second)) catch io.Error(e) { fail doubt_from(e) }
 }
 

@@ -29,6 +29,7 @@ pub type Doubt =
   | unreadable(Text)
   | no_folder
   | two_readings(longer_name: Text)
+  | relinked(folder: Text)
 
 // A search of the tree at `root`, for the files that a name fits.
 pub type Search {

@@ -38,6 +38,7 @@ pub fn for_doubt(doubt: Doubt) -> Text {
     :unreadable(why) => "can't be checked: {why}"
     :no_folder => "the question doesn't say which folder"
     :two_readings(name) => "the question may be about {name}; see --question"
+    :relinked(folder) => "{folder} no longer leads to the same folder"
   }
 }
 

@@ -173,3 +173,14 @@ def a_link_that_has_come_to_lead_to_another_folder_gets_no_yes():
     os.symlink("2027", "album")
     expect_in(seefirst("apply", code=1), "no longer leads to the same folder")
     assert replaced(".") == []
+
+
+@case
+def the_path_that_she_gives_may_go_up_from_a_link():
+    make("disk", ["album/gran.tif", "scans/gran.tif"])
+    os.symlink("disk/scans", "scans")
+    script = ASK + "ask gran.tif scans/../album/gran.tif"
+    seefirst("collect", "--in", "scans/../album", "sh", "-c", script)
+    seefirst("rule", "yes", "*")
+    seefirst("apply")
+    assert replaced("disk") == ["album/gran.tif"]
