@@ -5,7 +5,7 @@ import json
 import os
 from pathlib import Path
 
-from harness import case, expect_in, make, output_of, replaced, seefirst
+from harness import EXPORT, case, expect_in, make, output_of, replaced, seefirst
 
 ASK = """
 ask() { printf "Overwrite %s? [y/n] " "$1"; read a; if [ "$a" = y ]; then printf new >"$2"; fi; }
@@ -184,3 +184,19 @@ def the_path_that_she_gives_may_go_up_from_a_link():
     seefirst("rule", "yes", "*")
     seefirst("apply")
     assert replaced("disk") == ["album/gran.tif"]
+
+
+@case
+def a_path_is_only_followed_if_all_that_may_have_asked_are_in_one_folder():
+    script = """
+    (cd "$0"; exec "$1" -c 'import select; select.select([], [], [], 30)') &
+    cd album; sleep 0.3; "$@" polling gran.tif; kill $!
+    """
+    for helpers_folder, expected in [("restored", []), ("album", ["album/gran.tif"])]:
+        make(".", ["album/gran.tif", "restored/gran.tif"])
+        tool = ["sh", "-c", script, helpers_folder, *EXPORT]
+        listed = output_of("collect", "--start-over", "--whole-names", *tool)
+        seefirst("rule", "yes", "*")
+        seefirst("apply")
+        assert replaced(".") == expected, listed
+        assert (REASON in listed) == (not expected)
