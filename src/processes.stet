@@ -22,8 +22,8 @@ pub type Attention =
 
 pub data Survey {
   attention: Attention,
-  is_at_rest: Bool,  // nothing will happen until something is typed
-  listener: Int?,    // the process that would most likely get it
+  is_at_rest: Bool,      // nothing will happen until something is typed
+  listeners: List<Int>,  // the processes that might get it
 }
 
 type Thread { process: Int, activity: Activity }
@@ -56,8 +56,18 @@ pub fn survey(root: Int) -> Survey {
   sum_up(threads)
 }
 
+// Returns the working folder of whichever process asked, if that's known.
+pub fn Survey.asking_folder(self) -> Text? {
+  claim if result is some(folder) {
+    not @listeners.is_empty()
+      and every process in @listeners { working_folder(process) returned some(folder) }
+  }
+
+  working_folder(try @listeners.first())
+}
+
 // Returns none if the system won't say.
-pub fn working_folder(process: Int) -> Text? {
+fn working_folder(process: Int) -> Text? {
   io.real_path(trusted("/proc/{process}/cwd")) catch _ { return none }
 }
 
@@ -66,6 +76,14 @@ fn trusted(link: Path) -> Path { link.any_links() }
 
 // Parents come before their children in `threads`.
 fn sum_up(threads: [Thread]) -> Survey {
+  // No process that might get the answer is overlooked.
+  spec is_reader_seen = any thread in threads { thread.activity == :reading }
+  claim every thread in threads {
+    if thread.activity == :reading or (thread.activity != :parked and not is_reader_seen) {
+      result.listeners.has(thread.process)
+    }
+  }
+
   readers = threads.filter(thread => thread.activity == :reading)
   listener = readers.first() else threads.last_where(thread => thread.activity == :unclear)
   is_at_rest =
@@ -82,7 +100,11 @@ fn sum_up(threads: [Thread]) -> Survey {
     :maybe
   }
 
-  Survey { attention, is_at_rest, listener: listener?.process }
+  Survey {
+    attention,
+    is_at_rest,
+    listeners: if listener is some(one) { [one.process] } else { [] },
+  }
 }
 
 fn activity_of(thread: Path) -> Activity {

@@ -5,22 +5,22 @@ fn survey_of(activities: List<Activity>) -> Survey {
 
 test "a script that waits for the program that asks is waiting" {
   expect survey_of([:parked, :reading])
-    == Survey { attention: :waiting, is_at_rest: true, listener: 1 }
+    == Survey { attention: :waiting, is_at_rest: true, listeners: [1] }
 }
 
 test "a tool that works while one thread watches the keyboard isn't at rest" {
   expect survey_of([:reading, each(Activity.working, Activity.unclear)])
-    == Survey { attention: :divided, is_at_rest: false, listener: 0 }
+    == Survey { attention: :divided, is_at_rest: false, listeners: [0] }
 }
 
 test "of several that poll, the listener is the one that the others started" {
   expect survey_of([:unclear, :unclear])
-    == Survey { attention: :maybe, is_at_rest: false, listener: 1 }
+    == Survey { attention: :maybe, is_at_rest: false, listeners: [1] }
 }
 
 test "a tool that doesn't read its terminal is busy" {
   expect survey_of([:parked, each(Activity.working, Activity.parked)])
-    == Survey { attention: :busy, is_at_rest: false, listener: none }
+    == Survey { attention: :busy, is_at_rest: false, listeners: [] }
 }
 
 test "two readers are a crowd, whatever the others do" {

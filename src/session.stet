@@ -94,14 +94,14 @@ pub fn Session.start(tool: Tool) -> Session {
 // Waits until the tool wants the answer to an overwrite question, or has ended.
 pub fn Session.next(edit self) -> Event {
   // The question is the one that has just been recognized, placed by this tool's options and by
-  // the working folder of the process that's listening.
+  // the working folder of the processes that are listening.
   claim if result is :asked(question) {
     last wordings.recognize(known, lines) returned some(mention)
       and known == @wordings
       and lines == @transcript.recent_lines()
       and last processes.survey returned survey
-      and last processes.working_folder(process) returned folder
-      and survey.listener == process
+      and last Survey.asking_folder(surveyed) returned folder
+      and surveyed == survey
       and question == @tool.question_about(mention, folder)
   }
 
@@ -202,7 +202,7 @@ fn Session.is_listening(self, survey: Survey) -> Bool {
 
 fn Session.question(self, survey: Survey) -> Question? {
   mention = try wordings.recognize(@wordings, @transcript.recent_lines())
-  @tool.question_about(mention, processes.working_folder(try survey.listener))
+  @tool.question_about(mention, survey.asking_folder())
 }
 
 // Returns whether the tool printed anything within `wait`.
