@@ -63,7 +63,12 @@ pub fn Survey.asking_folder(self) -> Text? {
       and every process in @listeners { working_folder(process) returned some(folder) }
   }
 
-  working_folder(try @listeners.first())
+  folder = try working_folder(try @listeners.first())
+  for other in @listeners[1..] {
+    if working_folder(other) != folder { return none }
+  }
+
+  folder
 }
 
 // Returns none if the system won't say.
@@ -85,7 +90,6 @@ fn sum_up(threads: [Thread]) -> Survey {
   }
 
   readers = threads.filter(thread => thread.activity == :reading)
-  listener = readers.first() else threads.last_where(thread => thread.activity == :unclear)
   is_at_rest =
     not readers.is_empty() and threads.all(thread => thread.activity is :reading | :parked)
   attention: Attention = if readers.size > 1 {
@@ -94,17 +98,19 @@ fn sum_up(threads: [Thread]) -> Survey {
     :waiting
   } else if readers.size == 1 {
     :divided
-  } else if listener is none {
-    :busy
-  } else {
+  } else if threads.any(thread => thread.activity == :unclear) {
     :maybe
+  } else {
+    :busy
   }
 
-  Survey {
-    attention,
-    is_at_rest,
-    listeners: if listener is some(one) { [one.process] } else { [] },
+  listeners = if readers.is_empty() {
+    threads.filter(thread => thread.activity != :parked)
+  } else {
+    readers
   }
+
+  Survey { attention, is_at_rest, listeners: listeners.map(thread => thread.process) }
 }
 
 fn activity_of(thread: Path) -> Activity {

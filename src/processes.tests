@@ -13,14 +13,16 @@ test "a tool that works while one thread watches the keyboard isn't at rest" {
     == Survey { attention: :divided, is_at_rest: false, listeners: [0] }
 }
 
-test "of several that poll, the listener is the one that the others started" {
-  expect survey_of([:unclear, :unclear])
-    == Survey { attention: :maybe, is_at_rest: false, listeners: [1] }
+test "if none is seen to read, any that isn't parked may be the listener" {
+  expect survey_of([:parked, :unclear, each(Activity.unclear, Activity.working)])
+    == Survey { attention: :maybe, is_at_rest: false, listeners: [1, 2] }
 }
 
 test "a tool that doesn't read its terminal is busy" {
-  expect survey_of([:parked, each(Activity.working, Activity.parked)])
+  expect survey_of([:parked, :parked])
     == Survey { attention: :busy, is_at_rest: false, listeners: [] }
+  expect survey_of([:parked, :working])
+    == Survey { attention: :busy, is_at_rest: false, listeners: [1] }
 }
 
 test "two readers are a crowd, whatever the others do" {
