@@ -149,3 +149,36 @@ def a_rule_goes_by_her_own_midnight_and_by_decimal_sizes():
             seefirst("rule", "yes", "*", *rule)
         seefirst("apply")
         assert replaced() == expected, rule
+
+
+# Each thread prints its question, and then waits for its turn at the keyboard.
+PARALLEL_EXPORT = r"""
+import concurrent.futures, os, sys, time
+
+def export(name):
+    time.sleep(0.3)
+    if name in "ab":
+        # The first two go out together, so that neither is answered before the other is shown.
+        os.write(1, b"Overwrite a? [y/n] Overwrite b? [y/n] " if name == "a" else b"")
+        time.sleep(0.2 * "ab".index(name))
+    else:
+        os.write(1, f"Overwrite {name}? [y/n] ".encode())
+    if sys.stdin.readline() == "y\n":
+        with open(f"out/{name}", "w") as picture:
+            picture.write("new")
+
+list(concurrent.futures.ThreadPoolExecutor(2).map(export, "abcd"))
+"""
+
+
+@case
+def a_yes_never_goes_to_an_earlier_question_that_is_still_waiting():
+    make("out", "abcd")
+    Path("export.sh").write_text('"$@" line out/a=a out/b=b out/c=c out/d=d')
+    seefirst("collect", "--in", "out", "sh", "export.sh", *EXPORT)
+    seefirst("choose", "yes", "c")
+    Path("parallel.py").write_text(PARALLEL_EXPORT)
+    Path("export.sh").write_text('"$1" parallel.py')
+    printed = seefirst("apply", code=1)
+    assert replaced() == [], replaced()
+    expect_in(printed, "c? [y/n] n  (an earlier question got no answer", "several questions at once")
