@@ -1,4 +1,4 @@
-import exec { FakeExec, FakeStreams, Scripts }
+import exec { FakeExec, FakeStreams, Script, ScriptStep, Scripts }
 import file_details
 import io
 import system { FakeDisk, FileTime }
@@ -159,4 +159,39 @@ test "a yes goes by the file that the tool writes, and never by its namesake" (
   }
 
   expect typed(review, shown_names) == expected
+}
+
+// What a tool prints before a question.
+table Lead | text: Str {
+  nothing  | ""
+  new_line | "\r\n"
+  redraw   | "\r\u{1b}[K"
+  log      | "exporting\r\n1\r\n2\r\n"
+}
+
+data Turn { photo: Photo, lead: Lead, is_awaited: Bool }
+
+test "a tool that hands out answers in the order of its questions gets no wrong yes" (
+  drawn: List<Turn>,
+  approved: List<Photo>,
+) {
+  all_names: List<Text> = Photo.all.map(photo => "{photo.name}")
+  make_files(all_names)
+  var review = collected(all_names)
+  for photo in approved { review.pictures["/out/{photo.name}"].choice = :yes }
+
+  var steps = List<ScriptStep>(), expected = "", is_behind = false
+  for photo, turn in Map.of(drawn, each_turn => (each_turn.photo, each_turn)) {
+    steps.push(:stdout("{turn.lead.text}Overwrite {photo.name}? [y/n] "))
+    if turn.is_awaited {
+      steps.push(:read_until("\r"))
+      expected += if approved.has(photo) and not is_behind { "y\r" } else { "n\r" }
+    } else {
+      is_behind = true
+    }
+  }
+
+  Exec.register_once("export", Script { steps })
+  expect apply(review).1 == :exited(0)
+  expect Exec.stdin_of(1) == expected
 }
