@@ -49,6 +49,7 @@ spec fn are_from_disk(listed: Map<Text, List<Text>>, earlier: Map<Text, List<Tex
 pub fn locate(question: Question, edit listings: Listings) -> Text {
   claim if succeeds {
     not question.is_folder_guessed()
+      and not question.is_out_of_turn
       and last real_file(path) returned result
       and leads_to(question, path, listings.by_root)
   }
@@ -68,6 +69,7 @@ pub fn locate(question: Question, edit listings: Listings) -> Text {
   // A question with one reading is only given up on for one of these reasons.
   claim if fails and question.rivals.is_empty() {
     question.is_folder_guessed()
+      or question.is_out_of_turn
       or (question.folder_alias is some(alias)
         and is_same_folder(alias, question.folder) called
         and is_same_folder never returned true)
@@ -76,6 +78,7 @@ pub fn locate(question: Question, edit listings: Listings) -> Text {
       or real_file failed _
   }
 
+  if question.is_out_of_turn { fail Doubt.out_of_turn }
   if question.is_folder_guessed() { fail Doubt.no_folder }
   if question.folder_alias is some(alias) and not is_same_folder(alias, question.folder) {
     fail Doubt.relinked(alias)

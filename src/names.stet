@@ -13,8 +13,9 @@ pub data Question {
   name: Text,
   folder: Text,  // absolute
   reach: Reach,
-  folder_alias: Text? = none,  // another path to the folder, through a link
-  rivals: List<Reading> = [],  // other ways to read the same words, each with a longer name
+  folder_alias: Text? = none,    // another path to the folder, through a link
+  rivals: List<Reading> = [],    // other ways to read the same words, each with a longer name
+  is_out_of_turn: Bool = false,  // its answer may go to an earlier question
 }
 
 pub data Reading { name: Text, reach: Reach }
@@ -30,6 +31,7 @@ pub type Doubt =
   | no_folder
   | two_readings(longer_name: Text)
   | relinked(folder: Text)
+  | out_of_turn
 
 // A search of the tree at `root`, for the files that a name fits.
 pub type Search {

@@ -39,6 +39,7 @@ pub fn for_doubt(doubt: Doubt) -> Text {
     :no_folder => "the question doesn't say which folder"
     :two_readings(name) => "the question may be about {name}; see --question"
     :relinked(folder) => "{folder} no longer leads to the same folder"
+    :out_of_turn => "an earlier question got no answer, and might take this one's"
   }
 }
 

@@ -54,6 +54,11 @@ pub fn apply(review: Review) -> (List<Reply>, Ending) {
     last Session.next returned :asked(asked) and (answer == :no or not asked.is_folder_guessed())
   }
 
+  // Nor is a yes typed where an earlier question might take it.
+  claim before Session.answer(_, answer, _) {
+    last Session.next returned :asked(asked) and (answer == :no or not asked.is_out_of_turn)
+  }
+
   // The reason that's shown is that reply's too.
   claim before Session.answer(_, _, shown) {
     last reply_to returned reply and shown == reply.reason.phrase()

@@ -6,6 +6,7 @@ import net
 import printf
 import system
 import tasks
+import ./backlog { Backlog }
 import ./names { Question }
 import ./pictures { Answer }
 import ./processes { Survey }
@@ -47,6 +48,7 @@ pub type Session {
   child: exec.Child,
   terminal: net.ConnId,
   transcript: Transcript,
+  backlog: Backlog,
   quiet_since: MonotonicTime,
   last_prompt: List<Text> = [],
   repeats: Int = 0,
@@ -83,6 +85,7 @@ pub fn Session.start(tool: Tool) -> Session {
   lines = Transcript(wordings.max_lines(known))
   Session {
     tool,
+    backlog: Backlog(known),
     wordings: known,
     child,
     terminal,
@@ -102,7 +105,8 @@ pub fn Session.next(edit self) -> Event {
       and last processes.survey returned survey
       and last Survey.asking_folder(surveyed) returned folder
       and surveyed == survey
-      and question == @tool.question_about(mention, folder)
+      and question
+        == Question { ..@tool.question_about(mention, folder), is_out_of_turn: @backlog.is_behind }
   }
 
   var active_at = Clock.monotonic(), has_hinted = false
@@ -123,7 +127,8 @@ pub fn Session.next(edit self) -> Event {
     if not survey.is_at_rest {
       active_at = Clock.monotonic()
     } else if Clock.monotonic() - active_at >= patience {
-      return @stop(if survey.attention == :crowded { :crowded } else { :stuck(@last_line()) })
+      is_crowded = survey.attention == :crowded or (@backlog.is_behind and @last_line().is_empty())
+      return @stop(if is_crowded { :crowded } else { :stuck(@last_line()) })
     }
 
     if not has_hinted and survey.attention != :busy and @quiet_time() >= hint_time {
@@ -171,7 +176,9 @@ pub fn Session.answer(edit self, answer: Answer, reason: Str) -> Bool {
   show("{@transcript.unfinished_line() else ""} {keys}  ({reason})")
   @repeats = if prompt == @last_prompt { @repeats + 1 } else { 1 }
   @last_prompt = prompt
-  @transcript.start_over(echo: if modes.has(:echo) { keys } else { "" })
+  echo = if modes.has(:echo) { keys } else { "" }
+  @transcript.start_over(echo)
+  @backlog.note_answer(echo)
   @quiet_since = Clock.monotonic()
   true
 }
@@ -200,9 +207,11 @@ fn Session.is_listening(self, survey: Survey) -> Bool {
   }
 }
 
-fn Session.question(self, survey: Survey) -> Question? {
+fn Session.question(edit self, survey: Survey) -> Question? {
+  @backlog.pause()
   mention = try wordings.recognize(@wordings, @transcript.recent_lines())
-  @tool.question_about(mention, survey.asking_folder())
+  placed = @tool.question_about(mention, survey.asking_folder())
+  Question { ..placed, is_out_of_turn: @backlog.is_behind }
 }
 
 // Returns whether the tool printed anything within `wait`.
@@ -219,6 +228,7 @@ fn Session.receive(edit self, wait: Duration) -> Bool {
   if output.is_empty() { return false }
 
   for line in @transcript.push(output) { show(line) }
+  @backlog.push(output)
   @quiet_since = Clock.monotonic()
   true
 }

@@ -37,7 +37,7 @@ pub fn Transcript.push(edit self, output: [u8]) -> List<Text> {
     @echo.clear()
   }
 
-  @earlier = copy (@earlier + finished).last_items(@max_lines)
+  if not finished.is_empty() { @earlier = copy (@earlier + finished).last_items(@max_lines) }
   finished
 }
 
@@ -48,16 +48,21 @@ pub fn Transcript.start_over(edit self, echo: Str) {
   @echo = echo
 }
 
+// Returns the last bytes of the line that the cursor is on.
+pub fn Transcript.line_end(self, max_bytes: Size) -> [u8] {
+  (@line.strip_prefix(@echo) else @line[..]).last_items(max_bytes)
+}
+
 // Returns the line that the cursor is on, unless it's blank.
-pub fn Transcript.unfinished_line(self) -> Text? {
-  shown = (@line.strip_prefix(@echo) else @line[..]).trim_end()
+pub fn Transcript.unfinished_line(self, max_bytes: Size = system.no_limit) -> Text? {
+  shown = @line_end(max_bytes).trim_end()
   if shown.is_empty() { none } else { system.decode_file_name(shown) }
 }
 
-// Returns the latest lines that aren't blank, oldest first.
-pub fn Transcript.recent_lines(self) -> List<Text> {
+// Returns the latest lines that aren't blank, oldest first. `max_bytes` limits an unfinished one.
+pub fn Transcript.recent_lines(self, max_bytes: Size = system.no_limit) -> List<Text> {
   var lines = copy @earlier
-  if @unfinished_line() is some(line) { lines.push(line) }
+  if @unfinished_line(max_bytes) is some(line) { lines.push(line) }
   lines
 }
 

@@ -60,6 +60,13 @@ pub fn built_in() -> List<Wording> {
 
 fn Wording.lines(self) -> List<Str> { @template.split_text(`\n`).map(line => line.trim_end()) }
 
+// The fixed text that the question ends with, in lower case. It's empty if there's none.
+pub fn Wording.ending(self) -> Text {
+  last_line = @lines().last() else panic("a Template has a name's mark")
+  (whole, after) = last_line.replace(name_mark, "*").cut_last('*')
+  (after else whole).lower_ascii()
+}
+
 // Returns how many lines the longest of these questions takes.
 pub fn max_lines(wordings: [Wording]) -> Size {
   wordings.map(wording => wording.lines().size).max() else 1
