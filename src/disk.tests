@@ -110,3 +110,9 @@ test "a folder that can't be listed leaves the name in doubt" {
   FileInfo.read_folder.answer_next(:failed(:busy))
   expect look_up("a.tif") fails Doubt.unreadable(_)
 }
+
+test "on a drive that ignores case, a twin in another case is found" {
+  Fs.ignores_case = true
+  make_files(["/out/GRAN.TIF", "/out/1950/gran.tif"])
+  expect look_up("gran.tif") fails Doubt.ambiguous(2, ["1950/gran.tif", "GRAN.TIF"])
+}
