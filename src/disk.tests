@@ -116,3 +116,15 @@ test "on a drive that ignores case, a twin in another case is found" {
   make_files(["/out/GRAN.TIF", "/out/1950/gran.tif"])
   expect look_up("gran.tif") fails Doubt.ambiguous(2, ["1950/gran.tif", "GRAN.TIF"])
 }
+
+test "a name is found just when the drive itself opens one file by it" {
+  Fs.ignores_case = each(false, true)
+  make_files(["/out/1950/mémé.tif", "/out/" + each("mémé.tif", "mémé.TIF", "MÉMÉ.TIF", "meme.tif")])
+  make_files(["/out/" + each("other.tif", "MéMé.TIF", "1950/MéMé.TIF", "me\u{301}me\u{301}.tif")])
+  name = each("mémé.tif", "mé….tif", "/out/…mémé.tif")
+  if io.exists("/out/mémé.tif") {
+    expect look_up(name) fails Doubt.ambiguous(2, _)
+  } else {
+    expect look_up(name) == "/out/1950/mémé.tif"
+  }
+}
