@@ -4,6 +4,7 @@ import file_details
 import io
 import sha256
 import system
+import unicode
 import unix
 import ./names { Doubt, Question }
 import ./pictures { Fingerprint, Stamp }
@@ -75,6 +76,7 @@ pub fn locate(question: Question, edit listings: Listings) -> Text {
         and is_same_folder never returned true)
       or is_unclear(question, listings.by_root)
       or files_below failed _
+      or rule_out_twins failed _
       or real_file failed _
   }
 
@@ -153,7 +155,34 @@ fn search_for(question: Question, edit listings: Listings) -> Text {
     listings.by_root[search.root] = files_below(search.root)
   }
 
-  names.join(search.root, search.only_match(listings.by_root[search.root]))
+  files = listings.by_root[search.root]
+  found = search.only_match(files)
+  rule_out_twins(question, found, search.root, files)
+  names.join(search.root, found)
+}
+
+// Fails with a Doubt if the name also fits a file other than `found`, on a drive that ignores case.
+fn rule_out_twins(question: Question, found: Str, root: Str, files: [Text]) {
+  caseless = question.ignoring_case().search() else fail Doubt.too_short
+  matches = files.filter(file => {
+    file == found
+      or (caseless.fits(unicode.name_key(file)) and opens_in_other_case(file, root, files))
+  })
+
+  if matches.size > 1 { fail names.ambiguity(matches) }
+}
+
+// Each step of the path is tried alone, since it may cross from one drive to another.
+fn opens_in_other_case(file: Str, root: Str, files: [Text]) -> Bool {
+  steps: List<Text> = file.split('/').map(step => copy step)
+  for at, step in steps {
+    var respelled = copy steps
+    respelled[at] = if step == step.lower_ascii() { step.upper_ascii() } else { step.lower_ascii() }
+    other = respelled.join("/")
+    if io.exists(to_path(names.join(root, other))) and not files.has(other) { return true }
+  }
+
+  false
 }
 
 // Lists everything but the folders. Unlike io.walk, this follows links to folders, as the tool

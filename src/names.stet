@@ -1,5 +1,6 @@
 // Which files a name in a question could stand for. Wherever there's a doubt, this takes in more
 // files and not fewer, since an extra one can only cause a no.
+import unicode
 import ./shortening { Pattern, has_no_mark, is_short_for, is_short_for_end }
 
 // How much is known about where a name leads from its question's folder.
@@ -205,6 +206,16 @@ pub fn Question.read_as(self, reading: Reading) -> Question {
   Question { ..self, name: reading.name, reach: reading.reach, rivals: [] }
 }
 
+// The same question, for files whose names have been through `unicode.name_key`.
+pub fn Question.ignoring_case(self) -> Question {
+  Question {
+    ..self,
+    name: unicode.name_key(@name),
+    folder: unicode.name_key(@folder),
+    folder_alias: @folder_alias.map(alias => unicode.name_key(alias)),
+  }
+}
+
 // Whether neither the tool nor the owner has said where the file is.
 pub fn Question.is_folder_guessed(self) -> Bool { @reach == :unknown }
 
@@ -235,6 +246,10 @@ pub fn Search.only_match(self, files: [Text]) -> Text {
   match matches {
     [] => fail Doubt.not_found
     [only] => only
-    else => fail Doubt.ambiguous(matches.size, copy matches.sorted().first_items(3))
+    else => fail ambiguity(matches)
   }
+}
+
+pub fn ambiguity(files: [Text]) -> Doubt {
+  :ambiguous(files.size, copy files.sorted().first_items(3))
 }
