@@ -200,3 +200,16 @@ def a_path_is_only_followed_if_all_that_may_have_asked_are_in_one_folder():
         seefirst("apply")
         assert replaced(".") == expected, listed
         assert (REASON in listed) == (not expected)
+
+
+@case
+def a_tool_whose_name_ends_in_cp_is_not_taken_for_cp():
+    make(".", ["gran.tif", "album/gran.tif"])
+    ask = ASK.replace("Overwrite %s? [y/n]", "photocp: overwrite '%s'?")
+    tool = ["sh", "-c", ask + "ask gran.tif album/gran.tif"]
+    seefirst("collect", "--in", "album", *tool)
+    seefirst("rule", "yes", "*")
+    make("album", ["gran.tif"], "retouched")
+    expect_in(seefirst("apply", code=1), "gran.tif  changed since the first pass")
+    assert replaced(".") == []
+    expect_in(seefirst("collect", "--start-over", *tool), REASON)
