@@ -51,3 +51,21 @@ test "a name that begins with a question's words is also read whole" {
     == Mention { ..loose("1.tif"), longer_names: ["don't overwrite 1.tif"] }
   expect known("File /a.tif already exists. Replace? (y/n)") == loose("/a.tif")
 }
+
+test "only a known tool's own words vouch for a whole path" {
+  for wording in built_in().filter(each_one => each_one.spelling != :unknown) {
+    shown = if wording.spelling == :shell_quoted { `'a'\''s'` } else { "a's" }
+    question = wording.template.replace("*", "0444").replace(name_mark, shown)
+    for lead in ["", "/bin/", "[3/90] ", "copying..."] {
+      expect known(lead + question) == whole("a's")
+    }
+
+    for lead in ["photo", "S", "raw2", "img-", "img_"] {
+      expect known(lead + question) is some(Mention { name: "a's", is_whole_path: false, .. })
+    }
+
+    if wording.spelling == :shell_quoted {
+      expect known(question.replace(shown, "a…z")) == loose("a…z")
+    }
+  }
+}
