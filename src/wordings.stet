@@ -75,15 +75,28 @@ pub fn max_lines(wordings: [Wording]) -> Size {
 // Returns the file that the last of these lines asks about, if it's a question.
 pub fn recognize(wordings: [Wording], lines: [Text]) -> Mention? {
   for wording in wordings {
-    name = wording.name_in(lines) else continue
-    return match wording.spelling {
-      :shell_quoted => Mention { name: quoting.shell_unquote(name) else name, is_whole_path: true }
-      :bare => Mention { name, is_whole_path: true }
-      :unknown => loose_mention(quoting.strip_quotes(name), wordings, lines)
+    shown = wording.name_in(lines) else continue
+    path: Text? = match wording.spelling {
+      :shell_quoted => quoting.shell_unquote(shown)
+      :bare => shown
+      :unknown => none
     }
+
+    if path is some(name) and wording.begins_a_word_in(lines[lines.size - 1]) {
+      return Mention { name, is_whole_path: true }
+    }
+
+    return loose_mention(path else quoting.strip_quotes(shown), wordings, lines)
   }
 
   none
+}
+
+// A question from /bin/cp is cp's, but one from photocp isn't.
+fn Wording.begins_a_word_in(self, line: Str) -> Bool {
+  lowered = line.lower_ascii()
+  lead = lowered.cut_text(@template.cut_text(name_mark).0).0
+  lead.bytes.last() is not some('a'..='z' | '0'..='9' | '-' | '_')
 }
 
 fn loose_mention(name: Str, wordings: [Wording], lines: [Text]) -> Mention {
