@@ -213,3 +213,16 @@ def a_tool_whose_name_ends_in_cp_is_not_taken_for_cp():
     expect_in(seefirst("apply", code=1), "gran.tif  changed since the first pass")
     assert replaced(".") == []
     expect_in(seefirst("collect", "--start-over", *tool), REASON)
+
+
+@case
+def a_name_is_not_taken_for_one_that_lacks_its_quotes_or_its_end():
+    two_wordings = ["--question", "Overwrite {} (*)? [y/n]", "--question", "Overwrite {}? [y/n]"]
+    for options, asked in [([], "'gran.tif'"), (two_wordings, "gran.tif (copy)")]:
+        make("album", ["gran.tif", asked])
+        tool = ["sh", "-c", ASK + 'ask "$0" "album/$0"', asked]
+        listed = output_of("collect", "--start-over", "--in", "album", *options, *tool)
+        seefirst("rule", "yes", "*")
+        seefirst("apply")
+        assert replaced("album") == [], listed
+        expect_in(listed, f"the question may be about {asked}")
