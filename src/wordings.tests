@@ -69,3 +69,15 @@ test "only a known tool's own words vouch for a whole path" {
     }
   }
 }
+
+test "the name that a tool meant is never cut down without being kept as a reading" {
+  templates: List<Template> = [`Redo file {}?`, `Redo {} (*)?`, `Redo <{}>?`, `Redo {}?`]
+  (open, close) = each(("", ""), ("'", "'"), ("“", "”"), ("<", ">"))
+  meant = each("", "/") + open + each("", "file ") + "a" + each("", " (2)") + close
+  shown = if each(false, true) { "\"{meant}\"" } else { meant }
+  question = each(templates).replace("*", "1 MB").replace(name_mark, shown)
+
+  mention = recognize(templates.map(template => Wording { template }), [question])
+    else panic("it's a question")
+  expect mention.name == meant or mention.longer_names.has(meant)
+}
