@@ -18,7 +18,7 @@ pub type Spelling =
 pub data Wording { template: Template, spelling: Spelling = :unknown }
 
 // A file's name as a question gave it. In "profile 1.tif already exists", "file " may be the
-// question's own word or part of the name, so `longer_names` has the other ways to read it.
+// question's own word or part of the name, and so may quotes. `longer_names` has those readings.
 pub data Mention { name: Text, is_whole_path: Bool, longer_names: List<Text> = [] }
 
 fn is_template(text: Str) -> Bool {
@@ -100,12 +100,16 @@ fn Wording.begins_a_word_in(self, line: Str) -> Bool {
 }
 
 fn loose_mention(name: Str, wordings: [Wording], lines: [Text]) -> Mention {
-  // A slash after the question's own words plainly begins a path.
-  if name.starts_with("/") { return Mention { name, is_whole_path: false } }
+  var longer_names = List<Text>()
+  for shown in wordings.filter_map(wording => wording.name_in(lines)) {
+    _ = longer_names.push_unique(quoting.strip_quotes(shown))
+    _ = longer_names.push_unique(shown)
+  }
 
-  longer_names = wordings
-    .filter_map(wording => wording.name_in(lines))
-    .filter(other => other != name and other.ends_with(name))
+  longer_names.retain(other => not name.contains(other))
+
+  // A slash after the question's own words plainly begins a path.
+  if name.starts_with("/") { longer_names.retain(other => other.starts_with("/")) }
   Mention { name, is_whole_path: false, longer_names }
 }
 

@@ -11,8 +11,10 @@ test "the built-in questions" {
   expect known("mv: replace 'a', overriding mode 0444 (r--r--r--)?") == whole("a")
   expect known("gzip: a.gz already exists; do you wish to overwrite (y or n)?") == whole("a.gz")
   expect known("replace 'a'? [y]es, [n]o, [A]ll, [N]one, [r]ename:") == whole("'a'")
-  expect known("[3/90] Overwrite “gran…01.tif”? [Y/n]") == loose("gran…01.tif")
-  expect known("File 'a.png' already exists. Overwrite? [y/N]") == loose("a.png")
+  expect known("[3/90] Overwrite “gran…01.tif”? [Y/n]")
+    == Mention { ..loose("gran…01.tif"), longer_names: ["“gran…01.tif”"] }
+  expect known("File 'a.png' already exists. Overwrite? [y/N]")
+    == Mention { ..loose("a.png"), longer_names: ["'a.png'", "File 'a.png'"] }
 }
 
 test "other lines aren't questions" {
