@@ -182,3 +182,22 @@ def a_yes_never_goes_to_an_earlier_question_that_is_still_waiting():
     printed = seefirst("apply", code=1)
     assert replaced() == [], replaced()
     expect_in(printed, "c? [y/n] n  (an earlier question got no answer", "several questions at once")
+
+
+@case
+def a_name_keeps_its_first_letter_though_that_was_the_last_answer():
+    make("out", ["a.tif", "n1950.tif", "1950.tif"])
+    script = r"""
+    for name in a.tif n1950.tif; do
+      printf '\r\033[K%s already exists. Replace? (y/n) ' $name
+      read -n1 key
+      if [ $key = y ]; then printf new >out/$name; fi
+    done
+    """
+    seefirst("collect", "--in", "out", "bash", "-c", script)
+    seefirst("rule", "yes", "1950*")
+    seefirst("apply")
+    assert replaced() == [], replaced()
+    seefirst("choose", "yes", "n1950.tif")
+    seefirst("apply")
+    assert replaced() == ["n1950.tif"]
