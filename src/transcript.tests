@@ -40,3 +40,16 @@ test "it doesn't matter where the output is split" (first: List<u8>, second: Lis
   expect early + split.push(second) == whole.push(first + second)
   expect split.recent_lines() == whole.recent_lines()
 }
+
+test "what follows an answer reads as it would on a new terminal" (rest: List<u8>) {
+  for echo in ["", "n", "keep"] {
+    for redraw in ["", "\r", "\r\n", "\u{8}", "\u{1b}[2K", "\u{1b}[G", "\r\u{1b}[K"] {
+      output = concat([redraw, echo, rest])
+      var transcript = Transcript(2)
+      _ = transcript.push("a.tif? ")
+      transcript.start_over(echo)
+      _ = transcript.push(concat([echo, output]))
+      expect transcript.recent_lines().join("|") == shown(output)
+    }
+  }
+}
