@@ -15,7 +15,7 @@ pub type Transcript {
   earlier: List<Text> = [],  // the latest finished lines that weren't blank
   line: List<u8> = [],
   is_returned: Bool = false,  // the cursor is back at the left, so new text replaces the line
-  echo: Text = "",            // the keys that the terminal will show at the start of this line
+  echo: List<u8> = [],        // the typed keys that the terminal has yet to show
 }
 
 // `max_lines` is how many lines a question may take.
@@ -26,6 +26,13 @@ pub fn Transcript.new(max_lines: Size) -> Transcript { Transcript { max_lines } 
 pub fn Transcript.push(edit self, output: [u8]) -> List<Text> {
   var finished = List<Text>()
   for byte in output {
+    if @echo.first() == byte {
+      _ = @echo.remove(0)
+      continue
+    }
+
+    // An echo comes before anything else, or not at all.
+    @echo.clear()
     if byte != '\n' {
       @read_byte(byte)
       continue
@@ -34,7 +41,6 @@ pub fn Transcript.push(edit self, output: [u8]) -> List<Text> {
     if @unfinished_line() is some(line) { finished.push(line) }
     @lexer = :text
     @line.clear()
-    @echo.clear()
   }
 
   if not finished.is_empty() { @earlier = copy (@earlier + finished).last_items(@max_lines) }
@@ -45,13 +51,11 @@ pub fn Transcript.push(edit self, output: [u8]) -> List<Text> {
 pub fn Transcript.start_over(edit self, echo: Str) {
   @earlier.clear()
   @line.clear()
-  @echo = echo
+  @echo = copy echo.bytes
 }
 
 // Returns the last bytes of the line that the cursor is on.
-pub fn Transcript.line_end(self, max_bytes: Size) -> [u8] {
-  (@line.strip_prefix(@echo) else @line[..]).last_items(max_bytes)
-}
+pub fn Transcript.line_end(self, max_bytes: Size) -> [u8] { @line.last_items(max_bytes) }
 
 // Returns the line that the cursor is on, unless it's blank.
 pub fn Transcript.unfinished_line(self, max_bytes: Size = system.no_limit) -> Text? {
