@@ -201,3 +201,16 @@ def a_name_keeps_its_first_letter_though_that_was_the_last_answer():
     seefirst("choose", "yes", "n1950.tif")
     seefirst("apply")
     assert replaced() == ["n1950.tif"]
+
+
+@case
+def a_picture_that_is_written_in_the_background_is_not_cut_off():
+    make("out", ["a"])
+    script = """
+    printf 'Overwrite a? [y/n] '; read key
+    if [ $key = y ]; then (printf n; sleep 0.5; printf ew) >out/a & sleep 0.1; fi
+    """
+    seefirst("collect", "--in", "out", "sh", "-c", script)
+    seefirst("rule", "yes", "*")
+    seefirst("apply")
+    assert Path("out/a").read_text() == "new", Path("out/a").read_text()
