@@ -214,3 +214,20 @@ def a_picture_that_is_written_in_the_background_is_not_cut_off():
     seefirst("rule", "yes", "*")
     seefirst("apply")
     assert Path("out/a").read_text() == "new", Path("out/a").read_text()
+
+
+@case
+def a_pass_lasts_until_what_the_tool_left_on_its_terminal_has_finished():
+    launchers = [
+        ["sh", "-c", 'exec 3<&0; "$@" <&3 &', "sh"],
+        [EXPORT[0], "-c", "import subprocess, sys; subprocess.Popen(sys.argv[1:])"],
+    ]
+    for launcher in launchers:
+        for style in ["line", "polling"]:
+            make("out", "ab")
+            tool = [*launcher, *EXPORT, style, "out/a", "out/b"]
+            expect_in(seefirst("collect", "--start-over", "--in", "out", *tool), "2 to keep.")
+            assert replaced() == []
+            seefirst("choose", "yes", "b")
+            seefirst("apply")
+            assert replaced() == ["b"]
