@@ -44,7 +44,7 @@ pub fn survey(root: Int) -> Survey {
     {
       for thread in io.list_names("/proc/{process}/task") {
         folder: Path = "/proc/{process}/task/{thread}"
-        threads.push(Thread { process, activity: activity_of(folder) })
+        threads.push(Thread { process, activity: activity_of(folder, is_root: process == root) })
         pending.append(io.read_text("{folder}/children").words().filter_map(id => id.to_int()))
       }
     } catch _ {
@@ -113,12 +113,13 @@ fn sum_up(threads: [Thread]) -> Survey {
   Survey { attention, is_at_rest, listeners: listeners.map(thread => thread.process) }
 }
 
-fn activity_of(thread: Path) -> Activity {
+fn activity_of(thread: Path, is_root: Bool) -> Activity {
   // The state follows the program's name, which is in parentheses and may contain anything.
   status = io.read("{thread}/stat")
   match status.cut_last(')').1 {
     some([' ', 'S', ..]) => activity_of_sleeper(thread) catch _ { :unclear }
-    some([' ', 'Z', ..]) => :parked
+    // Once the tool has ended, what it left running is no longer among its children.
+    some([' ', 'Z', ..]) => if is_root { :unclear } else { :parked }
     else => :working
   }
 }

@@ -10,7 +10,7 @@ import ./backlog { Backlog }
 import ./names { Question }
 import ./pictures { Answer }
 import ./processes { Survey }
-import ./tools { Tool }
+import ./tools { CommandLine, Tool }
 import ./transcript { Transcript }
 import ./wordings { Wording }
 
@@ -67,14 +67,16 @@ pub fn Session.start(tool: Tool) -> Session {
     rows: 24,
     columns,
     folder: system.any_path(tool.folder),
-    group: :tree_until_exit,
+    // What the tool leaves running may still be writing a picture, so it's waited for.
+    group: :tree(Duration.from_ms(Int.max_value())),
     // If this program is killed, the tool still gets a chance to clean up a half-written file.
     parent_death_signal: :term,
     ends_group: :after(stop_grace),
   }
 
   program = tool.command[0]
-  child = match exec.start(exec.any_program(program, tool.command[1..]), options) {
+  words = without_hangups(tool.command, options)
+  child = match exec.start(exec.any_program(words[0], words[1..]), options) {
     :started(started) => started
     :not_runnable => fail error.other("can't run {program}: it isn't a program")
     :failed(cause) => fail error.other("can't run {program} in {tool.folder}: {cause}")
@@ -92,6 +94,17 @@ pub fn Session.start(tool: Tool) -> Session {
     transcript: lines,
     quiet_since: Clock.monotonic(),
   }
+}
+
+// When a terminal's first process ends, Linux sends SIGHUP to those that it left at work. So the
+// tool is started by a shell that ignores that signal, if the system has one.
+fn without_hangups(command: CommandLine, options: exec.Start) -> CommandLine {
+  // A tool that can't be run is started directly, for an error that says why.
+  exec.check_exists(exec.any_program(command[0]), options) catch _ { return command }
+  if not (io.exists("/bin/sh") catch _ { false }) { return command }
+
+  shell: List<Text> = ["/bin/sh", "-c", `trap '' HUP; exec "$@"`, "seefirst"]
+  shell + command
 }
 
 // Waits until the tool wants the answer to an overwrite question, or has ended.
@@ -134,7 +147,7 @@ pub fn Session.next(edit self) -> Event {
     if not has_hinted and survey.attention != :busy and @quiet_time() >= hint_time {
       has_hinted = true
       show(
-        "seefirst: the tool is silent after \"{@last_line()}\". If it's waiting for an answer, press Ctrl-C, and see --question and --enter."
+        "seefirst: the tool is silent after \"{@last_line()}\". If it's waiting for an answer, press Ctrl-C, and see --question and --enter. If it has left a program running, close that."
       )
     }
   }

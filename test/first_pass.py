@@ -90,3 +90,13 @@ def a_signal_after_some_questions_keeps_the_earlier_review():
     run.terminate()
     assert run.wait(20) == -signal.SIGTERM
     expect_in(seefirst("list"), "no  b ", "0 to replace, 1 to keep.")
+
+
+@case
+def a_signal_also_stops_what_the_tool_left_running():
+    script = "(trap 'touch cleaned; exit' TERM; sleep 0.2; sleep 30 & echo ready; wait) &"
+    run = subprocess.Popen([PROGRAM, "collect", "sh", "-c", script], stderr=subprocess.PIPE)
+    assert run.stderr.readline() == b"ready\n"
+    run.terminate()
+    assert run.wait(20) == -signal.SIGTERM
+    assert Path("cleaned").exists()
