@@ -226,3 +226,18 @@ def a_name_is_not_taken_for_one_that_lacks_its_quotes_or_its_end():
         seefirst("apply")
         assert replaced("album") == [], listed
         expect_in(listed, f"the question may be about {asked}")
+
+
+@case
+def an_untidy_path_or_a_name_cut_inside_a_letter_still_gets_its_yes():
+    names = ["a.tif", "b.tif", "c.tif", "café_1.tif"]
+    make("album", names)
+    os.mkdir("bin")
+    script = """
+    for path in album//a.tif album/./b.tif bin/../album/c.tif; do ask $path $path; done
+    ask "$(printf 'caf\\303...1.tif')" album/café_1.tif
+    """
+    seefirst("collect", "--in", "album", "sh", "-c", ASK + script)
+    seefirst("rule", "yes", "*")
+    seefirst("apply")
+    assert replaced("album") == names, replaced("album")
