@@ -128,3 +128,19 @@ test "a name is found just when the drive itself opens one file by it" {
     expect look_up(name) == "/out/1950/mémé.tif"
   }
 }
+
+test "a lone file is found however its path is written, and wherever its bytes are cut" {
+  make_files(["/out/1950/é写真.tif"])
+  folder =
+    each("/out/", "/out//", "out/./", "/bin/../out/", "out/a/../") + each("1950/", "1950/.//")
+  own: List<u8> = copy "é写真.tif".bytes
+  for from in 0..=own.size {
+    for to in from..=own.size {
+      mark = if from == to { "" } else { "…" }
+      name = system.decode_file_name(concat([folder, own[..from], mark, own[to..]]))
+      var listings = Listings()
+      expect locate(Question { name, folder: "/out", reach: :below }, edit listings)
+        == "/out/1950/é写真.tif"
+    }
+  }
+}
