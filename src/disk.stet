@@ -26,15 +26,16 @@ fn to_path(text: Str) -> Path { system.any_path(text) }
 // Whether the question can only be about `path`, given the files that have been listed.
 pub spec fn leads_to(question: Question, path: Text, listed: Map<Text, List<Text>>) -> Bool {
   if question.whole_path() is some(whole) { return path == whole }
-  question.search() is some(search)
+  sought = question.as_listed()
+  sought.search() is some(search)
     and listed.get(search.root) is some(files)
-    and question.singles_out(path, files)
+    and sought.singles_out(path, files)
 }
 
 // Whether the name has to be searched for, and either can't be or didn't fit just one file.
 spec fn is_unclear(question: Question, listed: Map<Text, List<Text>>) -> Bool {
   if question.whole_path() is not none { return false }
-  search = question.search() else return true
+  search = question.as_listed().search() else return true
   listed.get(search.root) is some(files) and files.count(file => search.fits(file)) != 1
 }
 
@@ -107,7 +108,7 @@ fn is_same_folder(first: Text, second: Text) -> Bool {
 
 fn find_file(question: Question, edit listings: Listings) -> Text {
   path = question.whole_path()
-    else (search_for(question, edit listings) catch io.Error(e) { fail doubt_from(e) })
+    else (search_for(question.as_listed(), edit listings) catch io.Error(e) { fail doubt_from(e) })
   real_file(path)
 }
 

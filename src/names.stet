@@ -206,6 +206,29 @@ pub fn Question.read_as(self, reading: Reading) -> Question {
   Question { ..self, name: reading.name, reach: reading.reach, rivals: [] }
 }
 
+// How a Text's stand-in for a byte that isn't UTF-8 begins.
+const stray_byte: [u8] = [0xf4, 0x8f]
+
+// The same question, without what no listed path would have: detours, and parts of letters.
+pub fn Question.as_listed(self) -> Question {
+  claim result == Question { ..self, name: result.name }
+  claim result == self
+    or @name.bytes.contains(stray_byte)
+    or @name.contains("//")
+    or @name.contains("/./")
+    or @name.contains("/../")
+
+  var name = copy @name
+  if name.bytes.contains(stray_byte) { name = shortening.without_cut_letters(name) }
+  while name.contains("//") or name.contains("/./") {
+    name = name.replace("//", "/").replace("/./", "/")
+  }
+
+  // After a link, .. could lead anywhere, so only what follows it is known.
+  if @reach == :below and name.cut_last_text("/../").1 is some(rest) { name = copy rest }
+  Question { ..self, name }
+}
+
 // The same question, for files whose names have been through `unicode.name_key`.
 pub fn Question.ignoring_case(self) -> Question {
   Question {

@@ -1,6 +1,8 @@
 // Matches a name that a tool may have shortened against the end of a path.
 part proofs/shortening
 
+import system
+
 // What a tool may put in place of the part of a name that it leaves out.
 const marks: List<Text> = ["…", "...", "~"]
 
@@ -98,6 +100,25 @@ pub fn find_mark(name: [u8]) -> Size {
   while at < name.size and mark_size(name[at..]) == 0 { at += 1 }
 
   at
+}
+
+// A tool that counts bytes may leave part of a letter beside a mark. This lets the mark stand for
+// it.
+pub fn without_cut_letters(name: Str) -> Text {
+  var whole: Text = name
+  for mark in marks {
+    pieces = whole.split_text(mark).map(piece => system.raw_name_bytes(piece))
+    whole = List
+      .filled_by(pieces.size, at => {
+        var piece = pieces[at][..]
+        while at > 0 and piece is [0x80..=0xbf, ..] { piece = piece[1..] }
+        if at < pieces.size - 1 { piece = piece.trim_partial_char() }
+        system.decode_file_name(piece)
+      })
+      .join(mark)
+  }
+
+  whole
 }
 
 fn mark_size(name: [u8]) -> Size {
