@@ -39,3 +39,13 @@ test "nothing is typed once the tool has moved on to another question" {
   expect Exec.stdin_of(0) == ""
   expect running.next() is :asked(Question { name: "b", .. })
 }
+
+fn is_recognized(template: wordings.Template, printed: Str) -> Bool {
+  Exec.register("export", Script { steps: [:stdout(printed), :sleep(1s)] })
+  var running = Session.start(Tool { command: ["export"], folder: "/", templates: [template] })
+  running.next() is :asked(Question { name: "a.tif", .. })
+}
+
+test "a question may have a blank line in it" {
+  expect is_recognized(`Found {}\n\nRedo?`, "Found a.tif\n\nRedo? ")
+}
