@@ -49,3 +49,9 @@ fn is_recognized(template: wordings.Template, printed: Str) -> Bool {
 test "a question may have a blank line in it" {
   expect is_recognized(`Found {}\n\nRedo?`, "Found a.tif\n\nRedo? ")
 }
+
+test "a wording that's copied from the screen is recognized, however it's spaced" {
+  layout =
+    each("", "\n") + `Found {}` + each("\n", " \n", "\n \n", "\n\n\n  ") + each("Redo?", "Redo? ")
+  expect is_recognized(layout.replace("\n", `\n`), layout.replace(`{}`, "a.tif"))
+}
