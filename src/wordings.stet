@@ -58,7 +58,10 @@ pub fn built_in() -> List<Wording> {
   wordings
 }
 
-fn Wording.lines(self) -> List<Str> { @template.split_text(`\n`).map(line => line.trim_end()) }
+// These leave out what a Transcript does.
+fn Wording.lines(self) -> List<Str> {
+  @template.split_text(`\n`).map(line => line.trim_end()).filter(line => not line.is_empty())
+}
 
 // The fixed text that the question ends with, in lower case. It's empty if there's none.
 pub fn Wording.ending(self) -> Text {
