@@ -8,6 +8,9 @@ from harness import PROGRAM, expect_in
 
 WAYS_TO_WAIT = [
     "while not select.select([0], [], [], 0)[0]: time.sleep(0.05)",
+    "os.read(os.pipe()[0], 1)",
+    "import threading; threading.Event().wait()",
+    "os.kill(os.getpid(), signal.SIGSTOP)",
 ]
 
 ASK = "import os, select, signal, time; os.write(1, b'Overwrite a? [y/n] ')\n"
