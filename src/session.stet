@@ -144,11 +144,9 @@ pub fn Session.next(edit self) -> Event {
       return @stop(if is_crowded { :crowded } else { :stuck(@last_line()) })
     }
 
-    if not has_hinted and survey.attention != :busy and @quiet_time() >= hint_time {
+    if not has_hinted and @quiet_time() >= hint_time and @hint(survey) is some(hint) {
       has_hinted = true
-      show(
-        "seefirst: the tool is silent after \"{@last_line()}\". If it's waiting for an answer, press Ctrl-C, and see --question and --enter. If it has left a program running, close that."
-      )
+      show("seefirst: {hint}")
     }
   }
 
@@ -203,6 +201,17 @@ fn show(line: Str) {
 fn Session.quiet_time(self) -> Duration { Clock.monotonic() - @quiet_since }
 fn Session.survey(self) -> Survey { processes.survey(Exec.pid(@child)) }
 fn Session.last_line(self) -> Text { @transcript.recent_lines().last() else "" }
+
+// What to tell the owner about a long silence, unless the tool seems just to be working.
+fn Session.hint(self, survey: Survey) -> Text? {
+  if survey.attention != :busy {
+    "the tool is silent after \"{@last_line()}\". If it's waiting for an answer, press Ctrl-C, and see --question and --enter. If it has left a program running, close that."
+  } else if wordings.recognize(@wordings, @transcript.recent_lines()) is not none {
+    "the tool shows \"{@last_line()}\", but isn't seen to wait for a key, so nothing is typed. To stop it, press Ctrl-C."
+  } else {
+    none
+  }
+}
 
 fn Session.is_listening(self, survey: Survey) -> Bool {
   // Unless the tool is plainly waiting, it has to have been silent for a while.
