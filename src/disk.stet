@@ -65,7 +65,10 @@ pub fn locate(question: Question, edit listings: Listings) -> Text {
 
   // No file answers to another reading of the question.
   claim if succeeds {
-    every rival in question.rivals { find_file(question.read_as(rival), _) failed :not_found }
+    every rival in question.rivals {
+      other = Question { ..question, name: rival.name, reach: rival.reach, rivals: [] }
+      find_file(other, _) failed :not_found
+    }
   }
 
   // A question with one reading is only given up on for one of these reasons.

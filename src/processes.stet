@@ -79,7 +79,6 @@ fn working_folder(process: Int) -> Text? {
 // Only the kernel makes the links in /proc, so nobody can have planted one.
 fn trusted(link: Path) -> Path { link.any_links() }
 
-// Parents come before their children in `threads`.
 fn sum_up(threads: [Thread]) -> Survey {
   // No process that might get the answer is overlooked.
   spec is_reader_seen = any thread in threads { thread.activity == :reading }
@@ -87,6 +86,12 @@ fn sum_up(threads: [Thread]) -> Survey {
     if thread.activity == :reading or (thread.activity != :parked and not is_reader_seen) {
       result.listeners.has(thread.process)
     }
+  }
+
+  // Two readers are always a crowd, and a tool is only plainly waiting if nothing else could print.
+  claim (result.attention == :crowded) == (threads.count(thread => thread.activity == :reading) > 1)
+  claim if result.attention == :waiting {
+    is_reader_seen and every thread in threads { thread.activity is :reading | :parked }
   }
 
   readers = threads.filter(thread => thread.activity == :reading)
