@@ -50,3 +50,15 @@ test "any date that a disk can hold is listed" {
     each(Int.min_value(), Int.max_value())
   expect whole_list(review, Map(), Zone.new_utc()).contains("undecided")
 }
+
+test "a damaged review's sizes and numbers are listed too" {
+  var review = review_of(["a1", "a2"])
+  review.pictures["/out/a1"].fingerprint.stamp.size = Int.max_value()
+  review.pictures["/out/a1"].numbering = pictures.Numbering {
+    series: "a#",
+    number: Int.min_value(),
+  }
+
+  expect whole_list(review, Map(), Zone.new_utc())
+    .contains("numbered -9223372036854775808, 2 (2 files, too large to add up)")
+}
