@@ -1,4 +1,6 @@
 // Lays out a review for its owner to read.
+must only panic explicitly
+
 import printf
 import shlex
 import unicode

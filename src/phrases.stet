@@ -1,4 +1,6 @@
 // The words for reasons, rules and sizes.
+must only panic explicitly
+
 import printf
 import shlex
 import zone { Zone }

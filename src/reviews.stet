@@ -1,4 +1,6 @@
 // The review: what the first pass found, and what the owner has decided since.
+must only panic explicitly
+
 import error
 import json { Json }
 import ./conditions { Condition }
