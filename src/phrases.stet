@@ -68,7 +68,7 @@ fn number_range(first: Int, last: Int) -> Text {
 pub fn number_ranges(numbers: [Int]) -> Text {
   var runs = List<(Int, Int)>()
   for number in numbers.sorted() {
-    if edit runs.last() is some(run) and number - run.1 <= 1 {
+    if edit runs.last() is some(run) and (number <= run.1 or number - 1 == run.1) {
       run.1 = number
     } else {
       runs.push((number, number))

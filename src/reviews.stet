@@ -54,11 +54,19 @@ pub spec fn Review.has_same_findings(self, other: Review) -> Bool {
 // Returns the new rule's number.
 pub fn Review.add_rule(edit self, answer: Answer, take conditions: List<Condition>) -> Int {
   // A number in the list stands for just one rule.
-  claim every rule in old @rules { rule.number != result }
-  claim @rules == old @rules + [Rule { number: result, answer, conditions }]
+  claim if succeeds {
+    every rule in old @rules { rule.number != result }
+  }
+
+  claim if succeeds {
+    @rules == old @rules + [Rule { number: result, answer, conditions }]
+  }
+
+  claim fails == (any rule in old @rules { rule.number == Int.max_value() })
   claim identical(self, Review { ..old self, rules: @rules })
 
-  number = (@rules.map(rule => rule.number).max() else 0) + 1
+  number = (@rules.map(rule => rule.number).max() else 0).checked_add(1)
+    else fail error.other("there's no number left for another rule")
   @rules.push(Rule { number, answer, conditions })
   number
 }
