@@ -2,10 +2,13 @@
 
 ## Open questions
 - cp, mv, gzip, unzip and `--whole-names` are meant to need no `--in`. But if the tool's working folder can't be seen (it was removed, or the tool runs as another user), where a relative path leads is a guess. Rule 8 wins there, so it's declined unless she gives `--in`. Is that what she wants?
-- If several of a tool's processes are polling and none is seen to read the terminal, /proc doesn't show which one asked. The working folder of the last one found is used. Should a relative path be declined if their folders differ?
-- A memory card or an exFAT drive ignores case, but the search doesn't. If the tool says gran.tif for GRAN.TIF, and a subfolder has a gran.tif, the wrong one is listed and checked. Ignoring case everywhere would decline a.tif beside A.tif on other disks. Does she export to such a drive?
+- Does her tool show DOS aliases? WEDDIN~1.TIF is taken for the one file that fits WEDDIN*1.TIF, but as an alias it could be WEDDING_02.TIF, which would then get the yes. Always declining such names would also decline old scans that are really called that.
+- Does her tool reach the `--in` folder by a link that she doesn't give? With `--in photos` and a link album, al.../gran.tif is taken for alps/gran.tif. Declining every name that's shortened within its first folder would be safe, but would decline most shortened names.
+- Do her file names have control characters, or does a wrapper relay her answers from another folder or machine? Neither can be seen from the terminal, and either can give a namesake's yes to the wrong file.
+- A question that timed out, or a line of a log in a question's words, looks like one that's still waiting, so every later question is declined (rule 10). Does her tool print such lines?
+- A pass waits for all that the tool leaves running, since that may be writing a picture. Does her tool start a server that never ends? The alternative is a time limit, which could cut a picture off.
 - The spec doesn't say which export tool she uses, so the wording of its question is unknown. Some common wordings are built in, and any other can be given on the command line.
-- If the tool asks twice about what looks like one file, does it mean one file or two? The question doesn't tell, so that file is always declined.
+- If the tool asks twice about what looks like one file, does it mean one file or two? The question doesn't tell, so that file is always declined. If it's only in the second pass, the first question has had its yes by then, and `apply` can still exit with 0, even if the tool was rejecting that yes. Should that count as a failure?
 
 ## Rules that must always hold
 1. The first pass never says yes.
@@ -17,21 +20,25 @@
 7. The list shows me the choice or the rules that really settled each picture.
 8. Yes is never typed for a file whose folder was only guessed.
 9. Once I've said where the files are, each approved, unchanged picture still gets its yes.
+10. Yes is never typed where an earlier question might take it.
 
 ## Other rules that a user would notice
 - "Changed" counts from the end of the first pass. `list` notices a new size, date or permissions, and only `apply` compares the contents.
-- A file that the tool creates in the first pass isn't in the review, so it's declined in the second.
+- A file that the tool creates in the first pass isn't in the review unless it then asks about it, so it's declined in the second.
 - Under `--in` alone, a name with no folder counts as shortened, unless it's from one of the tools that README.md names. So cover.tif is declined if two subfolders have one, whether or not the tool asked about both.
 - An older review doesn't record which of its pictures were found by a guess, so its list may show a yes for one. `apply` declines the question, and reports that picture as approved but not replaced.
-- If the folder after `--in` is reached through a link, a name may begin with the path that she gave or with the real one. Other paths to it aren't known.
+- If the folder after `--in` is reached through a link, a name may begin with the path that she gave or with the real one. Other paths to it aren't known. Once her path leads elsewhere, names from that folder are declined.
+- On a drive that ignores case, GRAN.TIF counts as a twin of gran.tif. A name that only fits in another case isn't found.
 - The search follows links to folders, and a file that it reaches by two paths counts as two. It goes round a loop of links once. If it meets a link again by another path over 1,000 times in all, it gives up, and the name is declined.
 - A symbolic link, or a file that can't be read, is always declined. Two hard links that the first pass asks about count as one file asked about twice.
 - Not even an individual choice can approve what's listed as always declined.
 - A picture's number is the run of digits that puts it in the largest series, or else the last one before its extension.
 - In a rule's pattern, case matters. One with no slash matches in every folder. Dates are local, and 1 MB is a million bytes.
 - `--question` replaces the built-in questions.
-- `profile 1.tif already exists` can also be read as "file 1.tif already exists". If a file fits the longer name, the question is always declined, until `--question` says which wording her tool uses.
-- Nothing is typed at an unknown question, or while two processes are reading the terminal. A tool that's plainly waiting there is stopped after 2 seconds. If that isn't plain, she's told after 10 seconds, and the tool runs on.
+- `profile 1.tif already exists` can also be read as "file 1.tif already exists". If a file fits the longer name, the question is always declined, until `--question` says which wording her tool uses. So is a quoted name, if a file has those quotes in its own.
+- Nothing is typed at an unknown question, or while two processes are reading the terminal. A tool that's plainly waiting there is stopped after 2 seconds. If that isn't plain, she's told after 10 seconds, and the tool runs on. She's also told then of a known question whose tool isn't seen to wait for a key.
+- The same name shown twice in a row counts as one question drawn again, and not as one left unanswered.
+- The tool is started through /bin/sh, with SIGHUP ignored. One that restores that signal, as Node does, has to wait for its own background work.
 - A tool that asks the same question over 1,000 times in a row is taken to be rejecting the answer, and is stopped.
 - If the first pass ends early, what it collected is saved and marked as unfinished. After Ctrl-C, or a failure before any question, the earlier review stays. A tool's error code doesn't fail a `collect` that found questions.
 - `collect` won't discard decisions without `--start-over`, and never carries them over to files that she hasn't seen.
