@@ -5,11 +5,7 @@ import json
 import os
 from pathlib import Path
 
-from harness import EXPORT, case, expect_in, make, output_of, replaced, seefirst
-
-ASK = """
-ask() { printf "Overwrite %s? [y/n] " "$1"; read a; if [ "$a" = y ]; then printf new >"$2"; fi; }
-"""
+from harness import ASK, EXPORT, case, expect_in, make, output_of, replaced, seefirst
 
 EXPORT_TO_ALBUM = ASK + """
 album=$(pwd -P)/album

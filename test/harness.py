@@ -7,6 +7,10 @@ from pathlib import Path
 PROGRAM = os.environ["PROGRAM"]
 EXPORT = [sys.executable, str(Path(__file__).resolve().with_name("export_tool.py"))]
 
+ASK = """
+ask() { printf "Overwrite %s? [y/n] " "$1"; read a; if [ "$a" = y ]; then printf new >"$2"; fi; }
+"""
+
 
 def checked_run(arguments, code):
     run = subprocess.run([PROGRAM, *arguments], capture_output=True, text=True, timeout=100)
