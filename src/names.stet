@@ -14,9 +14,10 @@ pub data Question {
   name: Text,
   folder: Text,  // absolute
   reach: Reach,
-  folder_alias: Text? = none,    // another path to the folder, through a link
-  rivals: List<Reading> = [],    // other ways to read the same words, each with a longer name
-  is_out_of_turn: Bool = false,  // its answer may go to an earlier question
+  folder_alias: Text? = none,      // another path to the folder, through a link
+  rivals: List<Reading> = [],      // other ways to read the same words, each with a longer name
+  is_out_of_turn: Bool = false,    // its answer may go to an earlier question
+  may_be_dos_alias: Bool = false,  // the name may stand for a file that it doesn't fit
 }
 
 pub data Reading { name: Text, reach: Reach }

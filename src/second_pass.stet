@@ -59,6 +59,11 @@ pub fn apply(review: Review) -> (List<Reply>, Ending) {
     last Session.next returned :asked(asked) and (answer == :no or not asked.is_out_of_turn)
   }
 
+  // Nor for what may be a DOS alias, though an older review may have approved a file that it fits.
+  claim before Session.answer(_, answer, _) {
+    last Session.next returned :asked(asked) and (answer == :no or not asked.may_be_dos_alias)
+  }
+
   // The reason that's shown is that reply's too.
   claim before Session.answer(_, _, shown) {
     last reply_to returned reply and shown == reply.reason.phrase()

@@ -161,6 +161,41 @@ test "a yes goes by the file that the tool writes, and never by its namesake" (
   expect typed(review, shown_names) == expected
 }
 
+test "an alias gets a yes only as a whole path, though the file that it fits is approved" {
+  name = each("WEDDIN~1.TIF", "mémé~12.t", "holida~1/dog.tif", "1950/scan~2")
+  make_files([name])
+  shown = each("", "./", "/out/") + name
+  is_cut = each(false, true)
+  tool = Tool {
+    ..fake_tool.tool(),
+    output_folder: each(none, some("/out")),
+    gives_whole_names: each(false, true),
+    cuts_names_at: if is_cut { shown.size } else { none },
+  }
+
+  // An older review holds the picture, whatever its options were.
+  review = Review {
+    ..all_approved([name], Tool { ..fake_tool.tool(), gives_whole_names: true }),
+    tool,
+  }
+
+  // The fake disk has no /proc, so the tool's working folder isn't known.
+  is_placed = tool.output_folder is not none or shown.starts_with("/")
+  is_whole = tool.gives_whole_names and is_placed and not is_cut
+  expect typed(review, [shown]) == if is_whole { "y" } else { "n" }
+}
+
+test "an alias in a longer reading doesn't leave its yes to the shorter one" {
+  make_files(["1.tif", "holiday_1952/don't overwrite 1.tif"])
+  review = all_approved(["1.tif"])
+  Exec.register_once("export", Script {
+    steps: [:stdout("Replace HOLIDA~1/don't overwrite 1.tif? [y/n] "), :read_until("\r")],
+  })
+
+  expect apply(review).1 == :exited(0)
+  expect Exec.stdin_of(1) == "n\r"
+}
+
 // What a tool prints before a question.
 table Lead | text: Str {
   nothing  | ""

@@ -121,6 +121,26 @@ pub fn without_cut_letters(name: Str) -> Text {
   whole
 }
 
+// Whether some part of the name is shaped like WEDDIN~1.TIF. That number only counts the files that
+// begin alike, so no Pattern can say which of them it means.
+pub fn looks_like_dos_alias(name: Str) -> Bool {
+  name.split('/').any(step => is_dos_step(step.char_list()))
+}
+
+fn is_dos_step(step: [Char]) -> Bool {
+  for stem_size in 1..=min(step.size, 8) {
+    tilde = step[..stem_size].find_last_where(letter => letter == '~') else continue
+    number = step[tilde + 1..stem_size]
+    if not number.is_empty()
+        and number.all(letter => letter.is_digit())
+        and step[stem_size..] is [] | ['.', _] | ['.', _, _] | ['.', _, _, _] {
+      return true
+    }
+  }
+
+  false
+}
+
 fn mark_size(name: [u8]) -> Size {
   claim result == leading_mark(name)
 

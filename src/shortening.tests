@@ -29,3 +29,20 @@ test "parts can't overlap" {
   expect not Pattern("ab…ba").matches("aba")
   expect Pattern("ab…ba").matches("abba")
 }
+
+test looks_like_dos_alias {
+  "WEDDIN~1.TIF"   => true
+  "weddi~10.t"     => true
+  "~1"             => true
+  "MÉMÉ_À~1.TÏF"   => true
+  "a~b.c~2.tif"    => true
+  "/a/holida~1/b"  => true
+  "WEDDING~1.TIF"  => false
+  "wedding~03.tif" => false
+  "WEDDIN~1.TIFF"  => false
+  "WEDDIN~1."      => false
+  "WEDDIN~.TIF"    => false
+  "WED~1A.TIF"     => false
+  "~/1950/gran~/1" => false
+  ""               => false
+}

@@ -1,7 +1,7 @@
 // How to run the batch tool, read its questions and answer them. Both passes use the same Tool.
 import ./names { Question, Reach, Reading }
 import ./pictures { Answer }
-import ./shortening { has_no_mark }
+import ./shortening { has_no_mark, looks_like_dos_alias }
 import ./wordings { Mention, Template, Wording }
 
 // A line break in these would answer a second question, unseen.
@@ -79,6 +79,16 @@ pub fn Tool.question_about(self, mention: Mention, working_folder: Text?) -> Que
     rival = @place(Mention { name, is_whole_path: mention.is_whole_path }, working_folder)
     result.rivals[at] == Reading { name: rival.name, reach: rival.reach }
   }
+
+  // A DOS alias is noticed in any reading that isn't a whole path, going by the name as it was
+  // shown.
+  claim result.may_be_dos_alias
+    == ((looks_like_dos_alias(mention.name) and result.reach != :exact)
+      or any at, name in mention.longer_names {
+        looks_like_dos_alias(name) and result.rivals[at].reach != :exact
+      })
+
+  claim if looks_like_dos_alias(mention.name) { result.may_be_dos_alias or is_vouched_for }
 
   prove shortening.leading_mark((mention.name + "…")[mention.name.size..]) > 0
 
