@@ -2,7 +2,6 @@
 
 ## Open questions
 - cp, mv, gzip, unzip and `--whole-names` are meant to need no `--in`. But if the tool's working folder can't be seen (it was removed, or the tool runs as another user), where a relative path leads is a guess. Rule 8 wins there, so it's declined unless she gives `--in`. Is that what she wants?
-- Does her tool show DOS aliases? WEDDIN~1.TIF is taken for the one file that fits WEDDIN*1.TIF, but as an alias it could be WEDDING_02.TIF, which would then get the yes. Always declining such names would also decline old scans that are really called that.
 - Does her tool reach the `--in` folder by a link that she doesn't give? With `--in photos` and a link album, al.../gran.tif is taken for alps/gran.tif. Declining every name that's shortened within its first folder would be safe, but would decline most shortened names.
 - Do her file names have control characters, or does a wrapper relay her answers from another folder or machine? Neither can be seen from the terminal, and either can give a namesake's yes to the wrong file.
 - A question that timed out, or a line of a log in a question's words, looks like one that's still waiting, so every later question is declined (rule 10). Does her tool print such lines?
@@ -21,13 +20,15 @@
 8. Yes is never typed for a file whose folder was only guessed.
 9. Once I've said where the files are, each approved, unchanged picture still gets its yes.
 10. Yes is never typed where an earlier question might take it.
+11. A name that looks like a DOS alias gets no yes, unless it's taken as a whole path.
 
 ## Other rules that a user would notice
 - "Changed" counts from the end of the first pass. `list` notices a new size, date or permissions, and only `apply` compares the contents.
 - A file that the tool creates in the first pass isn't in the review unless it then asks about it, so it's declined in the second.
 - Under `--in` alone, a name with no folder counts as shortened, unless it's from one of the tools that README.md names. So cover.tif is declined if two subfolders have one, whether or not the tool asked about both.
-- An older review doesn't record which of its pictures were found by a guess, so its list may show a yes for one. `apply` declines the question, and reports that picture as approved but not replaced.
+- An older review doesn't record which of its pictures were found by a guess or from a DOS alias, so its list may show a yes for one. `apply` declines the question, and reports that picture as approved but not replaced.
 - If the folder after `--in` is reached through a link, a name may begin with the path that she gave or with the real one. Other paths to it aren't known. Once her path leads elsewhere, names from that folder are declined.
+- A name that `--cut-at` counts as shortened isn't a whole path, so it may be a DOS alias even under `--whole-names`. An alias in a longer reading of the question counts too.
 - On a drive that ignores case, GRAN.TIF counts as a twin of gran.tif. A name that only fits in another case isn't found.
 - The search follows links to folders, and a file that it reaches by two paths counts as two. It goes round a loop of links once. If it meets a link again by another path over 1,000 times in all, it gives up, and the name is declined.
 - A symbolic link, or a file that can't be read, is always declined. Two hard links that the first pass asks about count as one file asked about twice.

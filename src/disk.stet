@@ -52,6 +52,7 @@ pub fn locate(question: Question, edit listings: Listings) -> Text {
   claim if succeeds {
     not question.is_folder_guessed()
       and not question.is_out_of_turn
+      and not question.may_be_dos_alias
       and last real_file(path) returned result
       and leads_to(question, path, listings.by_root)
   }
@@ -75,6 +76,7 @@ pub fn locate(question: Question, edit listings: Listings) -> Text {
   claim if fails and question.rivals.is_empty() {
     question.is_folder_guessed()
       or question.is_out_of_turn
+      or question.may_be_dos_alias
       or (question.folder_alias is some(alias)
         and is_same_folder(alias, question.folder) called
         and is_same_folder never returned true)
@@ -84,6 +86,7 @@ pub fn locate(question: Question, edit listings: Listings) -> Text {
       or real_file failed _
   }
 
+  if question.may_be_dos_alias { fail Doubt.dos_alias }
   if question.is_out_of_turn { fail Doubt.out_of_turn }
   if question.is_folder_guessed() { fail Doubt.no_folder }
   if question.folder_alias is some(alias) and not is_same_folder(alias, question.folder) {

@@ -34,6 +34,7 @@ pub type Doubt =
   | two_readings(longer_name: Text)
   | relinked(folder: Text)
   | out_of_turn
+  | dos_alias
 
 // A search of the tree at `root`, for the files that a name fits.
 pub type Search {

@@ -42,6 +42,7 @@ pub fn for_doubt(doubt: Doubt) -> Text {
     :two_readings(name) => "the question may be about {name}; see --question"
     :relinked(folder) => "{folder} no longer leads to the same folder"
     :out_of_turn => "an earlier question got no answer, and might take this one's"
+    :dos_alias => "may be a DOS alias"
   }
 }
 

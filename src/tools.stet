@@ -97,7 +97,12 @@ pub fn Tool.question_about(self, mention: Mention, working_folder: Text?) -> Que
     Reading { name: rival.name, reach: rival.reach }
   })
 
-  Question { ..@place(mention, working_folder), rivals }
+  may_be_dos_alias = ([mention.name] + mention.longer_names).any(name => {
+    reading = @place(Mention { name, is_whole_path: mention.is_whole_path }, working_folder)
+    reading.reach != :exact and looks_like_dos_alias(name)
+  })
+
+  Question { ..@place(mention, working_folder), rivals, may_be_dos_alias }
 }
 
 // Says where one reading of a name leads.
