@@ -7,7 +7,7 @@ import zipfile
 from pathlib import Path
 from unittest import mock
 
-from harness import EXPORT, case, expect_in, make, replaced, seefirst
+from harness import EXPORT, case, expect_in, make, output_of, replaced, seefirst
 
 
 @case
@@ -182,6 +182,28 @@ def a_yes_never_goes_to_an_earlier_question_that_is_still_waiting():
     printed = seefirst("apply", code=1)
     assert replaced() == [], replaced()
     expect_in(printed, "c? [y/n] n  (an earlier question got no answer", "several questions at once")
+
+
+@case
+def two_open_questions_with_the_same_name_do_not_make_the_answers_late():
+    make("album", ["aunt.tif", "gran.tif", "1950/gran.tif", "cat.tif"])
+    script = r"""
+    take() { read a; if [ "$a" = y ]; then printf new >"album/$1"; fi; }
+    printf 'Overwrite aunt.tif? [y/n] \rOverwrite aunt.tif? [y/n] '
+    take aunt.tif
+    printf 'Overwrite gran.tif? [y/n] \nOverwrite gran.tif? [y/n] '
+    take gran.tif
+    printf 'Overwrite cat.tif? [y/n] '
+    take 1950/gran.tif
+    """
+    seefirst("collect", "--in", "album", "sh", "-c", script)
+    ruled = output_of("rule", "yes", "*")
+    applied = output_of("apply")
+    assert replaced("album") == ["aunt.tif"], replaced("album")
+    assert ruled == (
+        "Rules\n  1  yes  named '*'  covers 1 file\n1 to replace, 0 to keep, 2 always declined.\n"
+    )
+    assert applied == "Typed 1 yes and 2 no.\n"
 
 
 @case
