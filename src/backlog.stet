@@ -6,11 +6,14 @@ import ./wordings { Wording }
 // A path has at most 4,096 bytes, and quoting it can take four for each.
 const max_question_bytes = 20_000
 
+// What has become of the latest question.
+type Stage = open | answered | shown_after_answer
+
 pub type Backlog {
   by_ending: Map<Text, List<Wording>>,
   transcript: Transcript,  // what has been printed since the latest question or answer
   latest_name: Text? = none,
-  is_latest_open: Bool = false,
+  latest_stage: Stage = :answered,
   pub readonly is_behind: Bool = false,
 }
   // No answer shows which question took it, so there's no catching up.
@@ -40,7 +43,7 @@ pub fn Backlog.pause(edit self) {
 
 pub fn Backlog.note_answer(edit self, echo: Str) {
   @transcript.start_over(echo)
-  @is_latest_open = false
+  @latest_stage = :answered
 }
 
 fn Backlog.name_just_finished(self, last_byte: u8) -> Text? {
@@ -61,12 +64,17 @@ fn Backlog.name_asked(self, known: [Wording]) -> Text? {
 }
 
 fn Backlog.note(edit self, name: Str) {
+  if @latest_name != name {
+    if @latest_stage == :open { @is_behind = true }
+    @latest_name = name
+    @latest_stage = :open
+  } else if @latest_stage == :answered {
+    // Many tools show a question once more, with its answer.
+    @latest_stage = :shown_after_answer
+  } else if not @transcript.is_redrawn() {
+    // Files in different folders may be asked about in the very same words.
+    @is_behind = true
+  }
+
   @transcript.start_over(echo: "")
-
-  // Many tools draw a question again, before or after its answer.
-  if @latest_name == name { return }
-
-  if @is_latest_open { @is_behind = true }
-  @latest_name = name
-  @is_latest_open = true
 }

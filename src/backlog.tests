@@ -139,3 +139,10 @@ test "a question may end in its name, or take several lines" {
 test "a question is noticed at the end of a very long line" {
   expect is_behind_after(".".repeat(50_000) + "Overwrite a? [y/n] Overwrite b? [y/n] ")
 }
+
+test "a line break is no move back, at the foot of the screen or after a line that wraps" {
+  lead = each("", "\r\n".repeat(50)) + ".".repeat(each(0, 220, 221, 222, 500))
+  ask = "Overwrite a? [y/n] "
+  for between in onward { expect is_behind_after(escaped("{lead}{ask}{between}{ask}")) }
+  expect not is_behind_after("{lead}{ask}\r{ask}")
+}

@@ -10,6 +10,7 @@ import ./backlog { Backlog }
 import ./names { Question }
 import ./pictures { Answer }
 import ./processes { Survey }
+import ./screen
 import ./tools { CommandLine, Tool }
 import ./transcript { Transcript }
 import ./wordings { Wording }
@@ -28,9 +29,6 @@ pub const stop_grace = 5s
 // Many files in a row may share a shortened name, so a few repeats don't show that a tool is
 // rejecting its answer.
 const max_repeats = 1000
-
-// A wide terminal gives a tool less reason to shorten names.
-const columns = 240
 
 pub type Ending =
   | exited(Int)
@@ -64,8 +62,8 @@ pub fn Session.start(tool: Tool) -> Session {
     error: :terminal,
     input_permit: exec.any_input(),
     terminal_modes: exec.TerminalModes {},
-    rows: 24,
-    columns,
+    rows: screen.rows,
+    columns: screen.columns,
     folder: system.any_path(tool.folder),
     // What the tool leaves running may still be writing a picture, so it's waited for.
     group: :tree(Duration.from_ms(Int.max_value())),

@@ -1,13 +1,13 @@
 // Follows what a tool prints on its terminal, as lines of plain text. It works on bytes, where a
 // full terminal emulator would lose those of a file name that isn't UTF-8.
 import system
+import ./screen { Screen }
 
 const escape: u8 = 0x1b
 const bell: u8 = 0x07
-const backspace: u8 = 0x08
 
 // Where the output is in relation to an escape sequence.
-type Lexer = text | escaped | control(parameters: List<u8>) | string
+type Lexer = text | escaped | character_set | control(parameters: List<u8>) | string
 
 pub type Transcript {
   max_lines: Size,
@@ -16,6 +16,7 @@ pub type Transcript {
   line: List<u8> = [],
   is_returned: Bool = false,  // the cursor is back at the left, so new text replaces the line
   echo: List<u8> = [],        // the typed keys that the terminal has yet to show
+  screen: Screen = Screen(),
 }
 
 // `max_lines` is how many lines a question may take.
@@ -39,6 +40,7 @@ pub fn Transcript.push(edit self, output: [u8]) -> List<Text> {
     }
 
     if @unfinished_line() is some(line) { finished.push(line) }
+    @screen.print(byte)
     @lexer = :text
     @line.clear()
   }
@@ -51,8 +53,12 @@ pub fn Transcript.push(edit self, output: [u8]) -> List<Text> {
 pub fn Transcript.start_over(edit self, echo: Str) {
   @earlier.clear()
   @line.clear()
+  @screen.forget_redraw()
   @echo = copy echo.bytes
 }
+
+// Whether any of the text came after the tool moved the cursor back or erased something.
+pub fn Transcript.is_redrawn(self) -> Bool { @screen.is_redrawn }
 
 // Returns the last bytes of the line that the cursor is on.
 pub fn Transcript.line_end(self, max_bytes: Size) -> [u8] { @line.last_items(max_bytes) }
@@ -75,15 +81,21 @@ fn Transcript.read_byte(edit self, byte: u8) {
     (_, transcript.escape) => :escaped
     (:text, _) => {
       @print(byte)
+      @screen.print(byte)
       :text
     }
     (:escaped, '[') => :control([])
     (:escaped, ']' | 'P' | '_') => :string
-    (:escaped, ' '..='/') => :escaped
-    (:escaped, _) | (:string, transcript.bell) => :text
+    (:escaped | :character_set, ' '..='/') => :character_set
+    (:escaped, _) => {
+      @screen.obey_escape(byte)
+      :text
+    }
+    (:character_set, _) | (:string, transcript.bell) => :text
     (:string, _) => :string
     (:control(parameters), '@'..='~') => {
       @obey(parameters, byte)
+      @screen.obey_control(parameters, byte)
       :text
     }
     (:control(parameters), _) => :control(parameters + [byte])
@@ -94,7 +106,7 @@ fn Transcript.print(edit self, byte: u8) {
   match byte {
     '\r' => @is_returned = true
     // These continue a UTF-8 character.
-    transcript.backspace => while @line.pop() is some(0x80..=0xbf) {}
+    screen.backspace => while @line.pop() is some(0x80..=0xbf) {}
     '\t' | 0x20..=0xff => {
       if @is_returned { @line.clear() }
       @is_returned = false
