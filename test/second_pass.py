@@ -207,6 +207,38 @@ def two_open_questions_with_the_same_name_do_not_make_the_answers_late():
 
 
 @case
+def a_yes_that_the_tool_rejects_is_reported():
+    make("album", ["a.tif", "b.tif", "c.tif"])
+    script = r"""
+    ask() {
+      while :; do
+        printf 'Overwrite %s? [y/n] ' "$1"; read a
+        case $a in
+          "$2") printf new >"album/$1"; printf 'Overwrite %s? [y/n] done\n' "$1"; return;;
+          n) return;;
+        esac
+        echo "Please type $2 in full."
+      done
+    }
+    ask a.tif yes
+    ask b.tif y
+    ask c.tif y
+    """
+    seefirst("collect", "--in", "album", "sh", "-c", script)
+    assert output_of("rule", "yes", "*") == (
+        "Rules\n  1  yes  named '*'  covers 3 files\n3 to replace, 0 to keep.\n"
+    )
+    make("album", ["c.tif"], "retouched")
+    applied = output_of("apply", code=1)
+    assert applied == (
+        "Approved, but not replaced\n  c.tif  changed since the first pass\n"
+        "Approved, but perhaps not replaced\n  a.tif  asked about again after its yes\n"
+        "Typed 2 yes and 2 no.\n"
+    ), applied
+    assert replaced("album") == ["b.tif"]
+
+
+@case
 def a_name_keeps_its_first_letter_though_that_was_the_last_answer():
     make("out", ["a.tif", "n1950.tif", "1950.tif"])
     script = r"""
