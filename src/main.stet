@@ -164,6 +164,13 @@ fn apply(folder: Path) -> Status {
     last storage.load(folder) returned saved and identical(used, saved)
   }
 
+  // A picture that was asked about again may have had its yes rejected, so that's never a success.
+  claim if succeeds and result == :done {
+    last storage.load(folder) returned saved
+      and last second_pass.apply returned (answers, _)
+      and every path, _ in saved.pictures { not second_pass.is_asked_again(path, answers) }
+  }
+
   // The lock is held throughout, so that a change of mind is refused and not silently ignored.
   _lock = storage.lock(folder)
   review = storage.load(folder)

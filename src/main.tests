@@ -300,3 +300,38 @@ test "the list and the second pass both agree with a model" (steps: Steps, is_re
     expect applied.stderr == shown and applied.exit_code == exit_code
   })
 }
+
+// `is_late` puts a question before this one that gets no answer.
+data Turn { photo: Photo, has_folder: Bool, is_late: Bool }
+type Turns = List<Turn> where it.size <= 8
+
+test "just the pictures that are asked about again after their yes are reported" (
+  drawn: Turns,
+  is_gran_kept: Bool,
+) {
+  with_review(() => {
+    _ = succeed(if is_gran_kept { "rule yes '*.tif'" } else { "rule yes '*'" })
+    var script = asking(Photo.all.map(photo => copy photo.file))
+    for turn in drawn {
+      if turn.is_late {
+        script.steps.push(:stdout("Overwrite other? [y/n] timed out\n"))
+      }
+
+      folder = if turn.has_folder { "/out/" } else { "" }
+      script.steps.append(asking([folder + turn.photo.file]).steps)
+    }
+
+    listed_order: List<Photo> = [:second, :gran, :first]
+    expected = listed_order
+      .filter(
+        photo => drawn.any(turn => turn.photo == photo) and not (photo == :gran and is_gran_kept)
+      )
+      .map(photo => "{photo.file} asked about again after its yes")
+
+    Exec.register_once("export", script)
+    applied = run_command("apply")
+    expect applied.exit_code == if expected.is_empty() { 0 } else { 1 }
+    rows = applied.stdout.lines().filter(line => line.starts_with("  "))
+    expect rows.map(row => row.words().list().join(" ")) == expected
+  })
+}

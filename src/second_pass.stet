@@ -11,8 +11,9 @@ import ./session { Ending, Session }
 // Why a question gets the answer that it does.
 pub type Reason = settled(Verdict) | unclear(Doubt) | not_reviewed | changed
 
-// `path` is the file that the question was about, if that's known.
-pub data Reply { path: Text?, reason: Reason }
+// `path` is the file that the question was about, if that's known. `likely_path` is one that it
+// seems to be about, which is sure enough for the report but not for a yes.
+pub data Reply { path: Text?, reason: Reason, likely_path: Text? = none }
 
 pub fn Reason.answer(self) -> Answer {
   match self {
@@ -35,6 +36,14 @@ spec fn has_no_second_yes(replies: [Reply]) -> Bool {
     if reply.reason.answer() == :yes {
       every earlier in replies[..at] { earlier.path != reply.path }
     }
+  }
+}
+
+// Whether the file got a yes, and a later question was about it too.
+pub spec fn is_asked_again(path: Text, replies: [Reply]) -> Bool {
+  any at, again in replies {
+    (again.path == path or again.likely_path == path)
+      and any first in replies[..at] { first.path == path and first.reason.answer() == :yes }
   }
 }
 

@@ -7,7 +7,7 @@ import zipfile
 from pathlib import Path
 from unittest import mock
 
-from harness import EXPORT, case, expect_in, make, output_of, replaced, seefirst
+from harness import ASK, EXPORT, case, expect_in, make, output_of, replaced, seefirst
 
 
 @case
@@ -236,6 +236,22 @@ def a_yes_that_the_tool_rejects_is_reported():
         "Typed 2 yes and 2 no.\n"
     ), applied
     assert replaced("album") == ["b.tif"]
+
+
+@case
+def a_question_that_comes_again_is_reported_though_it_no_longer_leads_to_its_file():
+    for options, meanwhile in [
+        (["--in", "out"], "rm a.tif"),
+        (["--in", "out"], "mkdir backup; cp a.tif backup"),
+        (["--in", "out"], "mkdir backup; mv a.tif backup"),
+        (["--whole-names"], "mkdir gone; cd gone; rmdir ../gone"),
+    ]:
+        shutil.rmtree("out", ignore_errors=True)
+        make("out", ["a.tif"])
+        script = f"cd out; ask a.tif /dev/null; if [ $a = y ]; then {meanwhile}; ask a.tif; fi"
+        seefirst("collect", "--start-over", *options, "sh", "-c", ASK + script)
+        seefirst("rule", "yes", "*")
+        expect_in(output_of("apply", code=1), "a.tif  asked about again after its yes")
 
 
 @case
