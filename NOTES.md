@@ -21,6 +21,7 @@
 9. Once I've said where the files are, each approved, unchanged picture still gets its yes.
 10. Yes is never typed where an earlier question might take it.
 11. A name that looks like a DOS alias gets no yes, unless it's taken as a whole path.
+12. `apply` never exits with 0 if a picture was asked about again after its yes.
 
 ## Other rules that a user would notice
 - "Changed" counts from the end of the first pass. `list` notices a new size, date or permissions, and only `apply` compares the contents.
@@ -40,6 +41,7 @@
 - Nothing is typed at an unknown question, or while two processes are reading the terminal. A tool that's plainly waiting there is stopped after 2 seconds. If that isn't plain, she's told after 10 seconds, and the tool runs on. She's also told then of a known question whose tool isn't seen to wait for a key.
 - A redraw goes by what the tool's output does on the screen. A return to the margin on a new line moves nothing back, and clearing an empty line or the end of one erases nothing.
 - The tool is started through /bin/sh, with SIGHUP ignored. One that restores that signal, as Node does, has to wait for its own background work.
+- A picture counts as asked about again if a later question that's answered leads to it by any name, even after an unanswered one. So it does if that question reads the same as the one that got its yes, though the file has since been moved or has gained a twin.
 - A tool that asks the same question over 1,000 times in a row is taken to be rejecting the answer, and is stopped.
 - If the first pass ends early, what it collected is saved and marked as unfinished. After Ctrl-C, or a failure before any question, the earlier review stays. A tool's error code doesn't fail a `collect` that found questions.
 - `collect` won't discard decisions without `--start-over`, and never carries them over to files that she hasn't seen.

@@ -179,7 +179,7 @@ fn apply(folder: Path) -> Status {
 
   typed = Outcome(review, replies)
   io.write_stdout(typed.report())
-  if ending == :exited(0) and typed.misses.is_empty() { :done } else { :incomplete }
+  if ending == :exited(0) and typed.is_as_planned() { :done } else { :incomplete }
 }
 
 // Lets a pass stop its tool at Ctrl-C. The signal then ends this program when main returns.

@@ -244,6 +244,13 @@ pub fn Question.ignoring_case(self) -> Question {
 // Whether neither the tool nor the owner has said where the file is.
 pub fn Question.is_folder_guessed(self) -> Bool { @reach == :unknown }
 
+// Whether it reads the same as the earlier question, and isn't known to come from another folder.
+pub fn Question.repeats(self, earlier: Question) -> Bool {
+  @name == earlier.name
+    and @rivals.map(rival => copy rival.name) == earlier.rivals.map(rival => copy rival.name)
+    and (@folder == earlier.folder or @is_folder_guessed())
+}
+
 pub spec fn Search.takes_in(self, file: [u8]) -> Bool {
   any start in @starts { @pattern.accepts(joined(start, file)) }
 }

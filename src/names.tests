@@ -72,6 +72,16 @@ test "a name that says where it starts is looked for there" {
     == "gran_wedding_02.tif"
 }
 
+test "a namesake in another folder, or a longer name, isn't the same question again" {
+  first = ask("1.tif", :exact)
+  expect Question { ..first, is_out_of_turn: each(false, true) }.repeats(first)
+  expect not Question { ..first, folder: "/other" }.repeats(first)
+  expect not Question {
+    ..first,
+    rivals: [Reading { name: "profile 1.tif", reach: :exact }],
+  }.repeats(first)
+}
+
 table Letter | text: Str {
   a          | "a"
   accent     | "é"

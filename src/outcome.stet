@@ -2,12 +2,17 @@
 import ./decisions { is_approved }
 import ./listing
 import ./reviews { Review }
-import ./second_pass { Reason, Reply }
+import ./second_pass { Reason, Reply, is_asked_again }
 
 // An approved file that got no yes.
 pub data Miss { name: Text, why: Text }
 
-pub data Outcome { yes_count: Int, no_count: Int, misses: List<Miss> }
+pub data Outcome {
+  yes_count: Int,
+  no_count: Int,
+  misses: List<Miss>,
+  asked_again: List<Text>,  // the names of the pictures whose yes the tool may have rejected
+}
 
 pub fn Outcome.new(review: Review, replies: [Reply]) -> Outcome {
   // An approved picture that got no yes is always reported.
@@ -18,9 +23,20 @@ pub fn Outcome.new(review: Review, replies: [Reply]) -> Outcome {
     }
   }
 
+  // So is one that was asked about again after its yes, and no other is said to have been.
+  claim every path, picture in review.pictures {
+    if is_asked_again(path, replies) { result.asked_again.has(picture.name) }
+  }
+
+  claim every name in result.asked_again {
+    any path, picture in review.pictures { picture.name == name and is_asked_again(path, replies) }
+  }
+
   var first_reasons = Map<Text, Reason>()
   for reply in replies {
-    invariant every path, reason in first_reasons { replies.has(Reply { path, reason }) }
+    invariant every path, reason in first_reasons {
+      any seen in replies { seen.path == path and seen.reason == reason }
+    }
 
     if reply.path is some(path) and not first_reasons.has(path) {
       first_reasons[path] = reply.reason
@@ -45,12 +61,44 @@ pub fn Outcome.new(review: Review, replies: [Reply]) -> Outcome {
     }
   }
 
+  repeated = paths_asked_again(replies)
+  var asked_again = List<Text>()
+  for path, picture in review.pictures {
+    if repeated.has(path) { asked_again.push(picture.name) }
+  }
+
   yes_count = replies.count(reply => reply.reason.answer() == :yes)
-  Outcome { yes_count, no_count: replies.size - yes_count, misses }
+  Outcome { yes_count, no_count: replies.size - yes_count, misses, asked_again }
 }
+
+fn paths_asked_again(replies: [Reply]) -> Set<Text> {
+  claim every path: Text { result.has(path) == is_asked_again(path, replies) }
+
+  var with_yes = Set<Text>(), repeated = Set<Text>()
+  for at, reply in replies {
+    invariant every path: Text {
+      with_yes.has(path)
+        == any first in replies[..at] { first.path == path and first.reason.answer() == :yes }
+    }
+
+    invariant every path: Text { repeated.has(path) == is_asked_again(path, replies[..at]) }
+
+    if reply.likely_path is some(path) and with_yes.has(path) { repeated.add(path) }
+    if reply.path is some(path) {
+      if with_yes.has(path) { repeated.add(path) }
+      if reply.reason.answer() == :yes { with_yes.add(path) }
+    }
+  }
+
+  repeated
+}
+
+pub fn Outcome.is_as_planned(self) -> Bool { @misses.is_empty() and @asked_again.is_empty() }
 
 pub fn Outcome.report(self) -> Text {
   rows: List<List<Text>> = @misses.map(miss => [miss.name, miss.why])
+  doubtful: List<List<Text>> = @asked_again.map(name => [name, "asked about again after its yes"])
   listing.titled_table("Approved, but not replaced", rows)
+    + listing.titled_table("Approved, but perhaps not replaced", doubtful)
     + "Typed {@yes_count} yes and {@no_count} no.\n"
 }

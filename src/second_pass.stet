@@ -15,6 +15,9 @@ pub type Reason = settled(Verdict) | unclear(Doubt) | not_reviewed | changed
 // seems to be about, which is sure enough for the report but not for a yes.
 pub data Reply { path: Text?, reason: Reason, likely_path: Text? = none }
 
+// A question that got a yes, and the file that it led to then.
+data Yes { question: Question, path: Text }
+
 pub fn Reason.answer(self) -> Answer {
   match self {
     :settled(verdict) => verdict.answer()
@@ -104,6 +107,7 @@ pub fn apply(review: Review) -> (List<Reply>, Ending) {
   claim never uses Net.write except [Session.answer]
 
   var running = Session.start(review.tool), replies = List<Reply>(), answered = Set<Text>()
+  var yeses = Map<Text, List<Yes>>()  // by the name that was shown
   loop {
     invariant every reply in replies {
       if reply.path is some(path) { answered.has(path) }
@@ -115,10 +119,30 @@ pub fn apply(review: Review) -> (List<Reply>, Ending) {
     }
 
     reply = reply_to(review, question, answered)
+    likely_path = likely_file(question, yeses)
     if not running.answer(reply.reason.answer(), reply.reason.phrase()) { continue }
-    if reply.path is some(path) { answered.add(path) }
-    replies.push(reply)
+    if reply.path is some(path) {
+      answered.add(path)
+      if reply.reason.answer() == :yes {
+        yeses.get_or_insert(question.name, []).push(Yes { question, path })
+      }
+    }
+
+    replies.push(Reply { ..reply, likely_path })
   }
+}
+
+// A question that comes again may not lead to its file again. The tool may have moved or copied
+// that meanwhile, or have left another question unanswered.
+fn likely_file(question: Question, yeses: Map<Text, List<Yes>>) -> Text? {
+  if yeses.get(question.name) is some(namesakes)
+      and namesakes.last_where(earlier => question.repeats(earlier.question)) is some(yes) {
+    return yes.path
+  }
+
+  if not question.is_out_of_turn { return none }
+  var listings = Listings()
+  disk.locate(Question { ..question, is_out_of_turn: false }, edit listings) catch _ { return none }
 }
 
 // Looks at the disk afresh for each question, since the tool and other programs keep changing it.
