@@ -40,7 +40,7 @@
 - `profile 1.tif already exists` can also be read as "file 1.tif already exists". If a file fits the longer name, the question is always declined, until `--question` says which wording her tool uses. So is a quoted name, if a file has those quotes in its own.
 - Nothing is typed at an unknown question, or while two processes are reading the terminal. A tool that's plainly waiting there is stopped after 2 seconds. If that isn't plain, she's told after 10 seconds, and the tool runs on. She's also told then of a known question whose tool isn't seen to wait for a key.
 - A redraw goes by what the tool's output does on the screen. A return to the margin on a new line moves nothing back, and clearing an empty line or the end of one erases nothing.
-- The tool is started through /bin/sh, with SIGHUP ignored. One that restores that signal, as Node does, has to wait for its own background work.
+- The tool is started with SIGHUP ignored. One that restores that signal, as Node does, has to wait for its own background work.
 - A picture counts as asked about again if a later question that's answered leads to it by any name, even after an unanswered one. So it does if that question reads the same as the one that got its yes, though the file has since been moved or has gained a twin.
 - A tool that asks the same question over 1,000 times in a row is taken to be rejecting the answer, and is stopped.
 - If the first pass ends early, what it collected is saved and marked as unfinished. After Ctrl-C, or a failure before any question, the earlier review stays. A tool's error code doesn't fail a `collect` that found questions.

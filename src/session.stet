@@ -95,14 +95,28 @@ pub fn Session.start(tool: Tool) -> Session {
 }
 
 // When a terminal's first process ends, Linux sends SIGHUP to those that it left at work. So the
-// tool is started by a shell that ignores that signal, if the system has one.
+// tool is started by a program that ignores that signal, if the system has one. A shell is the last
+// resort, since it may drop or change variables.
 fn without_hangups(command: CommandLine, options: exec.Start) -> CommandLine {
   // A tool that can't be run is started directly, for an error that says why.
   exec.check_exists(exec.any_program(command[0]), options) catch _ { return command }
+
+  // env would take a program with = in its name for a variable, so nice passes the command on.
+  launcher: CommandLine = ["/usr/bin/env", "--ignore-signal=HUP", "/usr/bin/nice"]
+  if succeeds_quietly(launcher) { return launcher + ["-n", "0", "--"] + command }
   if not (io.exists("/bin/sh") catch _ { false }) { return command }
 
+  show(
+    "seefirst: env --ignore-signal doesn't work here, so the tool is started through /bin/sh, which may drop exported functions and variables with names like out-dir"
+  )
   shell: List<Text> = ["/bin/sh", "-c", `trap '' HUP; exec "$@"`, "seefirst"]
   shell + command
+}
+
+fn succeeds_quietly(words: CommandLine) -> Bool {
+  if not (io.exists(system.any_path(words[0])) catch _ { false }) { return false }
+  :started(child) = exec.start(exec.any_program(words[0], words[1..])) else return false
+  exec.wait_for_end(child) is :exited(0)
 }
 
 // Waits until the tool wants the answer to an overwrite question, or has ended.
