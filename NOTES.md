@@ -1,13 +1,8 @@
 # Notes
 
 ## Open questions
-- cp, mv, gzip, unzip and `--whole-names` are meant to need no `--in`. But if the tool's working folder can't be seen (it was removed, or the tool runs as another user), where a relative path leads is a guess. Rule 8 wins there, so it's declined unless she gives `--in`. Is that what she wants?
-- Does her tool reach the `--in` folder by a link that she doesn't give? With `--in photos` and a link album, al.../gran.tif is taken for alps/gran.tif. Declining every name that's shortened within its first folder would be safe, but would decline most shortened names.
-- Do her file names have control characters, or does a wrapper relay her answers from another folder or machine? Neither can be seen from the terminal, and either can give a namesake's yes to the wrong file.
-- A question that timed out, or a line of a log in a question's words, looks like one that's still waiting, so every later question is declined (rule 10). Does her tool print such lines?
-- A pass waits for all that the tool leaves running, since that may be writing a picture. Does her tool start a server that never ends? The alternative is a time limit, which could cut a picture off.
-- The spec doesn't say which export tool she uses, so the wording of its question is unknown. Some common wordings are built in, and any other can be given on the command line.
-- If the tool asks twice about what looks like one file, does it mean one file or two? The question doesn't tell, so that file is always declined. If it's only in the second pass, the first question has had its yes by then, and `apply` can still exit with 0, even if the tool was rejecting that yes. Should that count as a failure?
+- Does her tool show a question once more with its answer, and then ask it again on a new line? That's the same question twice with no answer between, and it looks just like two namesakes that are both waiting. So all later questions are declined (rule 10).
+- Does she use a system whose env has no `--ignore-signal`, such as one with coreutils before 8.31? There the tool is started through /bin/sh, so that what it leaves running can finish, and she's warned that it may lose some variables. Should such a pass be refused?
 
 ## Rules that must always hold
 1. The first pass never says yes.
@@ -25,6 +20,7 @@
 
 ## Other rules that a user would notice
 - "Changed" counts from the end of the first pass. `list` notices a new size, date or permissions, and only `apply` compares the contents.
+- A file that the first pass asks about twice is always declined, since the tool may mean two files.
 - A file that the tool creates in the first pass isn't in the review unless it then asks about it, so it's declined in the second.
 - Under `--in` alone, a name with no folder counts as shortened, unless it's from one of the tools that README.md names. So cover.tif is declined if two subfolders have one, whether or not the tool asked about both.
 - An older review doesn't record which of its pictures were found by a guess or from a DOS alias, so its list may show a yes for one. `apply` declines the question, and reports that picture as approved but not replaced.
