@@ -109,6 +109,7 @@ pub fn apply(review: Review) -> (List<Reply>, Ending) {
   var running = Session.start(review.tool), replies = List<Reply>(), answered = Set<Text>()
   var yeses = Map<Text, List<Yes>>()  // by the name that was shown
   loop {
+    invariant replies.size == Session.answer.calls.count(call => call.result == true)
     invariant every reply in replies {
       if reply.path is some(path) { answered.has(path) }
     }
