@@ -1,8 +1,7 @@
 # Notes
 
 ## Open questions
-- Does her tool show a question once more with its answer, and then ask it again on a new line? That's the same question twice with no answer between, and it looks just like two namesakes that are both waiting. So all later questions are declined (rule 10).
-- Does she use a system whose env has no `--ignore-signal`, such as one with coreutils before 8.31? There the tool is started through /bin/sh, so that what it leaves running can finish, and she's warned that it may lose some variables. Should such a pass be refused?
+- Some tools, such as gzip, exit with an error whenever they're declined. Should `apply` overlook that if all that it declined was already replaced? It can't tell that error from a real one, so it still exits with 1.
 
 ## Rules that must always hold
 1. The first pass never says yes.
@@ -13,10 +12,13 @@
 6. A shortened name that could mean two files is always declined.
 7. The list shows me the choice or the rules that really settled each picture.
 8. Yes is never typed for a file whose folder was only guessed.
-9. Once I've said where the files are, each approved, unchanged picture still gets its yes.
+9. Once I've said where the files are, each approved, unchanged picture still gets its yes, unless it's already replaced or no copy could be kept.
 10. Yes is never typed where an earlier question might take it.
 11. A name that looks like a DOS alias gets no yes, unless it's taken as a whole path.
 12. `apply` never exits with 0 if a picture was asked about again after its yes.
+13. Unless I give `--no-copies`, yes is never typed until an exact copy of the reviewed picture is safely kept, where `undo` finds it even after a crash.
+14. `undo` never loses a picture, old or new, even if it's killed, and puts back only that file's own original, exactly as I reviewed it.
+15. Nothing but `undo` writes outside the review's folder, and nothing below its undone/ is ever overwritten or deleted.
 
 ## Other rules that a user would notice
 - "Changed" counts from the end of the first pass. `list` notices a new size, date or permissions, and only `apply` compares the contents.
@@ -42,3 +44,13 @@
 - If the first pass ends early, what it collected is saved and marked as unfinished. After Ctrl-C, or a failure before any question, the earlier review stays. A tool's error code doesn't fail a `collect` that found questions.
 - `collect` won't discard decisions without `--start-over`, and never carries them over to files that she hasn't seen.
 - While a pass runs, its review can be listed but not changed.
+- After `apply` is killed, a picture that got its yes, or was just about to, counts as replaced if it has changed by the time a command next changes the review or runs a pass.
+- A file that can't be read when the pass ends counts as replaced, and as one that `apply` couldn't note, so its original goes back whatever has happened to it since.
+- If `apply` can't note what it replaced, it says so and exits with 1. With `--no-copies`, that never costs a picture its yes.
+- A picture that's now a link or a folder counts as leading elsewhere, even if the pass left it so or was killed. Once that's moved away, `undo` puts the original back.
+- A replaced picture that's already exactly its original, as after a killed `undo`, counts as put back by the next `undo`.
+- `undo` leaves a file that some program has open for writing, and reports it as busy.
+- `undo` also takes a path from her own folder to a picture that's now missing or a link.
+- A picture that's put back is a new file, so its other hard links keep what the tool wrote.
+- A killed `undo` may leave a hidden .seefirst-undo-… file beside a picture. The next `undo` of that picture removes it.
+- `discard` counts the originals that the review says are kept, even one whose copy has gone.
