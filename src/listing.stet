@@ -13,7 +13,8 @@ import ./reviews { Review }
 // A command that names hundreds of files is shown only this far.
 const max_command_bytes = 160
 
-type Row { picture: Picture, answer: Answer, reason: Text }
+// A picture that has been replaced has no answer.
+type Row { picture: Picture, answer: Answer?, reason: Text }
 type Group { title: Text, rows: List<Row> }
 
 // `obstacles` says, by path, why a file can no longer be replaced whatever was decided.
@@ -43,13 +44,16 @@ pub fn titled_table(title: Str, rows: [List<Text>], alignments: [unicode.Align] 
 }
 
 fn rows_of(review: Review, obstacles: Map<Text, Text>) -> List<Row> {
-  // Each picture has one row. Unless there's an obstacle, it has the verdict that `apply` goes by.
+  // Each picture has one row. If it's replaced, that has the verdict that its yes had. Otherwise,
+  // unless there's an obstacle, it has the verdict that `apply` goes by.
   claim result.size == review.pictures.size
   claim every at, entry in review.pictures.entry_list() {
     row = result[at]
     verdict = decisions.settle(entry.value, review.rules)
     row.picture == entry.value
-      and if obstacles.get(entry.key) is some(reason) {
+      and if review.replaced.get(entry.key) is some(replacement) {
+        row.answer is none and row.reason == phrases.for_replaced(replacement.verdict)
+      } else if obstacles.get(entry.key) is some(reason) {
         row.answer == :no and row.reason == reason
       } else {
         row.answer == verdict.answer() and row.reason == phrases.for_verdict(verdict)
@@ -57,6 +61,10 @@ fn rows_of(review: Review, obstacles: Map<Text, Text>) -> List<Row> {
   }
 
   review.pictures.map((path, picture) => {
+    if review.replaced.get(path) is some(replacement) {
+      return Row { picture, answer: none, reason: phrases.for_replaced(replacement.verdict) }
+    }
+
     if obstacles.get(path) is some(reason) { return Row { picture, answer: :no, reason } }
     verdict = decisions.settle(picture, review.rules)
     Row { picture, answer: verdict.answer(), reason: phrases.for_verdict(verdict) }
@@ -106,13 +114,13 @@ fn Group.total_size(self) -> Text {
 
 fn Row.cells(self, local: Zone) -> List<Text> {
   claim result is [answer, name, _, _, reason]
-    and answer == @answer.name
+    and answer == (@answer?.name else "done")
     and name == @picture.name
     and reason == @reason
 
   stamp = @picture.fingerprint.stamp
   date = local.format("%Y-%m-%d %H:%M", stamp.modified.moment())
-  [@answer.name, @picture.name, phrases.size(stamp.size), date, @reason]
+  [@answer?.name else "done", @picture.name, phrases.size(stamp.size), date, @reason]
 }
 
 fn heading(review: Review) -> Text {
@@ -156,7 +164,10 @@ fn rules_section(review: Review, local: Zone) -> Text {
 }
 
 fn totals(review: Review, rows: [Row]) -> Text {
-  replaced = rows.count(row => row.answer == :yes)
+  to_replace = rows.count(row => row.answer == :yes)
+  to_keep = rows.count(row => row.answer == :no)
+  done = rows.count(row => row.answer is none)
+  replaced = if done == 0 { "" } else { ", {done} replaced" }
   unclear = if review.unclear.is_empty() { "" } else { ", {review.unclear.size} always declined" }
-  line("{replaced} to replace, {rows.size - replaced} to keep{unclear}.")
+  line("{to_replace} to replace, {to_keep} to keep{replaced}{unclear}.")
 }

@@ -1,5 +1,6 @@
 import ./decisions { Rule }
 import ./names { Question }
+import ./replacements { Replacement }
 import ./samples { review_of }
 
 test "the list groups series, and says what settled each picture" {
@@ -61,4 +62,27 @@ test "a damaged review's sizes and numbers are listed too" {
 
   expect whole_list(review, Map(), Zone.new_utc())
     .contains("numbered -9223372036854775808, 2 (2 files, too large to add up)")
+}
+
+test "a replaced picture keeps the reason that its yes had, and is counted apart" {
+  var review = review_of(["a.tif", "b.tif"])
+  review.rules = [Rule { number: 2, answer: :yes, conditions: [:named("*")] }]
+  review.replaced["/out/a.tif"] = Replacement { verdict: :ruled(:yes, [1]) }
+  review.pictures["/out/a.tif"].choice = each(none, some(Answer.yes), some(Answer.no))
+  review.unclear[Question { name: "c", folder: "/out", reach: :below }] = :not_found
+
+  expect whole_list(review, Map.of_pairs([("/out/a.tif", "changed")]), Zone.new_utc()).ends_with("""
+    Files (2 files, 2.0 kB)
+      done  a.tif  1.0 kB  1970-01-02 00:00  replaced: rule 1
+      yes   b.tif  1.0 kB  1970-01-02 00:00  rule 2
+
+    Always declined
+      no  c  no such file was found
+
+    Rules
+      2  yes  named '*'  covers 2 files
+
+    1 to replace, 0 to keep, 1 replaced, 1 always declined.
+
+    """)
 }

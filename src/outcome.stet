@@ -15,9 +15,9 @@ pub data Outcome {
 }
 
 pub fn Outcome.new(review: Review, replies: [Reply]) -> Outcome {
-  // An approved picture that got no yes is always reported.
+  // An approved picture that got no yes is always reported, unless an earlier pass replaced it.
   claim every path, picture in review.pictures {
-    if is_approved(picture, review.rules) {
+    if is_approved(picture, review.rules) and not review.replaced.has(path) {
       (any reply in replies { reply.path == path and reply.reason.answer() == :yes })
         or (any miss in result.misses { miss.name == picture.name })
     }
@@ -46,12 +46,13 @@ pub fn Outcome.new(review: Review, replies: [Reply]) -> Outcome {
   var misses = List<Miss>()
   for path, picture in review.pictures {
     invariant every done, seen in review.pictures {
-      if not _rest.has(done) and is_approved(seen, review.rules) {
+      if not _rest.has(done) and is_approved(seen, review.rules) and not review.replaced.has(done) {
         (first_reasons.get(done) is some(reason) and reason.answer() == :yes)
           or (any miss in misses { miss.name == seen.name })
       }
     }
 
+    if review.replaced.has(path) { continue }
     reason: read Reason? = first_reasons.get(path)
     if decisions.settle(picture, review.rules).answer() == :yes and reason?.answer() != :yes {
       misses.push(Miss {

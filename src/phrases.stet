@@ -22,6 +22,8 @@ pub fn for_verdict(verdict: Verdict) -> Text {
   }
 }
 
+pub fn for_replaced(verdict: Verdict) -> Text { "replaced: {for_verdict(verdict)}" }
+
 fn rule_numbers(numbers: [Int]) -> Text {
   noun = if numbers.size == 1 { "rule" } else { "rules" }
   "{noun} {numbers.map(number => "{number}").join(" and ")}"

@@ -1,4 +1,4 @@
-// The review: what the first pass found, and what the owner has decided since.
+// The review: what the first pass found, what the owner has decided, and what has been replaced.
 must only panic explicitly
 
 import error
@@ -7,6 +7,7 @@ import ./conditions { Condition }
 import ./decisions { Rule }
 import ./names { Doubt, Question }
 import ./pictures { Answer, Picture }
+import ./replacements { Replacement }
 import ./tools { Tool }
 
 pub data Review {
@@ -17,6 +18,7 @@ pub data Review {
   pictures: Map<Text, Picture> = Map(),   // by real path
   unclear: Map<Question, Doubt> = Map(),  // these are always declined
   rules: List<Rule> = [],
+  replaced: Map<Text, Replacement> = Map(),  // by real path
 }
 
 pub Review is Json { is_saved = true }

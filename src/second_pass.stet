@@ -9,7 +9,7 @@ import ./reviews { Review }
 import ./session { Ending, Session }
 
 // Why a question gets the answer that it does.
-pub type Reason = settled(Verdict) | unclear(Doubt) | not_reviewed | changed
+pub type Reason = settled(Verdict) | unclear(Doubt) | not_reviewed | changed | already_replaced
 
 // `path` is the file that the question was about, if that's known. `likely_path` is one that it
 // seems to be about, which is sure enough for the report but not for a yes.
@@ -21,7 +21,7 @@ data Yes { question: Question, path: Text }
 pub fn Reason.answer(self) -> Answer {
   match self {
     :settled(verdict) => verdict.answer()
-    :unclear(_) | :not_reviewed | :changed => :no
+    :unclear(_) | :not_reviewed | :changed | :already_replaced => :no
   }
 }
 
@@ -31,6 +31,7 @@ pub fn Reason.phrase(self) -> Text {
     :unclear(doubt) => phrases.for_doubt(doubt)
     :not_reviewed => "not in the review"
     :changed => phrases.changed
+    :already_replaced => "already replaced"
   }
 }
 
@@ -164,12 +165,13 @@ fn reply_to(review: Review, question: Question, answered: Set<Text>) -> Reply {
   claim before disk.locate(_, listings) { listings.by_root.is_empty() }
 
   // Unless it was set apart, a question is looked up, and so is the fingerprint of an approved
-  // file. If that's unchanged, the file gets its yes.
+  // file that isn't replaced yet. If that's unchanged, the file gets its yes.
   claim review.doubt_about(question) is not none
     or disk.locate(question, _) failed _
     or (last disk.locate(question, _) returned path and result.path == path)
   claim if result.path is some(path)
       and not answered.has(path)
+      and not review.replaced.has(path)
       and review.pictures.get(path) is some(reviewed)
       and is_approved(reviewed, review.rules) {
     result.reason.answer() == :yes
@@ -186,6 +188,7 @@ fn reply_to(review: Review, question: Question, answered: Set<Text>) -> Reply {
 
   claim if result.path is some(path)
       and not answered.has(path)
+      and not review.replaced.has(path)
       and review.pictures.get(path) is some(reviewed)
       and not is_approved(reviewed, review.rules) {
     result.reason is :settled(_)
@@ -198,6 +201,10 @@ fn reply_to(review: Review, question: Question, answered: Set<Text>) -> Reply {
 
   claim if result.path is some(path) and answered.has(path) { result.reason.answer() == :no }
 
+  // A picture is never replaced twice, whatever she has decided since.
+  claim (result.reason == :already_replaced)
+    == (result.path is some(path) and review.replaced.has(path))
+
   if review.doubt_about(question) is some(doubt) {
     return Reply { path: none, reason: :unclear(doubt) }
   }
@@ -207,6 +214,7 @@ fn reply_to(review: Review, question: Question, answered: Set<Text>) -> Reply {
     return Reply { path: none, reason: :unclear(doubt) }
   }
 
+  if review.replaced.has(path) { return Reply { path, reason: :already_replaced } }
   if answered.has(path) { return Reply { path, reason: :unclear(:repeated) } }
 
   picture = review.pictures.get(path) else return Reply { path, reason: :not_reviewed }

@@ -4,6 +4,8 @@ import io
 import system { FakeDisk, FileTime }
 import ./fake_tool { asking, make_files }
 import ./first_pass
+import ./outcome { Outcome }
+import ./replacements { Replacement }
 import ./tools { Tool }
 
 with Exec, Scripts = FakeExec.new(),
@@ -45,6 +47,20 @@ test "a name that fits two files is declined, even if both are approved or one h
   review = all_approved(["a1z", "a2z", "a…z"])
   if each(false, true) { io.remove("/out/a2z") }
   expect typed(review, ["a…z"]) == "n"
+}
+
+test "a picture that's already replaced is declined, and isn't missed" {
+  make_files(["a", "b", "unasked"])
+  var review = all_approved(["a", "b", "unasked"])
+  for path in ["/out/a", "/out/unasked"] {
+    review.replaced[path] = Replacement { verdict: :chosen(:yes) }
+  }
+
+  Exec.register_once("export", asking(["a", "b"]))
+  (replies, _) = apply(review)
+  expect replies.map(reply => reply.reason.phrase()) == ["already replaced", "rule 1"]
+  expect Exec.stdin_of(1) == "n\ry\r"
+  expect Outcome(review, replies).is_as_planned()
 }
 
 type Change = contents | date | permissions | link | removal | unreadable
