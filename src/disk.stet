@@ -7,7 +7,7 @@ import system
 import unicode
 import unix
 import ./names { Doubt, Question }
-import ./pictures { Fingerprint, Stamp }
+import ./pictures { Fingerprint, Sight, Stamp }
 
 // Folders that all link to each other have more paths than a search could ever follow.
 const max_repeated_links = 1000
@@ -136,6 +136,29 @@ pub fn fingerprint(path: Str) -> Fingerprint {
 // Like `fingerprint`, without reading the file.
 pub fn stamp(path: Str) -> Stamp {
   stamp_of(plain_file_metadata(to_path(path))) catch io.Error(e) { fail doubt_from(e) }
+}
+
+// Says what's now at a path that was once a plain file's real one. Reads the whole file.
+pub fn look_at(path: Str) -> Sight {
+  folder = names.parent(path)
+  {
+    if io.real_path(to_path(folder)) != folder { return :elsewhere }
+    Sight.file(read_fingerprint(to_path(path)))
+  } catch e {
+    match e {
+      Doubt(doubt) => if doubt == :not_found { :missing } else { :elsewhere }
+      io.Error(failure) => if failure.reason is :missing | :not_folder {
+        :missing
+      } else {
+        fail failure
+      }
+    }
+  }
+}
+
+// Whether the file can be seen to be as it was. It's only read if its stamp is the same.
+pub fn is_unchanged(path: Str, was: Fingerprint) -> Bool {
+  (stamp(path) == was.stamp and look_at(path) == :file(was)) catch _ { false }
 }
 
 // Returns a file's device and inode, which its hard links share.

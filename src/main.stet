@@ -5,10 +5,12 @@ import exec
 import io
 import sockets
 import system
+import unix
 import zone { Zone }
 import ./arguments { Action, Arguments }
 import ./disk
 import ./first_pass
+import ./keeping { Keeper }
 import ./listing
 import ./outcome { Outcome }
 import ./phrases
@@ -26,6 +28,7 @@ claim never uses files except [
   storage.lock,
   storage.create_and_lock,
   storage.save,
+  storage.add_notes,
 ]
 
 // What's saved is either a first pass's own review, or the saved one with other decisions. So no
@@ -143,7 +146,8 @@ fn collect(folder: Path, tool: Tool, may_discard: Bool, local: Zone) -> Status {
     )
   }
 
-  (review, ending) = interruptibly(() => first_pass.collect(tool))
+  ((review, ending), received) = interruptibly(() => first_pass.collect(tool))
+  if received is some(signal) { Signals.exit_with_signal(signal) }
   report_ending(ending)
 
   // Many tools exit with an error when they're declined, so that alone isn't a failure.
@@ -160,7 +164,7 @@ fn collect(folder: Path, tool: Tool, may_discard: Bool, local: Zone) -> Status {
 
 fn apply(folder: Path) -> Status {
   // The pass goes by the review that `list` shows.
-  claim before second_pass.apply(used) {
+  claim before second_pass.apply(used, _) {
     last storage.load(folder) returned saved and identical(used, saved)
   }
 
@@ -174,19 +178,34 @@ fn apply(folder: Path) -> Status {
   // The lock is held throughout, so that a change of mind is refused and not silently ignored.
   _lock = storage.lock(folder)
   review = storage.load(folder)
-  (replies, ending) = interruptibly(() => second_pass.apply(review))
+  is_recovered = try_to_note(() => storage.recover(folder, review))
+  var keeper = Keeper(folder)
+  ((replies, ending), received) = interruptibly(() => second_pass.apply(review, edit keeper))
   report_ending(ending)
+
+  // Reading what the tool wrote may take longer than a program has once it's ending by a signal.
+  notes = keeper.closing_notes(review, second_pass.paths_with_yes(replies))
+  is_noted = try_to_note(() => storage.add_notes(folder, notes)) and is_recovered
+  if received is some(signal) { Signals.exit_with_signal(signal) }
 
   typed = Outcome(review, replies)
   io.write_stdout(typed.report())
-  if ending == :exited(0) and typed.is_as_planned() { :done } else { :incomplete }
+  if ending == :exited(0) and typed.is_as_planned() and is_noted { :done } else { :incomplete }
 }
 
-// Lets a pass stop its tool at Ctrl-C. The signal then ends this program when main returns.
-fn interruptibly<R, E>(pass: fn() -> R fails E) -> R {
-  (value, received) = sockets.until_signal([:int, :term, :hup], session.stop_grace * 2, pass)
-  if received is some(signal) { Signals.exit_with_signal(signal) }
-  value
+// Returns false, having said why, if the notes can't be saved. A full disk doesn't stop a pass.
+fn try_to_note(save: fn() fails io.Error) -> Bool {
+  save() catch e {
+    io.print_error("seefirst: can't note what was replaced: {e.unquoted()}")
+    return false
+  }
+
+  true
+}
+
+// Lets a pass stop its tool at Ctrl-C. Also returns the signal, which should then end this program.
+fn interruptibly<R, E>(pass: fn() -> R fails E) -> (R, unix.SignalKind?) {
+  sockets.until_signal([:int, :term, :hup], session.stop_grace * 2, pass)
 }
 
 fn report_ending(ending: Ending) {

@@ -4,6 +4,7 @@ import tasks
 import server/scenarios {
   check_all_or_nothing, check_concurrent, run_command, read_file, start_command, write_file,
 }
+import ./exports { listed, refusal, succeed }
 import ./fake_tool { asking }
 
 with scenarios
@@ -20,26 +21,6 @@ fn with_review(scene: fn()) {
       scene()
     },
   )
-}
-
-fn succeed(command: Str) -> Text {
-  outcome = run_command(command)
-  expect outcome.exit_code == 0
-  outcome.stdout
-}
-
-fn refusal(command: Str) -> Text {
-  outcome = run_command(command)
-  expect outcome.exit_code == 2
-  outcome.stderr
-}
-
-// Returns the answer and the reason that the list gives for a file.
-fn listed(name: Str) -> Text {
-  list = succeed("list")
-  row = copy list.lines().first_where(line => line.words().get(1) == name) else return "unlisted"
-  cells = row.trim().split_text("  ")
-  "{cells[0]}: {cells[cells.size - 1]}"
 }
 
 test "the first pass declines everything, and saves the list" {

@@ -57,6 +57,12 @@ pub fn join(folder: Str, name: Str) -> Text {
 // Returns the path from `folder`, or the whole path if it isn't below that.
 pub fn relative(path: Str, folder: Str) -> Text { path.trim_prefix("{folder.trim_suffix("/")}/") }
 
+// Returns the folder that an absolute path is in.
+pub fn parent(path: Str) -> Text {
+  folder = path.cut_last('/').0
+  if folder.is_empty() { "/" } else { folder }
+}
+
 // Takes the steps . and .. out of an absolute path, going only by its spelling.
 pub fn tidy(path: Str) -> Text {
   var steps = List<Str>()

@@ -11,6 +11,12 @@ pub data Stamp { size: Int, modified: FileTime, mode: Int }
 // it changes at each mount.
 pub data Fingerprint { stamp: Stamp, sha256: Text }
 
+// What's at a picture's path.
+pub type Sight =
+  | file(Fingerprint)
+  | missing
+  | elsewhere  // a link or a folder, or whatever is behind a link on the way there
+
 pub data Picture {
   name: Text,  // as the list shows it
   fingerprint: Fingerprint,

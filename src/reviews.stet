@@ -7,7 +7,7 @@ import ./conditions { Condition }
 import ./decisions { Rule }
 import ./names { Doubt, Question }
 import ./pictures { Answer, Picture }
-import ./replacements { Replacement }
+import ./replacements { Note, Replacement }
 import ./tools { Tool }
 
 pub data Review {
@@ -51,6 +51,15 @@ pub spec fn Review.has_same_findings(self, other: Review) -> Bool {
     and every path, picture in @pictures {
       other.pictures.get(path) is some(was) and picture == Picture { ..was, choice: picture.choice }
     }
+}
+
+// Taking in a run of notes for a second time changes nothing.
+pub fn Review.take_in(edit self, note: Note) {
+  if not @pictures.has(note.path) { return }
+  match note.event {
+    :expected(replacement) | :replaced(replacement) => @replaced[note.path] = replacement
+    :not_replaced => _ = @replaced.swap_remove(note.path)
+  }
 }
 
 // Returns the new rule's number.

@@ -2,9 +2,10 @@
 import net
 import ./decisions { Verdict, is_approved }
 import ./disk { Listings }
+import ./keeping { Keeper }
 import ./names { Doubt, Question }
 import ./phrases
-import ./pictures { Answer }
+import ./pictures { Answer, Fingerprint }
 import ./reviews { Review }
 import ./session { Ending, Session }
 
@@ -52,11 +53,11 @@ pub spec fn is_asked_again(path: Text, replies: [Reply]) -> Bool {
 }
 
 // Returns the replies that were typed, in order.
-pub fn apply(review: Review) -> (List<Reply>, Ending) {
+pub fn apply(review: Review, edit keeper: Keeper) -> (List<Reply>, Ending) {
   // What's typed is the reply that was just worked out, for the question that was just asked.
   claim before Session.answer(_, answer, _) {
     last Session.next returned :asked(asked)
-      and last reply_to(used, question, _) returned reply
+      and last reply_to(used, question, _, _) returned reply
       and identical(used, review)
       and question == asked
       and answer == reply.reason.answer()
@@ -89,9 +90,9 @@ pub fn apply(review: Review) -> (List<Reply>, Ending) {
   }
 
   // A file only counts as answered if an earlier question was about it.
-  claim before reply_to(_, _, answered) {
+  claim before reply_to(_, _, answered, _) {
     every path in answered {
-      any reply_to(_, _, _) returned earlier { earlier.path == path }
+      any reply_to(_, _, _, _) returned earlier { earlier.path == path }
     }
   }
 
@@ -120,7 +121,7 @@ pub fn apply(review: Review) -> (List<Reply>, Ending) {
       :ended(ending) => return (replies, ending)
     }
 
-    reply = reply_to(review, question, answered)
+    reply = reply_to(review, question, answered, edit keeper)
     likely_path = likely_file(question, yeses)
     if not running.answer(reply.reason.answer(), reply.reason.phrase()) { continue }
     if reply.path is some(path) {
@@ -132,6 +133,12 @@ pub fn apply(review: Review) -> (List<Reply>, Ending) {
 
     replies.push(Reply { ..reply, likely_path })
   }
+}
+
+pub fn paths_with_yes(replies: [Reply]) -> Set<Text> {
+  Set.of(
+    replies.filter(reply => reply.reason.answer() == :yes).filter_map(reply => copy reply.path)
+  )
 }
 
 // A question that comes again may not lead to its file again. The tool may have moved or copied
@@ -149,7 +156,7 @@ fn likely_file(question: Question, yeses: Map<Text, List<Yes>>) -> Text? {
 
 // Looks at the disk afresh for each question, since the tool and other programs keep changing it.
 // `answered` has the files that this run has already been asked about.
-fn reply_to(review: Review, question: Question, answered: Set<Text>) -> Reply {
+fn reply_to(review: Review, question: Question, answered: Set<Text>, edit keeper: Keeper) -> Reply {
   // A yes is for the one file that the question leads to. She reviewed and approved that file, and
   // it has just been read and found unchanged.
   claim if result.reason.answer() == :yes {
@@ -220,12 +227,19 @@ fn reply_to(review: Review, question: Question, answered: Set<Text>) -> Reply {
   picture = review.pictures.get(path) else return Reply { path, reason: :not_reviewed }
   verdict = decisions.settle(picture, review.rules)
   if verdict.answer() == :yes {
-    fingerprint = disk.fingerprint(path) catch doubt {
-      return Reply { path, reason: :unclear(doubt) }
+    // This takes a while, so the file is checked afterwards.
+    keeper.prepare(path, verdict)
+    if obstacle(path, picture.fingerprint) is some(reason) {
+      keeper.withdraw(path)
+      return Reply { path, reason }
     }
-
-    if fingerprint != picture.fingerprint { return Reply { path, reason: :changed } }
   }
 
   Reply { path, reason: :settled(verdict) }
+}
+
+// Returns none if the file is as she reviewed it.
+fn obstacle(path: Text, reviewed: Fingerprint) -> Reason? {
+  now = disk.fingerprint(path) catch doubt { return :unclear(doubt) }
+  if now == reviewed { none } else { :changed }
 }

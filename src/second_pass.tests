@@ -23,10 +23,15 @@ fn all_approved(shown_names: List<Text>, tool: Tool = fake_tool.tool()) -> Revie
   review
 }
 
+fn applied(review: Review) -> (List<Reply>, Ending) {
+  var keeper = Keeper(".")
+  apply(review, edit keeper)
+}
+
 // Runs the second pass, and returns the letters that the tool got.
 fn typed(review: Review, shown_names: List<Text>) -> Text {
   Exec.register_once("export", asking(shown_names))
-  expect apply(review).1 == :exited(0)
+  expect applied(review).1 == :exited(0)
   Exec.stdin_of(1).replace("\r", "")
 }
 
@@ -57,7 +62,7 @@ test "a picture that's already replaced is declined, and isn't missed" {
   }
 
   Exec.register_once("export", asking(["a", "b"]))
-  (replies, _) = apply(review)
+  (replies, _) = applied(review)
   expect replies.map(reply => reply.reason.phrase()) == ["already replaced", "rule 1"]
   expect Exec.stdin_of(1) == "n\ry\r"
   expect Outcome(review, replies).is_as_planned()
@@ -208,7 +213,7 @@ test "an alias in a longer reading doesn't leave its yes to the shorter one" {
     steps: [:stdout("Replace HOLIDA~1/don't overwrite 1.tif? [y/n] "), :read_until("\r")],
   })
 
-  expect apply(review).1 == :exited(0)
+  expect applied(review).1 == :exited(0)
   expect Exec.stdin_of(1) == "n\r"
 }
 
@@ -243,6 +248,6 @@ test "a tool that hands out answers in the order of its questions gets no wrong 
   }
 
   Exec.register_once("export", Script { steps })
-  expect apply(review).1 == :exited(0)
+  expect applied(review).1 == :exited(0)
   expect Exec.stdin_of(1) == expected
 }

@@ -1,7 +1,11 @@
-// Keeps the review in a folder of its own. Nothing else in this program writes a file.
+// Keeps the review in a folder of its own. Saving all of it for each picture would be slow, so what
+// happens to single pictures is added to a file of notes, which counts as part of the review.
 import error
 import io
 import json
+import ./disk
+import ./own_files
+import ./replacements { Note }
 import ./reviews { Review }
 
 // Long enough for another command to save a decision, but not for it to run the tool.
@@ -25,16 +29,45 @@ pub fn create_and_lock(folder: Path) -> io.Lock {
 
 // Returns none if there's no review yet.
 pub fn find(folder: Path) -> Review? {
-  saved = io.read(file_in(folder)) catch io.Error { reason: :missing, .. } { return none }
-  json.decode_saved<Review>(saved) catch e {
-    fail error.other("{file_in(folder)} isn't a review: {e}")
+  // The notes are read first, since a command that saves meanwhile moves them into the review.
+  notes = read_notes(folder)
+  file = own_files.review(folder)
+  saved = io.read(file) catch io.Error { reason: :missing, .. } { return none }
+  var review = json.decode_saved<Review>(saved) catch e {
+    fail error.other("{file} isn't a review: {e}")
   }
+
+  for note in notes + missing_notes(review, notes) { review.take_in(note) }
+  review
 }
 
 pub fn load(folder: Path) -> Review { find(folder) else fail no_review(folder) }
 
 // The caller has to hold the lock.
-pub fn save(folder: Path, review: Review) { io.save(file_in(folder), json.encode(review)) }
+pub fn save(folder: Path, review: Review) {
+  // The notes move into the review that they're about, so that no crash leaves them with this one.
+  if io.exists(own_files.notes(folder)) {
+    if find(folder) is some(earlier) {
+      recover(folder, earlier)
+      io.save(own_files.review(folder), json.encode(earlier))
+    }
+
+    io.remove(own_files.notes(folder))
+  }
+
+  io.save(own_files.review(folder), json.encode(review))
+}
+
+// They survive a power cut once this returns. The caller has to hold the lock.
+pub fn add_notes(folder: Path, notes: [Note]) {
+  if notes.is_empty() { return }
+  io.append_lines(own_files.notes(folder), notes.map(note => json.encode(note) + "\n").join(""))
+}
+
+// Notes what a pass that was killed has replaced. The caller has to hold the lock.
+pub fn recover(folder: Path, review: Review) {
+  add_notes(folder, missing_notes(review, read_notes(folder)))
+}
 
 // Saves all of a change or, if it fails, none. Returns the review as it is now.
 pub fn update<E>(folder: Path, change: fn(edit Review) fails E) -> Review {
@@ -45,7 +78,27 @@ pub fn update<E>(folder: Path, change: fn(edit Review) fails E) -> Review {
   review
 }
 
-fn file_in(folder: Path) -> Path { "{folder}/review.json" }
+// A line that a crash has cut short is left out. Nothing was done on the strength of it.
+fn read_notes(folder: Path) -> List<Note> {
+  saved = io.read(own_files.notes(folder)) catch io.Error { reason: :missing, .. } { return [] }
+  saved.split('\n').filter_map(line => some(json.decode_saved<Note>(line)) catch _ { none })
+}
+
+// Says what has come of each yes whose pass is still running or was killed, going by its file.
+fn missing_notes(review: Review, notes: [Note]) -> List<Note> {
+  var missing = List<Note>()
+  for path, latest in Map.of(notes, note => (copy note.path, copy note.event)) {
+    if latest is :expected(replacement) and review.pictures.get(path) is some(picture) {
+      is_unchanged = disk.is_unchanged(path, picture.fingerprint)
+      missing.push(Note {
+        path,
+        event: if is_unchanged { :not_replaced } else { :replaced(replacement) },
+      })
+    }
+  }
+
+  missing
+}
 
 fn no_review(folder: Path) -> error.Error {
   error.other("there's no review in {folder}, so begin with `seefirst collect`")

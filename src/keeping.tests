@@ -1,0 +1,60 @@
+// These tests run the real main on a simulated machine.
+import server/scenarios { check_all_or_nothing, main_host, remove_file, run_command, write_file }
+import ./exports { export, listed, start_export, succeed, with_album }
+
+with scenarios
+
+test "a picture is replaced if it got a yes and the pass left it changed" {
+  with_album(() => {
+    _ = succeed("choose no c.tif")
+    running = start_export(["a.tif", "c.tif"])
+    if each(false, true) { remove_file("/out/a.tif") }
+    expect running.wait_for_exit(1m) == 0
+
+    write_file("/out/b.tif", "retouched")
+    expect succeed("unrule 1") == "0 to replace, 2 to keep, 1 replaced.\n"
+    expect listed("a.tif") == "done: replaced: rule 1"
+    expect listed("b.tif") == "no: changed since the first pass"
+    expect listed("c.tif") == "no: changed since the first pass"
+  })
+}
+
+type End = interrupted | killed | power_lost
+
+test "an export can be finished, however it ended" {
+  with_album(() => {
+    running = start_export(["a.tif"])
+    match each(End.all) {
+      :interrupted => running.signal(:int)
+      :killed => running.signal(:kill)
+      :power_lost => {
+        main_host().power_loss()
+        main_host().start()
+      }
+    }
+
+    _ = running.wait_for_exit(1m)
+    if each(false, true) { _ = succeed("choose yes a.tif") }
+    expect listed("a.tif") == "done: replaced: rule 1" and listed("b.tif") == "yes: rule 1"
+
+    again = export(["b.tif", "c.tif"])
+    expect again.exit_code == 0 and again.stdout.starts_with("Typed 2 yes and 1 no.\n")
+    expect again.stderr.contains("a.tif? [y/n] n  (already replaced)")
+    expect succeed("list").ends_with("0 to replace, 0 to keep, 3 replaced.\n")
+  })
+}
+
+test "whatever fails, a later decision doesn't lose what was replaced" {
+  with_album(() => {
+    _ = export(["a.tif"])
+    check_all_or_nothing("choose no b.tif", reads: ["list"])
+  })
+}
+
+test "a new review has nothing replaced" {
+  with_album(() => {
+    _ = export(["a.tif"])
+    _ = succeed("collect --start-over --in /out export")
+    expect listed("a.tif") == "no: undecided"
+  })
+}
