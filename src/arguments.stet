@@ -26,9 +26,13 @@ pub type Action =
   | unrule(number: Int)                   // take back a rule
   | choose(answer: Answer, files: Files)  // decide single files, whatever the rules say
   | unchoose(files: Files)                // leave these files to the rules again
-  | apply                                 // run the tool again, and type your decisions
+  | apply(Apply)                          // run the tool again, and type your decisions
 
 pub type Files = List<cli.File> where it.size > 0
+
+pub data Apply {
+  no_copies: Bool,  // keep no originals, so that nothing can be undone
+}
 
 pub data Selection {
   numbers: NumberRange?,    // only these numbers of a series, such as 10-40

@@ -21,7 +21,7 @@ pub type Listings { pub readonly by_root: Map<Text, List<Text>> }
 pub fn Listings.new() -> Listings { Listings { by_root: Map() } }
 
 // The tool may ask about a file anywhere.
-fn to_path(text: Str) -> Path { system.any_path(text) }
+pub fn to_path(text: Str) -> Path { system.any_path(text) }
 
 // Whether the question can only be about `path`, given the files that have been listed.
 pub spec fn leads_to(question: Question, path: Text, listed: Map<Text, List<Text>>) -> Bool {
@@ -267,7 +267,8 @@ fn plain_file_metadata(path: Path) -> unix.Metadata {
   found
 }
 
-fn read_fingerprint(path: Path) -> Fingerprint {
+// Fails with a Doubt if there's no plain file at `path`.
+pub fn read_fingerprint(path: Path) -> Fingerprint {
   before = plain_file_metadata(path)
   var hash = sha256.Sha256.new()
   file_details.open_regular_file(path).read_with(chunk => hash.add(chunk))

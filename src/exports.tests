@@ -1,6 +1,8 @@
 // Scenes for the real main on a simulated machine. Its tool can't write, so the test does that.
 import tasks
-import server/scenarios { CommandResult, HostProcess, run_command, start_command, write_file }
+import server/scenarios {
+  CommandResult, HostProcess, main_host, run_command, start_command, write_file,
+}
 import ./fake_tool { asking }
 import ./main
 
@@ -55,3 +57,17 @@ pub fn listed(name: Str) -> Text {
   cells = row.trim().split_text("  ")
   "{cells[0]}: {cells[cells.size - 1]}"
 }
+
+// Returns what the files below this part of the review's folder hold, sorted.
+pub fn contents_of(part: Str) -> List<Text> {
+  main_host().edit_disk(disk => {
+    var found = List<Text>()
+    for path, bytes in disk.files {
+      if path.contains(".seefirst/{part}/") { found.push(bytes.utf8_lossy()) }
+    }
+
+    found.sorted()
+  })
+}
+
+pub fn kept_copies() -> List<Text> { contents_of("seefirst-originals") }

@@ -1,52 +1,66 @@
-// Keeps track of what one second pass replaces, in a way that outlasts a crash.
-import io
+// Keeps the originals that one second pass replaces, in a way that outlasts a crash.
+import ./copies
 import ./decisions { Verdict }
 import ./disk
-import ./replacements { Note, Replacement }
-import ./reviews { Review }
+import ./pictures { Fingerprint }
+import ./replacements { Event, Note, Replacement }
 import ./storage
 
-// `ready` has the pictures whose yes may be typed, by path.
-pub type Keeper { folder: Path, pub readonly ready: Map<Text, Replacement> = Map() }
+pub type Keeper {
+  folder: Path,
+  pub readonly keeps_copies: Bool,
+  // each picture that may have a copy or a note, as reviewed
+  begun: Map<Text, Fingerprint> = Map(),
+  pub readonly ready: Map<Text, Replacement> = Map(),  // those whose yes may be typed
+}
 
 // The caller has to hold the lock on the review in `folder`.
-pub fn Keeper.new(folder: Path) -> Keeper { Keeper { folder } }
+pub fn Keeper.new(folder: Path, keeps_copies: Bool) -> Keeper { Keeper { folder, keeps_copies } }
 
-// Gets a picture ready for its yes. That's done only once, though its question may be drawn again
-// before the answer is typed.
-pub fn Keeper.prepare(edit self, path: Text, verdict: Verdict) {
+// Gets a picture ready for its yes, and fails if no copy can be kept. That's done only once, though
+// its question may be drawn again before the answer is typed.
+pub fn Keeper.prepare(edit self, path: Text, reviewed: Fingerprint, verdict: Verdict) {
   if @ready.has(path) { return }
 
-  // The pass's closing notes say the same and more, and a failure to save those is reported.
-  replacement = Replacement { verdict }
-  storage.add_notes(@folder, [Note { path, event: :expected(replacement) }]) catch io.Error(_) {}
+  @begun[path] = reviewed
+  if @keeps_copies { copies.keep(@folder, path, reviewed) }
+  replacement = Replacement { verdict, has_original: @keeps_copies }
+  storage.add_notes(@folder, [Note { path, event: :expected(replacement) }]) catch e {
+    // With no copy for `undo` to find, it's enough that the closing notes are saved or reported.
+    if @keeps_copies { fail e }
+  }
+
   @ready[path] = replacement
 }
 
 // Takes back `prepare`, so that a crash doesn't get someone else's change taken for the tool's.
 pub fn Keeper.withdraw(edit self, path: Text) {
-  if not @ready.has(path) { return }
-
-  // If this fails, the closing notes say it.
-  storage.add_notes(@folder, [Note { path, event: :not_replaced }]) catch io.Error(_) { return }
   _ = @ready.swap_remove(path)
+
+  // The closing notes say this too, and a failure to save those is reported.
+  storage.add_notes(@folder, [Note { path, event: :not_replaced }]) catch _ {}
 }
 
-// Says how the pass has left each picture that was made ready. The tool has to have ended.
-pub fn Keeper.closing_notes(self, review: Review, with_yes: Set<Text>) -> List<Note> {
+// Says how the pass has left each picture that was prepared. The tool has to have ended.
+pub fn Keeper.closing_notes(self, with_yes: Set<Text>) -> List<Note> {
   var notes = List<Note>()
-  for path, replacement in @ready {
-    left = some(disk.look_at(path)) catch _ { none }
-    is_replaced = with_yes.has(path) and left != :file(review.pictures[path].fingerprint)
-    notes.push(Note {
-      path,
-      event: if is_replaced {
-        :replaced(Replacement { ..replacement, left })
-      } else {
-        :not_replaced
-      },
-    })
+  for path, reviewed in @begun {
+    event: Event = if with_yes.has(path) and @ready.get(path) is some(expected) {
+      result_of_yes(path, reviewed, expected)
+    } else {
+      :not_replaced
+    }
+
+    notes.push(Note { path, event })
   }
 
   notes
+}
+
+fn result_of_yes(path: Text, reviewed: Fingerprint, expected: Replacement) -> Event {
+  if disk.is_unchanged(path, reviewed) { return :not_replaced }
+
+  // Only `undo` asks how the file was left, so without an original it needn't be read.
+  if not expected.has_original { return :replaced(expected) }
+  :replaced(Replacement { ..expected, left: some(disk.look_at(path)) catch _ { none } })
 }

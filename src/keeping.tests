@@ -1,6 +1,6 @@
 // These tests run the real main on a simulated machine.
 import server/scenarios { check_all_or_nothing, main_host, remove_file, run_command, write_file }
-import ./exports { export, listed, start_export, succeed, with_album }
+import ./exports { export, kept_copies, listed, start_export, succeed, with_album }
 
 with scenarios
 
@@ -56,5 +56,42 @@ test "a new review has nothing replaced" {
     _ = export(["a.tif"])
     _ = succeed("collect --start-over --in /out export")
     expect listed("a.tif") == "no: undecided"
+  })
+}
+
+test "just the originals that a pass replaces are kept, and it reports its own" {
+  with_album(() => {
+    expect export(["a.tif", "b.tif"]).stdout
+      == "Typed 3 yes and 0 no.\nKept 2 originals (18 B), for undo.\n"
+    expect export([]).stdout == "Typed 1 yes and 2 no.\n"
+    expect export(["c.tif"], "apply --no-copies").stdout == "Typed 1 yes and 2 no.\n"
+    expect listed("c.tif") == "done: replaced: rule 1"
+    expect kept_copies() == ["old a.tif", "old b.tif"]
+  })
+}
+
+test "the next command drops the copies that a killed pass didn't need" {
+  with_album(() => {
+    start_export(["a.tif"]).signal(:kill)
+    _ = succeed("choose no c.tif")
+    expect kept_copies() == ["old a.tif"]
+    write_file("/out/b.tif", "retouched")
+    expect listed("b.tif") == "no: changed since the first pass"
+  })
+}
+
+test "on a full disk a yes takes --no-copies" {
+  with_album(() => {
+    _ = succeed("choose no b.tif c.tif")
+    main_host().edit_disk(disk => disk.free_bytes = 0)
+    declined = run_command("apply")
+    expect declined.exit_code == 1 and Exec.stdin_of(1) == "n\rn\rn\r"
+    expect declined.stdout
+      == "Approved, but not replaced\n  a.tif  no copy could be kept\nTyped 0 yes and 3 no.\n"
+    expect kept_copies().is_empty()
+
+    unnoted = run_command("apply --no-copies")
+    expect Exec.stdin_of(2) == "y\rn\rn\r"
+    expect unnoted.exit_code == 1 and unnoted.stderr.contains("can't note what was replaced")
   })
 }

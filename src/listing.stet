@@ -99,17 +99,9 @@ fn grouped(rows: [Row]) -> List<Group> {
 }
 
 fn Group.text(self, local: Zone) -> Text {
-  title = "{@title} ({phrases.file_count(@rows.size)}, {@total_size()})"
+  size = phrases.total_size(@rows.map(row => row.picture.fingerprint.stamp.size))
+  title = "{@title} ({phrases.file_count(@rows.size)}, {size})"
   titled_table(title, @rows.map(row => row.cells(local)), [:left, :left, :right])
-}
-
-fn Group.total_size(self) -> Text {
-  var bytes = 0
-  for row in @rows {
-    bytes = bytes.checked_add(row.picture.fingerprint.stamp.size) else return "too large to add up"
-  }
-
-  phrases.size(bytes)
 }
 
 fn Row.cells(self, local: Zone) -> List<Text> {

@@ -8,6 +8,7 @@ import system
 import unix
 import zone { Zone }
 import ./arguments { Action, Arguments }
+import ./copies
 import ./disk
 import ./first_pass
 import ./keeping { Keeper }
@@ -29,6 +30,7 @@ claim never uses files except [
   storage.create_and_lock,
   storage.save,
   storage.add_notes,
+  copies.keep,
 ]
 
 // What's saved is either a first pass's own review, or the saved one with other decisions. So no
@@ -63,7 +65,7 @@ spec fn is_decision_for(action: Action, was: Review, now: Review) -> Bool {
       and any at, rule in was.rules { rule.number == number and now.rules == was.rules.without(at) }
     :choose(answer, _) => now.rules == was.rules and has_named_choices(was, now, answer)
     :unchoose(_) => now.rules == was.rules and has_named_choices(was, now, none)
-    :collect(_, _, _) | :list | :apply => false
+    :collect(_, _, _) | :list | :apply(_) => false
   }
 }
 
@@ -96,7 +98,7 @@ fn run(given: Arguments) -> Status {
     :unrule(number) => decide(folder, local, review => review.remove_rule(number))
     :choose(answer, files) => decide(folder, local, review => choose(edit review, files, answer))
     :unchoose(files) => decide(folder, local, review => choose(edit review, files, none))
-    :apply => apply(folder)
+    :apply(options) => apply(folder, keeps_copies: not options.no_copies)
   }
 }
 
@@ -162,7 +164,7 @@ fn collect(folder: Path, tool: Tool, may_discard: Bool, local: Zone) -> Status {
   if review.is_complete { :done } else { :incomplete }
 }
 
-fn apply(folder: Path) -> Status {
+fn apply(folder: Path, keeps_copies: Bool) -> Status {
   // The pass goes by the review that `list` shows.
   claim before second_pass.apply(used, _) {
     last storage.load(folder) returned saved and identical(used, saved)
@@ -179,17 +181,17 @@ fn apply(folder: Path) -> Status {
   _lock = storage.lock(folder)
   review = storage.load(folder)
   is_recovered = try_to_note(() => storage.recover(folder, review))
-  var keeper = Keeper(folder)
+  var keeper = Keeper(folder, keeps_copies)
   ((replies, ending), received) = interruptibly(() => second_pass.apply(review, edit keeper))
   report_ending(ending)
 
   // Reading what the tool wrote may take longer than a program has once it's ending by a signal.
-  notes = keeper.closing_notes(review, second_pass.paths_with_yes(replies))
+  notes = keeper.closing_notes(second_pass.paths_with_yes(replies))
   is_noted = try_to_note(() => storage.add_notes(folder, notes)) and is_recovered
   if received is some(signal) { Signals.exit_with_signal(signal) }
 
   typed = Outcome(review, replies)
-  io.write_stdout(typed.report())
+  io.write_stdout(typed.report() + outcome.kept_originals(review, notes))
   if ending == :exited(0) and typed.is_as_planned() and is_noted { :done } else { :incomplete }
 }
 

@@ -1,6 +1,8 @@
 // Sets what the second pass typed beside what the owner approved.
 import ./decisions { is_approved }
 import ./listing
+import ./phrases
+import ./replacements { Note }
 import ./reviews { Review }
 import ./second_pass { Reason, Reply, is_asked_again }
 
@@ -102,4 +104,12 @@ pub fn Outcome.report(self) -> Text {
   listing.titled_table("Approved, but not replaced", rows)
     + listing.titled_table("Approved, but perhaps not replaced", doubtful)
     + "Typed {@yes_count} yes and {@no_count} no.\n"
+}
+
+// The end of the report, for a pass that closed with these notes.
+pub fn kept_originals(review: Review, notes: [Note]) -> Text {
+  sizes = notes
+    .filter(note => note.event is :replaced(replacement) and replacement.has_original)
+    .map(note => review.pictures[note.path].fingerprint.stamp.size)
+  if sizes.is_empty() { "" } else { "Kept {phrases.originals(sizes)}, for undo.\n" }
 }

@@ -13,6 +13,20 @@ pub const changed = "changed since the first pass"
 pub fn size(bytes: Int) -> Text { printf.format_size(bytes, :decimal) }
 pub fn file_count(count: Int) -> Text { count.with_noun("file", "files") }
 
+pub fn total_size(sizes: [Int]) -> Text {
+  var bytes = 0
+  for one in sizes {
+    bytes = bytes.checked_add(one) else return "too large to add up"
+  }
+
+  size(bytes)
+}
+
+// Counts the originals that have these sizes, as in "3 originals (12 B)".
+pub fn originals(sizes: [Int]) -> Text {
+  "{sizes.size.with_noun("original", "originals")} ({total_size(sizes)})"
+}
+
 pub fn for_verdict(verdict: Verdict) -> Text {
   match verdict {
     :chosen(_) => "your choice"

@@ -4,8 +4,9 @@ import ./decisions { Verdict }
 import ./pictures { Sight }
 
 pub data Replacement {
-  verdict: Verdict,     // the one that its yes had
-  left: Sight? = none,  // how the pass left the file, if it could note that
+  verdict: Verdict,            // the one that its yes had
+  has_original: Bool = false,  // whether a copy is kept
+  left: Sight? = none,         // how the pass left the file, if it could note that
 }
 
 pub type Event =

@@ -1,4 +1,5 @@
 // Runs the tool again, and types the owner's decisions.
+import io
 import net
 import ./decisions { Verdict, is_approved }
 import ./disk { Listings }
@@ -10,7 +11,13 @@ import ./reviews { Review }
 import ./session { Ending, Session }
 
 // Why a question gets the answer that it does.
-pub type Reason = settled(Verdict) | unclear(Doubt) | not_reviewed | changed | already_replaced
+pub type Reason =
+  | settled(Verdict)
+  | unclear(Doubt)
+  | not_reviewed
+  | changed
+  | already_replaced
+  | no_copy
 
 // `path` is the file that the question was about, if that's known. `likely_path` is one that it
 // seems to be about, which is sure enough for the report but not for a yes.
@@ -22,7 +29,7 @@ data Yes { question: Question, path: Text }
 pub fn Reason.answer(self) -> Answer {
   match self {
     :settled(verdict) => verdict.answer()
-    :unclear(_) | :not_reviewed | :changed | :already_replaced => :no
+    :unclear(_) | :not_reviewed | :changed | :already_replaced | :no_copy => :no
   }
 }
 
@@ -33,6 +40,7 @@ pub fn Reason.phrase(self) -> Text {
     :not_reviewed => "not in the review"
     :changed => phrases.changed
     :already_replaced => "already replaced"
+    :no_copy => "no copy could be kept"
   }
 }
 
@@ -228,8 +236,9 @@ fn reply_to(review: Review, question: Question, answered: Set<Text>, edit keeper
   verdict = decisions.settle(picture, review.rules)
   if verdict.answer() == :yes {
     // This takes a while, so the file is checked afterwards.
-    keeper.prepare(path, verdict)
-    if obstacle(path, picture.fingerprint) is some(reason) {
+    var failure: io.Error? = none
+    keeper.prepare(path, picture.fingerprint, verdict) catch e { failure = e }
+    if obstacle(path, picture.fingerprint, failure) is some(reason) {
       keeper.withdraw(path)
       return Reply { path, reason }
     }
@@ -238,8 +247,11 @@ fn reply_to(review: Review, question: Question, answered: Set<Text>, edit keeper
   Reply { path, reason: :settled(verdict) }
 }
 
-// Returns none if the file is as she reviewed it.
-fn obstacle(path: Text, reviewed: Fingerprint) -> Reason? {
+// Returns none if the file is as she reviewed it, and there was no failure to keep its copy.
+fn obstacle(path: Text, reviewed: Fingerprint, failure: io.Error?) -> Reason? {
   now = disk.fingerprint(path) catch doubt { return :unclear(doubt) }
-  if now == reviewed { none } else { :changed }
+  if now != reviewed { return :changed }
+  cause = try failure
+  io.print_error("seefirst: can't keep a copy: {cause.unquoted()}")
+  :no_copy
 }

@@ -2,10 +2,13 @@ import exec { FakeExec, FakeStreams, Script, ScriptStep, Scripts }
 import file_details
 import io
 import system { FakeDisk, FileTime }
+import tasks
 import ./fake_tool { asking, make_files }
 import ./first_pass
 import ./outcome { Outcome }
 import ./replacements { Replacement }
+import ./own_files
+import ./storage
 import ./tools { Tool }
 
 with Exec, Scripts = FakeExec.new(),
@@ -24,7 +27,7 @@ fn all_approved(shown_names: List<Text>, tool: Tool = fake_tool.tool()) -> Revie
 }
 
 fn applied(review: Review) -> (List<Reply>, Ending) {
-  var keeper = Keeper(".")
+  var keeper = Keeper(".", keeps_copies: true)
   apply(review, edit keeper)
 }
 
@@ -102,6 +105,45 @@ test "a disk call that fails never turns a no into a yes" {
 
   Fs.failing_calls = [each(0..150)]
   expect typed(review, ["changed", "a…z", "b…z"]) == "nnn"
+}
+
+test "whichever change to the disk fails, a yes has a copy that's found after a power cut" {
+  make_files(["a"])
+  review = all_approved(["a"])
+  storage.save(".", review)
+  failing = each(0..20)
+  Fs.failing_changes = [failing]
+  key = typed(review, ["a"])
+  if failing == 19 { expect key == "y" }
+
+  Fs.failing_changes = []
+  kept = own_files.original(".", "/out/a")
+  if key == "n" {
+    expect not io.exists(kept)
+    return
+  }
+
+  Disk.restart(each(0..5))
+  io.save("/out/a", "new")
+  expect storage.load(".").replaced["/out/a"].has_original
+  expect disk.read_fingerprint(kept) == review.pictures["/out/a"].fingerprint
+}
+
+test "a picture that's edited while its copy is being kept gets no yes" {
+  make_files(["a"])
+  review = all_approved(["a"])
+  (key, _) = tasks.all(
+    () => typed(review, ["a"]),
+    () => {
+      // Holding the notes stops the pass after it has made the copy.
+      _turn = io.open_appender(own_files.notes("."))
+      _ = tasks.sleep(1s)
+      expect io.read_text(own_files.original(".", "/out/a")) == "old"
+      io.save("/out/a", "OLD")
+    },
+  )
+
+  expect key == "n" and not io.exists(own_files.original(".", "/out/a"))
 }
 
 type Photo = ann | bob | cat | dan

@@ -3,6 +3,7 @@
 import error
 import io
 import json
+import ./copies
 import ./disk
 import ./own_files
 import ./replacements { Note }
@@ -58,9 +59,16 @@ pub fn save(folder: Path, review: Review) {
   io.save(own_files.review(folder), json.encode(review))
 }
 
-// They survive a power cut once this returns. The caller has to hold the lock.
+// Saves notes so that they survive a power cut, and drops the copies that they say aren't needed.
+// The caller has to hold the lock.
 pub fn add_notes(folder: Path, notes: [Note]) {
   if notes.is_empty() { return }
+
+  // This comes first, to make room on a full disk.
+  for note in notes {
+    if note.event is :not_replaced { copies.remove(own_files.original(folder, note.path)) }
+  }
+
   io.append_lines(own_files.notes(folder), notes.map(note => json.encode(note) + "\n").join(""))
 }
 

@@ -27,7 +27,7 @@ def an_alias_does_not_get_another_pictures_yes():
     assert ruled == (
         "Rules\n  1  yes  named '*'  covers 1 file\n1 to replace, 0 to keep, 3 always declined.\n"
     )
-    assert applied == "Typed 1 yes and 3 no.\n"
+    assert applied == "Typed 1 yes and 3 no.\nKept 1 original (3 B), for undo.\n"
 
 
 @case

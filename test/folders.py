@@ -37,7 +37,7 @@ def a_name_is_declined_until_she_says_where_the_files_are():
     )
     assert listed.count(REASON) == 4 and listed.count(ADVICE) == 1, listed
     make("album", ["gran.tif"], "retouched")
-    assert output_of("apply") == "Typed 1 yes and 4 no.\n"
+    assert output_of("apply") == "Typed 1 yes and 4 no.\nKept 1 original (3 B), for undo.\n"
     assert replaced("album") == ["cat.tif"]
 
     assert ADVICE not in output_of("collect", "--start-over", "--in", "album", "sh", "export.sh")
@@ -47,7 +47,7 @@ def a_name_is_declined_until_she_says_where_the_files_are():
     make("album", ["gran.tif"], "retouched again")
     assert output_of("apply", code=1) == (
         "Approved, but not replaced\n  gran.tif  changed since the first pass\n"
-        "Typed 4 yes and 1 no.\n"
+        "Typed 4 yes and 1 no.\nKept 4 originals (12 B), for undo.\n"
     )
     assert replaced("album") == sorted(PICTURES[1:])
 

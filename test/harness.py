@@ -30,6 +30,17 @@ def output_of(*arguments, code=0):
     return checked_run(arguments, code).stdout
 
 
+def signaled(signal, *arguments):
+    """Sends a command this signal when its tool prints "ready", and returns its standard output."""
+    pipe = subprocess.PIPE
+    run = subprocess.Popen([PROGRAM, *arguments], stdout=pipe, stderr=pipe, text=True)
+    assert "ready\n" in run.stderr
+    run.send_signal(signal)
+    printed, _ = run.communicate(timeout=100)
+    assert run.returncode == -signal, run.returncode
+    return printed
+
+
 def expect_in(printed, *phrases):
     for phrase in phrases:
         assert phrase in printed, f"expected {phrase!r} in:\n{printed[-3000:]}"

@@ -203,7 +203,7 @@ def two_open_questions_with_the_same_name_do_not_make_the_answers_late():
     assert ruled == (
         "Rules\n  1  yes  named '*'  covers 1 file\n1 to replace, 0 to keep, 2 always declined.\n"
     )
-    assert applied == "Typed 1 yes and 2 no.\n"
+    assert applied == "Typed 1 yes and 2 no.\nKept 1 original (3 B), for undo.\n"
 
 
 @case
@@ -233,7 +233,7 @@ def a_yes_that_the_tool_rejects_is_reported():
     assert applied == (
         "Approved, but not replaced\n  c.tif  changed since the first pass\n"
         "Approved, but perhaps not replaced\n  a.tif  asked about again after its yes\n"
-        "Typed 2 yes and 2 no.\n"
+        "Typed 2 yes and 2 no.\nKept 1 original (3 B), for undo.\n"
     ), applied
     assert replaced("album") == ["b.tif"]
 

@@ -1,0 +1,55 @@
+// The copies of the originals. The caller has to hold the lock on the review in `folder`.
+import file_details
+import io
+import ./disk
+import ./names
+import ./own_files
+import ./pictures { Fingerprint, Stamp }
+
+// Keeps a copy of the picture at `path` that survives a power cut. Fails with `changed` unless it
+// has the contents that were reviewed.
+pub fn keep(folder: Path, path: Text, reviewed: Fingerprint) {
+  kept = own_files.original(folder, path)
+  make_private_folder(own_files.originals(folder))
+  {
+    found = write(disk.to_path(path), kept, reviewed.stamp, replacing: none)
+    if found.sha256 != reviewed.sha256 { fail io.error(disk.to_path(path), :changed) }
+    io.sync_parent(kept)
+  } catch e {
+    remove(kept)
+    fail e
+  }
+}
+
+// Copies a file, gives the copy the date and permissions in `stamp` if its drive can hold them, and
+// returns the fingerprint that it reads back. `replacing` is a file whose owner and ACL it gets.
+pub fn write(from: Path, to: Path, stamp: Stamp, replacing: Path?) -> Fingerprint {
+  source = file_details.open_regular_file(from)
+  io.remove(to, durable: false)  // A crash may have left part of one.
+  target = io.create_new(to, replacing)
+  set_stamp(target, stamp)  // A private picture stays private while it's written.
+  source.read_with(chunk => target.add(chunk))
+  set_stamp(target, stamp)
+  target.sync()
+  target.close()
+  disk.read_fingerprint(to) catch names.Doubt(_) { fail io.error(to, :changed) }
+}
+
+fn set_stamp(file: io.File, stamp: Stamp) {
+  file_details.set_metadata(file, mode: stamp.mode & 0o7777, modified: stamp.modified) catch e {
+    if e.reason is not :denied | :unsupported { fail e }
+  }
+}
+
+// Removes a copy that isn't needed. One that stays only takes up room, so that stops nothing.
+pub fn remove(file: Path) {
+  as_cleanup(() => io.remove(file, durable: false)) catch e {
+    io.print_error("seefirst: can't remove {e.unquoted()}")
+  }
+}
+
+// A picture may be private only because its own folder is.
+fn make_private_folder(path: Path) {
+  file_details.make_folder(path, 0o700, durable: false) catch io.Error { reason: :exists, .. } {}
+  io.sync_parent(path)
+}

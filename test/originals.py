@@ -1,0 +1,43 @@
+#!/usr/bin/env python3
+"""Keeping the originals, with real tools and signals."""
+import signal
+from pathlib import Path
+
+from harness import ASK, case, expect_in, make, output_of, replaced, seefirst, signaled
+
+
+def kept():
+    return sorted(path.read_text() for path in Path(".seefirst/seefirst-originals").iterdir())
+
+
+@case
+def what_the_tool_writes_while_it_is_being_stopped_counts():
+    make("out", "ab")
+    script = """
+    ask a /dev/null; ask b /dev/null
+    [ $a = y ] || exit 0
+    (trap 'sleep 1; printf new >out/a; exit' TERM; sleep 30 & echo ready; wait) &
+    wait
+    """
+    seefirst("collect", "--in", "out", "sh", "-c", ASK + script)
+    seefirst("rule", "yes", "*")
+    applied = signaled(signal.SIGTERM, "apply")
+    assert applied == "Typed 2 yes and 0 no.\nKept 1 original (3 B), for undo.\n", applied
+    assert replaced() == ["a"] and kept() == ["old"]
+
+
+@case
+def any_change_counts_as_a_replacement():
+    for change in [
+        "chmod 600 a",
+        "touch -d 2001-01-01 a",
+        "cp -p a ../was; printf OLD >a; touch -r ../was a",
+        "rm a",
+        "mv a ../moved; ln -s ../moved a",
+    ]:
+        make("out", "a")
+        script = f"cd out; ask a /dev/null; if [ $a = y ]; then {change}; fi"
+        seefirst("collect", "--start-over", "--in", "out", "sh", "-c", ASK + script)
+        seefirst("choose", "yes", "a")
+        expect_in(output_of("apply"), "Kept 1 original (3 B)")
+        expect_in(output_of("list"), "done  a  3 B", "replaced: your choice")
