@@ -7,6 +7,7 @@ import system
 import unicode
 import unix
 import ./names { Doubt, Question }
+import ./own_files
 import ./pictures { Fingerprint, Sight, Stamp }
 
 // Folders that all link to each other have more paths than a search could ever follow.
@@ -215,14 +216,17 @@ fn opens_in_other_case(file: Str, root: Str, files: [Text]) -> Bool {
   false
 }
 
-// Lists everything but the folders. Unlike io.walk, this follows links to folders, as the tool
-// would, and by every path to them, since a name may fit just one of those.
+// Lists everything but the folders and this program's own files. Unlike io.walk, this follows links
+// to folders, as the tool would, and by every path to them, since a name may fit just one of those.
 fn files_below(root: Str) -> List<Text> {
   var files = List<Text>(), pending: List<Branch> = [Branch {}]
   var followed = Set<(Int, Int)>(), repeats = 0
   while pending.pop() is some(branch) {
-    for entry in entries_of(to_path(names.join(root, branch.prefix))) {
-      name = "{branch.prefix}{entry.text()}"
+    folder = to_path(names.join(root, branch.prefix))
+    for entry in entries_of(folder) {
+      last_step = entry.text()
+      if own_files.is_own(folder, last_step) { continue }
+      name = "{branch.prefix}{last_step}"
       if entry.kind == :folder {
         pending.push(Branch { prefix: "{name}/", links: copy branch.links })
       } else if entry.kind is :link | :unknown

@@ -41,3 +41,17 @@ def any_change_counts_as_a_replacement():
         seefirst("choose", "yes", "a")
         expect_in(output_of("apply"), "Kept 1 original (3 B)")
         expect_in(output_of("list"), "done  a  3 B", "replaced: your choice")
+
+
+@case
+def the_files_of_any_review_make_no_name_ambiguous():
+    for review in [".seefirst", "other", "."]:
+        make(".", ["a", "reunion", "seen"])
+        script = "ask a a; ask re...n reunion; ask see... seen"
+        seefirst("--review", review, "collect", "--in", ".", "sh", "-c", ASK + script)
+        seefirst("--review", review, "rule", "yes", "*")
+        expect_in(output_of("--review", review, "apply"), "Typed 3 yes and 0 no.")
+
+    make("hers", ["review.json"])
+    listed = output_of("collect", "--start-over", "--in", ".", "sh", "-c", ASK + script)
+    expect_in(listed, "could be 2 files: hers/review.json, reunion")
