@@ -27,6 +27,7 @@ pub type Action =
   | choose(answer: Answer, files: Files)  // decide single files, whatever the rules say
   | unchoose(files: Files)                // leave these files to the rules again
   | apply(Apply)                          // run the tool again, and type your decisions
+  | discard                               // delete the originals that were kept
 
 pub type Files = List<cli.File> where it.size > 0
 
@@ -50,7 +51,7 @@ pub data Collect {
   enter: Bool,               // always press Enter, as a tool with a line editor needs
   whole_names: Bool,         // the tool never shortens a name or leaves out its folders
   cut_at: Width?,            // the tool cuts names at N characters, and doesn't show that it has
-  start_over: Bool,          // discard the decisions of an earlier review
+  start_over: Bool,          // discard the decisions and originals of an earlier review
 } where yes.lower_ascii() != no.lower_ascii(), "--yes and --no have to differ"
 
 pub Arguments is cli.Cli { review as "--review FOLDER", action as "COMMAND" }

@@ -48,6 +48,8 @@ pub fn remove(file: Path) {
   }
 }
 
+pub fn remove_all(folder: Path) { io.remove_tree(own_files.originals(folder)) }
+
 // A picture may be private only because its own folder is.
 fn make_private_folder(path: Path) {
   file_details.make_folder(path, 0o700, durable: false) catch io.Error { reason: :exists, .. } {}

@@ -1,6 +1,7 @@
 // These tests run the real main on a simulated machine.
+import exec { Script }
 import server/scenarios { check_all_or_nothing, main_host, remove_file, run_command, write_file }
-import ./exports { export, kept_copies, listed, start_export, succeed, with_album }
+import ./exports { export, kept_copies, listed, refusal, start_export, succeed, with_album }
 
 with scenarios
 
@@ -93,5 +94,38 @@ test "on a full disk a yes takes --no-copies" {
     unnoted = run_command("apply --no-copies")
     expect Exec.stdin_of(2) == "y\rn\rn\r"
     expect unnoted.exit_code == 1 and unnoted.stderr.contains("can't note what was replaced")
+  })
+}
+
+test "discard deletes the originals, and their pictures stay done" {
+  with_album(() => {
+    running = start_export(["a.tif", "b.tif"])
+    if each(false, true) { running.signal(:kill) }
+    _ = running.wait_for_exit(1m)
+    expect succeed("discard") == "Discarded 2 originals (18 B).\n"
+    expect kept_copies().is_empty()
+    expect listed("a.tif") == "done: replaced: rule 1" and listed("c.tif") == "yes: rule 1"
+    expect succeed("discard") == "Discarded 0 originals (0 B).\n"
+
+    _ = succeed("unrule 1")
+    _ = succeed("collect --in /out export")
+  })
+}
+
+test "collect deletes the originals only if she says so, and it saves a review" {
+  with_album(() => {
+    _ = export(["a.tif"])
+    _ = succeed("unrule 1")
+    expect refusal("collect --in /out export").contains("--start-over")
+
+    Exec.register("broken", Script { code: 3 })
+    expect run_command("collect --start-over broken").exit_code == 1
+    main_host().set_disk_fault(:full)
+    _ = refusal("collect --start-over --in /out export")
+    main_host().set_disk_fault(:ok)
+    expect kept_copies() == ["old a.tif"] and listed("a.tif") == "done: replaced: rule 1"
+
+    _ = succeed("collect --start-over --in /out export")
+    expect kept_copies().is_empty()
   })
 }

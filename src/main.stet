@@ -16,6 +16,7 @@ import ./listing
 import ./outcome { Outcome }
 import ./phrases
 import ./pictures { Answer }
+import ./replacements { Note, Replacement }
 import ./reviews { Review }
 import ./second_pass
 import ./session { Ending }
@@ -31,6 +32,7 @@ claim never uses files except [
   storage.save,
   storage.add_notes,
   copies.keep,
+  copies.remove_all,
 ]
 
 // What's saved is either a first pass's own review, or the saved one with other decisions. So no
@@ -65,7 +67,7 @@ spec fn is_decision_for(action: Action, was: Review, now: Review) -> Bool {
       and any at, rule in was.rules { rule.number == number and now.rules == was.rules.without(at) }
     :choose(answer, _) => now.rules == was.rules and has_named_choices(was, now, answer)
     :unchoose(_) => now.rules == was.rules and has_named_choices(was, now, none)
-    :collect(_, _, _) | :list | :apply(_) => false
+    :collect(_, _, _) | :list | :apply(_) | :discard => false
   }
 }
 
@@ -99,6 +101,7 @@ fn run(given: Arguments) -> Status {
     :choose(answer, files) => decide(folder, local, review => choose(edit review, files, answer))
     :unchoose(files) => decide(folder, local, review => choose(edit review, files, none))
     :apply(options) => apply(folder, keeps_copies: not options.no_copies)
+    :discard => discard(folder)
   }
 }
 
@@ -142,10 +145,18 @@ fn choose(edit review: Review, files: [cli.File], choice: Answer?) {
 
 fn collect(folder: Path, tool: Tool, may_discard: Bool, local: Zone) -> Status {
   _lock = storage.create_and_lock(folder)
-  if storage.find(folder) is some(earlier) and earlier.has_decisions() and not may_discard {
-    fail error.other(
-      "{folder} holds your decisions from an earlier review. To discard them, add --start-over"
-    )
+  if storage.find(folder) is some(earlier) and not may_discard {
+    if not earlier.paths_with_originals().is_empty() {
+      fail error.other(
+        "{folder} holds originals that `undo` could put back. To discard them and your decisions, add --start-over"
+      )
+    }
+
+    if earlier.has_decisions() {
+      fail error.other(
+        "{folder} holds your decisions from an earlier review. To discard them, add --start-over"
+      )
+    }
   }
 
   ((review, ending), received) = interruptibly(() => first_pass.collect(tool))
@@ -160,6 +171,7 @@ fn collect(folder: Path, tool: Tool, may_discard: Bool, local: Zone) -> Status {
   }
 
   storage.save(folder, review)
+  if may_discard { copies.remove_all(folder) }
   io.write_stdout(listing.whole_list(review, Map(), local))
   if review.is_complete { :done } else { :incomplete }
 }
@@ -193,6 +205,23 @@ fn apply(folder: Path, keeps_copies: Bool) -> Status {
   typed = Outcome(review, replies)
   io.write_stdout(typed.report() + outcome.kept_originals(review, notes))
   if ending == :exited(0) and typed.is_as_planned() and is_noted { :done } else { :incomplete }
+}
+
+fn discard(folder: Path) -> Status {
+  _lock = storage.lock(folder)
+  review = storage.load(folder)
+  paths = review.paths_with_originals()
+
+  // The copies go first, since the disk may be too full for a note.
+  copies.remove_all(folder)
+  storage.recover(folder, review)
+  storage.add_notes(folder, paths.map(path => {
+    Note { path, event: :replaced(Replacement { verdict: review.replaced[path].verdict }) }
+  }))
+
+  sizes = paths.map(path => review.pictures[path].fingerprint.stamp.size)
+  io.write_stdout("Discarded {phrases.originals(sizes)}.\n")
+  :done
 }
 
 // Returns false, having said why, if the notes can't be saved. A full disk doesn't stop a pass.

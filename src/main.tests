@@ -151,7 +151,7 @@ test "while the tool runs, the review can be read but not changed or run again" 
     Exec.register_once("export", Script { steps: [:sleep(20s)] })
     running = start_command("apply")
     _ = tasks.sleep(1s)
-    for command in ["choose yes gran.jpg", "apply", "collect export"] {
+    for command in ["choose yes gran.jpg", "apply", "collect export", "discard"] {
       expect refusal(command).contains("in use")
     }
 

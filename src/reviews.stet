@@ -27,6 +27,11 @@ pub fn Review.has_decisions(self) -> Bool {
   not @rules.is_empty() or @pictures.any((_, picture) => picture.choice is not none)
 }
 
+// Returns the paths of the pictures that have a kept original.
+pub fn Review.paths_with_originals(self) -> List<Text> {
+  @pictures.keys().filter(path => @replaced.get(path) is some(found) and found.has_original)
+}
+
 // Whether a question is declined because nothing says where its file is.
 pub fn Review.lacks_folder(self) -> Bool {
   @unclear.any((_, doubt) => doubt == :no_folder)
