@@ -3,6 +3,7 @@ stet 55 sha384:26ddffcae810c9e652173bd82c143449b901fbec22662ef3d37be99e9c436ea6b
 // All that this program may access. If its code needs more, stet check says what to add.
 limits src/main.stet
   may read anything
-  may edit $--review, .seefirst
+  // A picture may be anywhere, and `undo` has to put it back there.
+  may edit anything
   may run anything
   only src/session may use programs

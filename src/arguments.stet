@@ -27,12 +27,17 @@ pub type Action =
   | choose(answer: Answer, files: Files)  // decide single files, whatever the rules say
   | unchoose(files: Files)                // leave these files to the rules again
   | apply(Apply)                          // run the tool again, and type your decisions
+  | undo(files: List<cli.File>, Undo)     // put back the originals of these files
   | discard                               // delete the originals that were kept
 
 pub type Files = List<cli.File> where it.size > 0
 
 pub data Apply {
   no_copies: Bool,  // keep no originals, so that nothing can be undone
+}
+
+pub data Undo {
+  all: Bool,  // put back every original that was kept
 }
 
 pub data Selection {

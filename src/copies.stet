@@ -1,4 +1,4 @@
-// The copies of the originals. The caller has to hold the lock on the review in `folder`.
+// Copies of originals and exports. The caller has to hold the lock on the review in `folder`.
 import file_details
 import io
 import ./disk
@@ -11,12 +11,27 @@ import ./pictures { Fingerprint, Stamp }
 pub fn keep(folder: Path, path: Text, reviewed: Fingerprint) {
   kept = own_files.original(folder, path)
   make_private_folder(own_files.originals(folder))
+  copy_exactly(disk.to_path(path), kept, reviewed)
+  io.sync_parent(kept)
+}
+
+// Like `keep`, for an export that's about to be taken out. Its copy is never removed.
+pub fn shelve(folder: Path, shelf: Path, path: Text, export: Fingerprint) {
+  place = shelf.inside(path.trim_prefix("/")) else fail io.error(disk.to_path(path), :invalid)
+  io.make_private_folders(shelf.inside(names.parent(path).trim_prefix("/")) else shelf)
+
+  // Only a whole copy gets onto the shelf.
+  unfinished = own_files.unshelved(folder)
+  copy_exactly(disk.to_path(path), unfinished, export)
+  io.rename_new(unfinished, place)
+}
+
+fn copy_exactly(from: Path, to: Path, expected: Fingerprint) {
   {
-    found = write(disk.to_path(path), kept, reviewed.stamp, replacing: none)
-    if found.sha256 != reviewed.sha256 { fail io.error(disk.to_path(path), :changed) }
-    io.sync_parent(kept)
+    written = write(from, to, expected.stamp, replacing: none)
+    if written.sha256 != expected.sha256 { fail io.error(from, :changed) }
   } catch e {
-    remove(kept)
+    remove(to)
     fail e
   }
 }

@@ -13,6 +13,7 @@ import ./disk
 import ./first_pass
 import ./keeping { Keeper }
 import ./listing
+import ./names
 import ./outcome { Outcome }
 import ./phrases
 import ./pictures { Answer }
@@ -22,8 +23,9 @@ import ./second_pass
 import ./session { Ending }
 import ./storage
 import ./tools { Tool }
+import ./undoing
 
-// Only the tool ever changes a picture.
+// Only the tool and `undo` ever change a picture.
 claim never uses files except [
   files.read,
   exec.start,
@@ -33,6 +35,7 @@ claim never uses files except [
   storage.add_notes,
   copies.keep,
   copies.remove_all,
+  undoing.undo,
 ]
 
 // What's saved is either a first pass's own review, or the saved one with other decisions. So no
@@ -44,7 +47,7 @@ claim before storage.save(_, now) {
 
 table Status | exit_code: u8 {
   done       | 0
-  incomplete | 1  // the tool ran, but not everything went as planned
+  incomplete | 1  // not everything went as planned
   refused    | 2
 }
 
@@ -67,7 +70,7 @@ spec fn is_decision_for(action: Action, was: Review, now: Review) -> Bool {
       and any at, rule in was.rules { rule.number == number and now.rules == was.rules.without(at) }
     :choose(answer, _) => now.rules == was.rules and has_named_choices(was, now, answer)
     :unchoose(_) => now.rules == was.rules and has_named_choices(was, now, none)
-    :collect(_, _, _) | :list | :apply(_) | :discard => false
+    :collect(_, _, _) | :list | :apply(_) | :undo(_, _) | :discard => false
   }
 }
 
@@ -101,6 +104,7 @@ fn run(given: Arguments) -> Status {
     :choose(answer, files) => decide(folder, local, review => choose(edit review, files, answer))
     :unchoose(files) => decide(folder, local, review => choose(edit review, files, none))
     :apply(options) => apply(folder, keeps_copies: not options.no_copies)
+    :undo(files, options) => undo(folder, files, options.all)
     :discard => discard(folder)
   }
 }
@@ -131,16 +135,14 @@ fn choose(edit review: Review, files: [cli.File], choice: Answer?) {
   claim if succeeds { Review.path_named.calls.size == files.size }
 
   for file in files {
-    real_path = some(io.real_path(file.path())) catch io.Error {
-      reason: :missing | :not_folder,
-      ..,
-    } {
-      none
-    }
-
-    path = review.path_named(file.text(), real_path)
+    path = review.path_named(file.text(), real_path(file.path()))
     review.pictures[path].choice = choice
   }
+}
+
+// Returns none if there's nothing there.
+fn real_path(path: Path) -> Text? {
+  io.real_path(path) catch io.Error { reason: :missing | :not_folder, .. } { return none }
 }
 
 fn collect(folder: Path, tool: Tool, may_discard: Bool, local: Zone) -> Status {
@@ -205,6 +207,33 @@ fn apply(folder: Path, keeps_copies: Bool) -> Status {
   typed = Outcome(review, replies)
   io.write_stdout(typed.report() + outcome.kept_originals(review, notes))
   if ending == :exited(0) and typed.is_as_planned() and is_noted { :done } else { :incomplete }
+}
+
+fn undo(folder: Path, files: [cli.File], is_all: Bool) -> Status {
+  if is_all != files.is_empty() { fail error.other("undo takes either some files or --all") }
+
+  _lock = storage.lock(folder)
+  review = storage.load(folder)
+  paths = if is_all {
+    review.paths_with_originals()
+  } else {
+    files.map(file => path_to_undo(review, file))
+  }
+
+  storage.recover(folder, review)
+  tally = undoing.undo(folder, review, Set.of(paths))
+  io.write_stdout(tally.report())
+  if tally.misses.is_empty() { :done } else { :incomplete }
+}
+
+// Takes a name as `choose` does, though the tool may have removed the picture or left a link there.
+fn path_to_undo(review: Review, file: cli.File) -> Text {
+  name = file.text()
+  start = name.find_last('/').map(slash => slash + 1) else 0
+  place =
+    real_path(disk.to_path("{name[..start]}.")).map(parent => names.join(parent, name[start..]))
+  is_picture = place is some(path) and review.pictures.has(path)
+  review.path_named(name, if is_picture { place } else { real_path(file.path()) })
 }
 
 fn discard(folder: Path) -> Status {

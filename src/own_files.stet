@@ -2,11 +2,16 @@
 // files too, so the names are ones that she wouldn't use.
 import codec
 import file_details
+import io
 import sha256
+import ./disk
+import ./names
 
 const review_name = "review.json"
 const notes_name = "seefirst-notes.jsonl"
 const originals_name = "seefirst-originals"
+const shelf_prefix = "seefirst-undo-"
+const draft_prefix = ".seefirst-undo-"
 
 // How every saved review begins.
 const review_start = `{"tool":{"command":[`
@@ -18,9 +23,34 @@ pub fn originals(folder: Path) -> Path { "{folder}/{originals_name}" }
 // The copy of the picture at `path`.
 pub fn original(folder: Path, path: Str) -> Path { "{originals(folder)}/{key(path)}" }
 
+// Names a new shelf, which is the folder for the exports that one `undo` takes out.
+pub fn unused_shelf(folder: Path) -> Path {
+  var number = 1
+  loop {
+    shelf: Path = "{folder}/undone/{shelf_prefix}{number}"
+
+    // If it can't be looked at, each picture that needs it reports why.
+    if not (io.exists(shelf) catch _ { false }) { return shelf }
+    number += 1
+  }
+}
+
+// The copy of an export that's on its way to a shelf.
+pub fn unshelved(folder: Path) -> Path { "{originals(folder)}/export" }
+
+// Where an original is written before it takes its place at `path`. Fails if that folder has gone.
+pub fn draft(folder: Path, path: Str) -> Path {
+  beside = disk.to_path(io.real_path(disk.to_path(names.parent(path))))
+  "{beside}/{draft_prefix}{key(io.real_path(folder) + path).first_bytes(16)}"
+}
+
 // Whether this name in the folder `parent` is one of these files or folders, of whichever review.
 pub fn is_own(parent: Path, name: Str) -> Bool {
-  name == notes_name or name == originals_name or (name == review_name and has_review(parent))
+  name == notes_name
+    or name == originals_name
+    or name.starts_with(draft_prefix)
+    or (name.strip_prefix(shelf_prefix) is some(number) and number.to_u64() is not none)
+    or (name == review_name and has_review(parent))
 }
 
 // A file that can't be read counts as hers, which can only cause a no.

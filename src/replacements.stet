@@ -13,6 +13,7 @@ pub type Event =
   | expected(Replacement)  // its yes is about to be typed
   | replaced(Replacement)
   | not_replaced  // it got no yes after all, or the pass left it as it was
+  | put_back
 
 // Something that has happened to the picture at `path`.
 pub data Note { path: Text, event: Event }

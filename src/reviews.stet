@@ -64,6 +64,10 @@ pub fn Review.take_in(edit self, note: Note) {
   match note.event {
     :expected(replacement) | :replaced(replacement) => @replaced[note.path] = replacement
     :not_replaced => _ = @replaced.swap_remove(note.path)
+    :put_back => {
+      _ = @replaced.swap_remove(note.path)
+      @pictures[note.path].choice = :no
+    }
   }
 }
 

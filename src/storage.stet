@@ -66,7 +66,9 @@ pub fn add_notes(folder: Path, notes: [Note]) {
 
   // This comes first, to make room on a full disk.
   for note in notes {
-    if note.event is :not_replaced { copies.remove(own_files.original(folder, note.path)) }
+    if note.event is :not_replaced | :put_back {
+      copies.remove(own_files.original(folder, note.path))
+    }
   }
 
   io.append_lines(own_files.notes(folder), notes.map(note => json.encode(note) + "\n").join(""))

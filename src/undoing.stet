@@ -1,0 +1,99 @@
+// Puts originals back. This is the only module that writes outside the review's folder.
+import io
+import ./copies
+import ./disk
+import ./listing
+import ./names
+import ./outcome { Miss }
+import ./own_files
+import ./pictures { Fingerprint, Sight }
+import ./replacements { Note }
+import ./reviews { Review }
+import ./storage
+
+table Refusal | phrase: Str {
+  changed     | "changed since it was replaced"
+  no_original | "no original was kept"
+  bad_copy    | "its copy is damaged or missing"
+}
+
+pub data Tally { put_back: Int = 0, misses: List<Miss> = [] }
+
+pub fn Tally.report(self) -> Text {
+  rows: List<List<Text>> =
+    @misses.sorted_by(miss => miss.name[..]).map(miss => [miss.name, miss.why])
+  listing.titled_table("Not put back", rows) + "Put back {@put_back.with_noun("picture")}.\n"
+}
+
+// The caller has to hold the lock on the review in `folder`.
+pub fn undo(folder: Path, review: Review, paths: Set<Text>) -> Tally {
+  shelf = own_files.unused_shelf(folder)
+  var tally = Tally {}
+  for path in paths {
+    picture = review.pictures[path]
+    {
+      replacement = review.replaced.get(path) else fail Refusal.no_original
+      if not replacement.has_original { fail Refusal.no_original }
+      put_back(folder, shelf, path, picture.fingerprint, replacement.left)
+      storage.add_notes(folder, [Note { path, event: :put_back }])
+      tally.put_back += 1
+    } catch e {
+      why: Text = match e {
+        Refusal(refusal) => refusal.phrase
+        io.Error(failure) => failure.unquoted()
+      }
+
+      tally.misses.push(Miss { name: picture.name, why })
+    }
+  }
+
+  tally
+}
+
+// Once this returns, the original is at `path` and survives a power cut there.
+fn put_back(folder: Path, shelf: Path, path: Text, reviewed: Fingerprint, left: Sight?) {
+  now = disk.look_at(path)
+  if now == :elsewhere { fail Refusal.changed }
+
+  draft = own_files.draft(folder, path)
+  copies.remove(draft)  // An `undo` that was killed may have left it.
+
+  // Or that may have put the original back, without noting it.
+  if now == :file(reviewed) {
+    io.sync(disk.to_path(path))
+    io.sync_parent(disk.to_path(path))
+    return
+  }
+
+  if now != :missing and left is some(noted) and now != noted { fail Refusal.changed }
+  {
+    write_draft(own_files.original(folder, path), draft, path, reviewed)
+    move_in(folder, shelf, draft, path, now)
+  } catch e {
+    copies.remove(draft)
+    fail e
+  }
+}
+
+fn write_draft(kept: Path, draft: Path, path: Text, reviewed: Fingerprint) {
+  if io.stat(kept)?.kind != :file { fail Refusal.bad_copy }
+  written = copies.write(kept, draft, reviewed.stamp, replacing: disk.to_path(path))
+  if written.sha256 != reviewed.sha256 { fail Refusal.bad_copy }
+  if written.stamp != reviewed.stamp {
+    fail io.Error { path: "{path} (its date and permissions)", reason: :unsupported }
+  }
+}
+
+// Puts the draft in place in one step. `seen` is what was there a moment ago.
+fn move_in(folder: Path, shelf: Path, draft: Path, path: Text, seen: Sight) {
+  target = disk.to_path(path)
+  if seen is :file(export) {
+    // What another program writes next would be lost.
+    if io.is_open_for_writing(target) == true { fail io.error(target, :busy) }
+    copies.shelve(folder, shelf, path, export)
+  }
+
+  // The copying takes a while, and she may have saved the file meanwhile.
+  if disk.look_at(path) != seen { fail Refusal.changed }
+  if seen is :file(_) { io.rename(draft, target) } else { io.rename_new(draft, target) }
+}
