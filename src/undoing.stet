@@ -88,12 +88,24 @@ fn write_draft(kept: Path, draft: Path, path: Text, reviewed: Fingerprint) {
 fn move_in(folder: Path, shelf: Path, draft: Path, path: Text, seen: Sight) {
   target = disk.to_path(path)
   if seen is :file(export) {
-    // What another program writes next would be lost.
-    if io.is_open_for_writing(target) == true { fail io.error(target, :busy) }
+    rule_out_writers(target)
     copies.shelve(folder, shelf, path, export)
+    rule_out_writers(target)
   }
 
-  // The copying takes a while, and she may have saved the file meanwhile.
+  // She may have saved the file during the copying. Nothing may wait for the disk between this
+  // check and the rename, so the sync comes afterwards.
   if disk.look_at(path) != seen { fail Refusal.changed }
-  if seen is :file(_) { io.rename(draft, target) } else { io.rename_new(draft, target) }
+  if seen is :file(_) {
+    io.rename(draft, target, durable: false)
+  } else {
+    io.rename_new(draft, target, durable: false)
+  }
+
+  io.sync_parent(target)
+}
+
+// What another program wrote next would go to a file that no longer has a name.
+fn rule_out_writers(file: Path) {
+  if io.is_open_for_writing(file) == true { fail io.error(file, :busy) }
 }

@@ -1,7 +1,8 @@
 // These tests run the real main on a simulated machine.
-import sim
+import tasks
 import server/scenarios {
-  CommandResult, check_concurrent, main_host, read_file, remove_file, run_command, write_file,
+  CommandResult, check_concurrent, main_host, read_file, remove_file, run_command, start_command,
+  write_file,
 }
 import ./exports {
   contents_of, export, kept_copies, listed, refusal, start_export, succeed, with_album,
@@ -104,5 +105,18 @@ test "whatever fails, undo loses no picture, and another one finishes its work" 
     }
 
     expect Set.of(contents_of("undone")).keys() == ["exported a.tif"]
+  })
+}
+
+test "a picture that she saves while undo is copying isn't lost" {
+  with_album(() => {
+    _ = export(["a.tif"])
+    if each(false, true) { remove_file("/out/a.tif") }
+    main_host().set_disk_fault(:slow(1s))
+    running = start_command("undo --all")
+    _ = tasks.sleep(500ms + 1s * each(0..20))
+    write_file("/out/a.tif", "retouched")
+    _ = running.wait_for_exit(1m)
+    expect read_file("/out/a.tif") == "retouched" or contents_of("undone").has("retouched")
   })
 }
