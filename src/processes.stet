@@ -56,6 +56,19 @@ pub fn survey(root: Int) -> Survey {
   sum_up(threads)
 }
 
+// Whether any process can be seen to be alive in the session that this one began.
+pub fn is_session_alive(leader: Int) -> Bool {
+  entries = io.list_names("/proc") catch _ { return false }
+  for process in entries.filter_map(name => name.to_int()) {
+    status = io.read("/proc/{process}/stat") catch _ { continue }
+    fields = status.cut_last(')').1 else continue
+    [state, _, _, session, ..] = fields.words().list() else continue
+    if not state.starts_with("Z") and session.to_int() == leader { return true }
+  }
+
+  false
+}
+
 // Returns the working folder of whichever process asked, if that's known.
 pub fn Survey.asking_folder(self) -> Text? {
   claim if result is some(folder) {

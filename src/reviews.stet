@@ -62,7 +62,7 @@ pub spec fn Review.has_same_findings(self, other: Review) -> Bool {
 pub fn Review.take_in(edit self, note: Note) {
   if not @pictures.has(note.path) { return }
   match note.event {
-    :expected(replacement) | :replaced(replacement) => @replaced[note.path] = replacement
+    :expected(replacement, _) | :replaced(replacement) => @replaced[note.path] = replacement
     :not_replaced => _ = @replaced.swap_remove(note.path)
     :put_back => {
       _ = @replaced.swap_remove(note.path)

@@ -118,6 +118,7 @@ pub fn apply(review: Review, edit keeper: Keeper) -> (List<Reply>, Ending) {
 
   var running = Session.start(review.tool), replies = List<Reply>(), answered = Set<Text>()
   var yeses = Map<Text, List<Yes>>()  // by the name that was shown
+  keeper.tool = running.process()
   loop {
     invariant replies.size == Session.answer.calls.count(call => call.result == true)
     invariant every reply in replies {

@@ -210,6 +210,8 @@ fn show(line: Str) {
   io.print_error(printf.replace_control_chars(line.replace("\t", " ")))
 }
 
+pub fn Session.process(self) -> Int { Exec.pid(@child) }
+
 fn Session.quiet_time(self) -> Duration { Clock.monotonic() - @quiet_since }
 fn Session.survey(self) -> Survey { processes.survey(Exec.pid(@child)) }
 fn Session.last_line(self) -> Text { @transcript.recent_lines().last() else "" }

@@ -3,22 +3,40 @@
 import error
 import io
 import json
+import tasks
 import ./copies
 import ./disk
 import ./own_files
-import ./replacements { Note }
+import ./processes
+import ./replacements { Event, Note }
 import ./reviews { Review }
+import ./session
 
 // Long enough for another command to save a decision, but not for it to run the tool.
 const lock_wait = 2s
 
 // Keeps other commands from changing the review or running its tool, until the result is dropped.
 pub fn lock(folder: Path) -> io.Lock {
-  io.lock("{folder}/", lock_wait) catch e {
+  held = io.lock("{folder}/", lock_wait) catch e {
     match e.reason {
       :missing => fail no_review(folder)
       :busy => fail error.other("the review is in use by another seefirst command")
       else => fail e
+    }
+  }
+
+  wait_for_killed_pass(folder)
+  held
+}
+
+// Its tool has a few seconds to end, and may yet act on a yes. No copy may be dropped until then.
+fn wait_for_killed_pass(folder: Path) {
+  tools = latest_events(read_notes(folder))
+    .filter_map((_, event) => if event is :expected(_, tool) { tool } else { none })
+  deadline = Clock.monotonic() + session.stop_grace + 1s
+  for tool in Set.of(tools) {
+    while processes.is_session_alive(tool) and Clock.monotonic() < deadline {
+      _ = tasks.sleep(50ms)
     }
   }
 }
@@ -94,11 +112,15 @@ fn read_notes(folder: Path) -> List<Note> {
   saved.split('\n').filter_map(line => some(json.decode_saved<Note>(line)) catch _ { none })
 }
 
+fn latest_events(notes: [Note]) -> Map<Text, Event> {
+  Map.of(notes, note => (copy note.path, copy note.event))
+}
+
 // Says what has come of each yes whose pass is still running or was killed, going by its file.
 fn missing_notes(review: Review, notes: [Note]) -> List<Note> {
   var missing = List<Note>()
-  for path, latest in Map.of(notes, note => (copy note.path, copy note.event)) {
-    if latest is :expected(replacement) and review.pictures.get(path) is some(picture) {
+  for path, latest in latest_events(notes) {
+    if latest is :expected(replacement, _) and review.pictures.get(path) is some(picture) {
       is_unchanged = disk.is_unchanged(path, picture.fingerprint)
       missing.push(Note {
         path,

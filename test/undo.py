@@ -2,9 +2,10 @@
 """Putting originals back, on a real disk."""
 import os
 import shutil
+import signal
 from pathlib import Path
 
-from harness import ASK, case, expect_in, make, output_of, replaced, seefirst
+from harness import ASK, case, expect_in, make, output_of, replaced, seefirst, signaled
 
 
 def approve_all(script, *options):
@@ -124,3 +125,16 @@ def read_only_pictures_go_back_though_the_review_has_moved():
     shutil.move(".seefirst", "moved")
     seefirst("--review", "moved", "undo", "--all")
     assert state("out/a") == before
+
+
+@case
+def a_tool_that_outlives_a_killed_pass_is_waited_for():
+    make("out", "a")
+    script = """
+    trap '' TERM; ask a /dev/null
+    if [ $a = y ]; then (echo ready; sleep 2; printf new >out/a) & fi
+    """
+    approve_all(script, "--in", "out")
+    signaled(signal.SIGKILL, "apply")
+    assert output_of("undo", "--all") == "Put back 1 picture.\n"
+    assert Path("out/a").read_text() == "old" and undone() == [("a", "new")]
