@@ -18,7 +18,9 @@ pub fn keep(folder: Path, path: Text, reviewed: Fingerprint) {
 // Like `keep`, for an export that's about to be taken out. Its copy is never removed.
 pub fn shelve(folder: Path, shelf: Path, path: Text, export: Fingerprint) {
   place = shelf.inside(path.trim_prefix("/")) else fail io.error(disk.to_path(path), :invalid)
-  io.make_private_folders(shelf.inside(names.parent(path).trim_prefix("/")) else shelf)
+  io.make_folders(own_files.undone(folder))
+  make_private_folder(shelf)
+  io.make_folders(shelf.inside(names.parent(path).trim_prefix("/")) else shelf)
 
   // Only a whole copy gets onto the shelf.
   unfinished = own_files.unshelved(folder)
@@ -65,7 +67,8 @@ pub fn remove(file: Path) {
 
 pub fn remove_all(folder: Path) { io.remove_tree(own_files.originals(folder)) }
 
-// A picture may be private only because its own folder is.
+// A picture may be private only because its own folder is. Unlike io.make_private_folders, this
+// doesn't mind a drive whose files all seem to be another user's.
 fn make_private_folder(path: Path) {
   file_details.make_folder(path, 0o700, durable: false) catch io.Error { reason: :exists, .. } {}
   io.sync_parent(path)

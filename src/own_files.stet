@@ -19,6 +19,7 @@ const review_start = `{"tool":{"command":[`
 pub fn review(folder: Path) -> Path { "{folder}/{review_name}" }
 pub fn notes(folder: Path) -> Path { "{folder}/{notes_name}" }
 pub fn originals(folder: Path) -> Path { "{folder}/{originals_name}" }
+pub fn undone(folder: Path) -> Path { "{folder}/undone" }
 
 // The copy of the picture at `path`.
 pub fn original(folder: Path, path: Str) -> Path { "{originals(folder)}/{key(path)}" }
@@ -27,7 +28,7 @@ pub fn original(folder: Path, path: Str) -> Path { "{originals(folder)}/{key(pat
 pub fn unused_shelf(folder: Path) -> Path {
   var number = 1
   loop {
-    shelf: Path = "{folder}/undone/{shelf_prefix}{number}"
+    shelf: Path = "{undone(folder)}/{shelf_prefix}{number}"
 
     // If it can't be looked at, each picture that needs it reports why.
     if not (io.exists(shelf) catch _ { false }) { return shelf }

@@ -12,3 +12,5 @@ expect_in(printed, "Series album_scan_#.tif, numbered 0-1999")
 seefirst("rule", "yes", "*[02468].tif")
 seefirst("apply")
 assert replaced() == names[::2]
+expect_in(seefirst("undo", "--all"), "Put back 1,000 pictures.")
+assert replaced() == []
