@@ -6,9 +6,20 @@ import ./names
 import ./own_files
 import ./pictures { Fingerprint, Stamp }
 
+// Whether the latest copy was synced, and read back with these contents.
+spec fn is_written(expected: Fingerprint) -> Bool {
+  last io.File.sync returned _
+    and last disk.read_fingerprint returned written
+    and written.sha256 == expected.sha256
+}
+
 // Keeps a copy of the picture at `path` that survives a power cut. Fails with `changed` unless it
 // has the contents that were reviewed.
 pub fn keep(folder: Path, path: Text, reviewed: Fingerprint) {
+  claim if succeeds {
+    is_written(reviewed) and last io.sync_parent returned _ and remove never called
+  }
+
   kept = own_files.original(folder, path)
   make_private_folder(own_files.originals(folder))
   copy_exactly(disk.to_path(path), kept, reviewed)
@@ -17,6 +28,9 @@ pub fn keep(folder: Path, path: Text, reviewed: Fingerprint) {
 
 // Like `keep`, for an export that's about to be taken out. Its copy is never removed.
 pub fn shelve(folder: Path, shelf: Path, path: Text, export: Fingerprint) {
+  claim before io.rename_new(_, _, is_durable) { is_durable and is_written(export) }
+  claim if succeeds { io.rename_new returned _ }
+
   place = shelf.inside(path.trim_prefix("/")) else fail io.error(disk.to_path(path), :invalid)
   io.make_folders(own_files.undone(folder))
   make_private_folder(shelf)

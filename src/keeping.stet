@@ -21,6 +21,24 @@ pub fn Keeper.new(folder: Path, keeps_copies: Bool) -> Keeper { Keeper { folder,
 // Gets a picture ready for its yes, and fails if no copy can be kept. That's done only once, though
 // its question may be drawn again before the answer is typed.
 pub fn Keeper.prepare(edit self, path: Text, reviewed: Fingerprint, verdict: Verdict) {
+  // A picture is only made ready once its copy is kept, and the note that leads `undo` to it is
+  // saved.
+  claim if succeeds and @keeps_copies and not (old @ready).has(path) {
+    copies.keep(_, path, reviewed) returned _
+      and last storage.add_notes(_, notes) returned _
+      and notes is [note]
+      and note.path == path
+      and note.event is :expected(noted, _)
+      and noted == Replacement { verdict, has_original: true }
+  }
+
+  claim every other: Text {
+    @ready.has(other) == ((old @ready).has(other) or (succeeds and other == path))
+  }
+
+  claim @keeps_copies or (succeeds and copies.keep never called)
+  claim if fails { copies.keep failed _ or storage.add_notes failed _ }
+
   if @ready.has(path) { return }
 
   @begun[path] = reviewed
@@ -44,6 +62,17 @@ pub fn Keeper.withdraw(edit self, path: Text) {
 
 // Says how the pass has left each picture that was prepared. The tool has to have ended.
 pub fn Keeper.closing_notes(self, with_yes: Set<Text>) -> List<Note> {
+  // The copy of a picture that got a yes is only dropped if the file was seen to be unchanged.
+  claim every note in result {
+    if note.event is :replaced(_) {
+      with_yes.has(note.path) and disk.is_unchanged(note.path, _) returned false
+    } else {
+      not with_yes.has(note.path)
+        or not @ready.has(note.path)
+        or disk.is_unchanged(note.path, _) returned true
+    }
+  }
+
   var notes = List<Note>()
   for path, reviewed in @begun {
     event: Event = if with_yes.has(path) and @ready.get(path) is some(expected) {

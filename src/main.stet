@@ -89,6 +89,23 @@ fn run(given: Arguments) -> Status {
       or (last storage.load returned was and is_decision_for(given.action, was, now))
   }
 
+  claim before undoing.undo(_, _, _) { given.action is :undo(_, _) }
+
+  // The originals are only deleted at her word, and by `collect` only once its review is saved.
+  claim before copies.remove_all(_) {
+    given.action is :discard
+      or (given.action is :collect(_, _, options)
+        and options.start_over
+        and storage.save returned _)
+  }
+
+  // A pass starts with nothing ready, and keeps copies unless she says not to.
+  claim before second_pass.apply(_, keeper) {
+    given.action is :apply(options)
+      and keeper.keeps_copies != options.no_copies
+      and keeper.ready.is_empty()
+  }
+
   folder: Path = given.review?.path() else ".seefirst"
   local = zone.local(system.time_zone())
   match given.action {

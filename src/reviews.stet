@@ -60,6 +60,14 @@ pub spec fn Review.has_same_findings(self, other: Review) -> Bool {
 
 // Taking in a run of notes for a second time changes nothing.
 pub fn Review.take_in(edit self, note: Note) {
+  // No note changes what the first pass found, or approves a picture.
+  claim @has_same_findings(Review { ..old self, replaced: @replaced }) and @rules == old @rules
+  claim every path, picture in @pictures {
+    (old @pictures).get(path) is some(was)
+      and picture.choice
+        == if note == Note { path, event: :put_back } { some(Answer.no) } else { was.choice }
+  }
+
   if not @pictures.has(note.path) { return }
   match note.event {
     :expected(replacement, _) | :replaced(replacement) => @replaced[note.path] = replacement

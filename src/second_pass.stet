@@ -177,11 +177,30 @@ fn reply_to(review: Review, question: Question, answered: Set<Text>, edit keeper
       and now == reviewed.fingerprint
   }
 
+  // It has been prepared for that yes, and that hasn't been taken back.
+  claim if result.reason.answer() == :yes {
+    result.path is some(path)
+      and review.pictures.get(path) is some(reviewed)
+      and last Keeper.prepare(_, path, reviewed.fingerprint, verdict) returned _
+      and result.reason == :settled(verdict)
+      and Keeper.withdraw never called
+  }
+
+  // The copy of a picture that has had its answer, or is replaced, is never touched.
+  claim before Keeper.prepare(_, path, _, _) {
+    not answered.has(path) and not review.replaced.has(path)
+  }
+
+  claim before Keeper.withdraw(_, path) { not answered.has(path) and not review.replaced.has(path) }
+
+  // An edit that comes during the copying is noticed.
+  claim after Keeper.prepare(_, path, _, _) returned _ { disk.fingerprint(path) called }
+
   // The folders that the name was matched against were listed for this very question.
   claim before disk.locate(_, listings) { listings.by_root.is_empty() }
 
   // Unless it was set apart, a question is looked up, and so is the fingerprint of an approved
-  // file that isn't replaced yet. If that's unchanged, the file gets its yes.
+  // file that isn't replaced yet. If that's unchanged and could be prepared, it gets its yes.
   claim review.doubt_about(question) is not none
     or disk.locate(question, _) failed _
     or (last disk.locate(question, _) returned path and result.path == path)
@@ -191,6 +210,7 @@ fn reply_to(review: Review, question: Question, answered: Set<Text>, edit keeper
       and review.pictures.get(path) is some(reviewed)
       and is_approved(reviewed, review.rules) {
     result.reason.answer() == :yes
+      or (result.reason == :no_copy and Keeper.prepare failed _)
       or disk.fingerprint(path) failed _
       or (last disk.fingerprint(path) returned now and now != reviewed.fingerprint)
   }

@@ -27,6 +27,21 @@ pub fn Tally.report(self) -> Text {
 
 // The caller has to hold the lock on the review in `folder`.
 pub fn undo(folder: Path, review: Review, paths: Set<Text>) -> Tally {
+  // Only a picture that was named and has an original is touched, and it goes by its own record.
+  claim before put_back(_, _, path, reviewed, left) {
+    paths.has(path)
+      and review.pictures.get(path) is some(picture)
+      and reviewed == picture.fingerprint
+      and review.replaced.get(path) is some(replacement)
+      and replacement.has_original
+      and left == replacement.left
+  }
+
+  // A copy is only dropped once its picture is back.
+  claim before storage.add_notes(_, notes) {
+    last put_back(_, _, path, _, _) returned _ and notes == [Note { path, event: :put_back }]
+  }
+
   shelf = own_files.unused_shelf(folder)
   var tally = Tally {}
   for path in paths {
@@ -52,6 +67,18 @@ pub fn undo(folder: Path, review: Review, paths: Set<Text>) -> Tally {
 
 // Once this returns, the original is at `path` and survives a power cut there.
 fn put_back(folder: Path, shelf: Path, path: Text, reviewed: Fingerprint, left: Sight?) {
+  // What goes back has just been read, and is exactly what she reviewed.
+  claim before move_in(_, _, _, _, _) { last copies.write returned reviewed }
+
+  // It never replaces a file that has changed since the pass left it, or goes through a link.
+  claim before move_in(_, _, _, to, seen) {
+    to == path and (seen == :missing or (seen is :file(_) and (left is none or left == seen)))
+  }
+
+  claim if succeeds {
+    move_in returned _ or last disk.look_at(path) returned :file(reviewed)
+  }
+
   now = disk.look_at(path)
   if now == :elsewhere { fail Refusal.changed }
 
@@ -86,6 +113,15 @@ fn write_draft(kept: Path, draft: Path, path: Text, reviewed: Fingerprint) {
 
 // Puts the draft in place in one step. `seen` is what was there a moment ago.
 fn move_in(folder: Path, shelf: Path, draft: Path, path: Text, seen: Sight) {
+  // A file is only replaced if it has just been seen to be the one that's on the shelf.
+  claim before io.rename(_, _, _) {
+    seen is :file(export)
+      and copies.shelve(_, _, path, export) returned _
+      and last disk.look_at(path) returned seen
+  }
+
+  claim if succeeds { io.rename returned _ or io.rename_new returned _ }
+
   target = disk.to_path(path)
   if seen is :file(export) {
     rule_out_writers(target)
