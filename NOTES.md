@@ -44,13 +44,13 @@
 - If the first pass ends early, what it collected is saved and marked as unfinished. After Ctrl-C, or a failure before any question, the earlier review stays. A tool's error code doesn't fail a `collect` that found questions.
 - `collect` won't discard decisions without `--start-over`, and never carries them over to files that she hasn't seen.
 - While a pass runs, its review can be listed but not changed.
-- After `apply` is killed, a picture that got its yes, or was just about to, counts as replaced if it has changed by the time a command next changes the review or runs a pass.
+- After `apply` is killed, a picture that got its yes, or was being checked for it, counts as replaced if it has changed by the time a command next changes the review. That command first waits up to 6 seconds for the killed pass's tool to end.
 - A file that can't be read when the pass ends counts as replaced, and as one that `apply` couldn't note, so its original goes back whatever has happened to it since.
 - If `apply` can't note what it replaced, it says so and exits with 1. With `--no-copies`, that never costs a picture its yes.
 - A picture that's now a link or a folder counts as leading elsewhere, even if the pass left it so or was killed. Once that's moved away, `undo` puts the original back.
 - A replaced picture that's already exactly its original, as after a killed `undo`, counts as put back by the next `undo`.
 - `undo` leaves a file that some program has open for writing, and reports it as busy.
 - `undo` also takes a path from her own folder to a picture that's now missing or a link.
-- A picture that's put back is a new file, so its other hard links keep what the tool wrote.
+- A picture that's put back is a new file, so its other hard links keep what the tool wrote. Its owner, group and extended attributes aren't kept, so it gets those of the export that it replaces, where the system allows.
 - A killed `undo` may leave a hidden .seefirst-undo-… file beside a picture. The next `undo` of that picture removes it.
 - `discard` counts the originals that the review says are kept, even one whose copy has gone.
