@@ -2,6 +2,7 @@
 import exec { Script }
 import server/scenarios { check_all_or_nothing, main_host, remove_file, run_command, write_file }
 import ./exports { export, kept_copies, listed, refusal, start_export, succeed, with_album }
+import ./own_files
 
 with scenarios
 
@@ -78,6 +79,16 @@ test "the next command drops the copies that a killed pass didn't need" {
     expect kept_copies() == ["old a.tif"]
     write_file("/out/b.tif", "retouched")
     expect listed("b.tif") == "no: changed since the first pass"
+  })
+}
+
+test "a copy that has no note is only dropped if its picture is unchanged" {
+  with_album(() => {
+    write_file("{own_files.original(".seefirst", "/out/a.tif")}", "ol")
+    write_file("{own_files.original(".seefirst", "/out/b.tif")}", "old b.tif")
+    write_file("/out/b.tif", "exported")
+    _ = succeed("undo --all")
+    expect kept_copies() == ["old b.tif"]
   })
 }
 

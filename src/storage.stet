@@ -95,6 +95,16 @@ pub fn add_notes(folder: Path, notes: [Note]) {
 // Notes what a pass that was killed has replaced. The caller has to hold the lock.
 pub fn recover(folder: Path, review: Review) {
   add_notes(folder, missing_notes(review, read_notes(folder)))
+
+  // It may have made a copy, or part of one, that it didn't get to note.
+  for path, picture in review.pictures {
+    kept = own_files.original(folder, path)
+    if not review.replaced.has(path)
+        and io.exists(kept)
+        and disk.is_unchanged(path, picture.fingerprint) {
+      add_notes(folder, [Note { path, event: :not_replaced }])
+    }
+  }
 }
 
 // Saves all of a change or, if it fails, none. Returns the review as it is now.
