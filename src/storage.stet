@@ -77,10 +77,13 @@ pub fn save(folder: Path, review: Review) {
   io.save(own_files.review(folder), json.encode(review))
 }
 
-// Saves notes so that they survive a power cut, and drops the copies that they say aren't needed.
-// The caller has to hold the lock.
+// Saves notes so that they and all earlier ones survive a power cut, and drops the copies that they
+// say aren't needed. The caller has to hold the lock.
 pub fn add_notes(folder: Path, notes: [Note]) {
-  if notes.is_empty() { return }
+  if notes.is_empty() {
+    io.sync(own_files.notes(folder))  // A killed command may have left its last note unsynced.
+    return
+  }
 
   // This comes first, to make room on a full disk.
   for note in notes {
