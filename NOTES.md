@@ -1,7 +1,9 @@
 # Notes
 
 ## Open questions
-- Some tools, such as gzip, exit with an error whenever they're declined. Should `apply` overlook that if all that it declined was already replaced? It can't tell that error from a real one, so it still exits with 1.
+- Should `refresh` drop a replaced picture that the tool no longer asks about, as after mv? `undo` couldn't then find its original, against rule 13, so it stays for as long as that's kept.
+- Should `refresh` let her approve a picture that has changed since it was listed? That would break rule 3, so it stays "changed since the first pass", and still takes `collect --start-over`.
+- New or dropped names can change which run of digits is a picture's number. Should that change what a `--numbers` rule decides for a picture that she has already seen? Neither table would show it, so such a picture keeps its old number and series.
 
 ## Rules that must always hold
 1. The first pass never says yes.
@@ -19,9 +21,11 @@
 13. Unless I give `--no-copies`, yes is never typed until an exact copy of the reviewed picture is safely kept, where `undo` finds it even after a crash.
 14. `undo` never loses a picture, old or new, even if it's killed, and puts back only that file's own original, exactly as I reviewed it.
 15. Nothing but `undo` writes outside the review's folder, and nothing below its undone/ is ever overwritten or deleted.
+16. `refresh` never says yes, and never loses a rule or a choice.
+17. Even if it's killed, `refresh` leaves either the old review or the whole new one.
 
 ## Other rules that a user would notice
-- "Changed" counts from the end of the first pass. `list` notices a new size, date or permissions, and only `apply` compares the contents.
+- "Changed" counts from the end of the `collect` or `refresh` that put the picture on the list. `list` notices a new size, date or permissions, and only `apply` compares the contents.
 - A file that the first pass asks about twice is always declined, since the tool may mean two files.
 - A file that the tool creates in the first pass isn't in the review unless it then asks about it, so it's declined in the second.
 - Under `--in` alone, a name with no folder counts as shortened, unless it's from one of the tools that README.md names. So cover.tif is declined if two subfolders have one, whether or not the tool asked about both.
@@ -41,8 +45,10 @@
 - The tool is started with SIGHUP ignored. One that restores that signal, as Node does, has to wait for its own background work.
 - A picture counts as asked about again if a later question that's answered leads to it by any name, even after an unanswered one. So it does if that question reads the same as the one that got its yes, though the file has since been moved or has gained a twin.
 - A tool that asks the same question over 1,000 times in a row is taken to be rejecting the answer, and is stopped.
-- If the first pass ends early, what it collected is saved and marked as unfinished. After Ctrl-C, or a failure before any question, the earlier review stays. A tool's error code doesn't fail a `collect` that found questions.
+- If the pass of `collect` ends early, what it collected is saved and marked as unfinished. After Ctrl-C, or a failure before any question, the earlier review stays. A tool's error code doesn't fail a `collect` that found questions.
 - `collect` won't discard decisions without `--start-over`, and never carries them over to files that she hasn't seen.
+- To `refresh`, a picture whose question is now always declined counts as no longer asked about. If it stays for her choice, that question still gets no.
+- A replaced picture with no kept original is dropped like any other. A dropped picture that the tool asks about in a later `refresh` is a new one.
 - While a pass runs, its review can be listed but not changed.
 - After `apply` is killed, a picture that got its yes, or was being checked for it, counts as replaced if it has changed by the time a command next changes the review. That command first waits up to 6 seconds for the killed pass's tool to end.
 - A file that can't be read when the pass ends counts as replaced, and as one that `apply` couldn't note, so its original goes back whatever has happened to it since.
