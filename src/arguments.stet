@@ -76,6 +76,8 @@ Collect is cli.Cli {
   no as "--no KEYS"
 }
 
+pub fn Arguments.folder(self) -> Path { @review?.path() else ".seefirst" }
+
 pub fn Collect.to_tool(self, program: Text, words: [Text]) -> Tool {
   folder = io.real_path(".")
   output_folder = @output_folder.map(given => real_folder(given.path()))

@@ -2,6 +2,7 @@
 import cli
 import error
 import exec
+import file_details
 import io
 import sockets
 import system
@@ -15,6 +16,7 @@ import ./keeping { Keeper }
 import ./listing
 import ./names
 import ./outcome { Outcome }
+import ./own_files
 import ./phrases
 import ./pictures { Answer }
 import ./replacements { Note, Replacement }
@@ -37,6 +39,42 @@ claim never uses files except [
   copies.remove_all,
   undoing.undo,
 ]
+
+// Nothing but `undo` writes outside the review's folder. These are the only ways to change a file,
+// and each one that makes, writes or removes it by its path has a rule below.
+claim never uses files except [
+  files.read,
+  exec.start,
+  undoing.undo,
+  io.make_folders,
+  io.lock,
+  io.save,
+  io.append_lines,
+  io.create_new,
+  file_details.make_folder,
+  io.remove,
+  io.remove_tree,
+  io.File.add,
+  io.File.sync,
+  io.File.close,
+  file_details.set_metadata,
+  io.sync,
+  io.sync_parent,
+]
+
+spec fn may_write(path: Path) -> Bool {
+  last cli.read<Arguments> returned given
+    and (given.action is :undo(_, _) or own_files.is_in_review(path, given.folder()))
+}
+
+claim before io.make_folders(path, _) { may_write(path) }
+claim before io.lock(path, _, _) { may_write(path) }
+claim before io.save(path, _, _) { may_write(path) }
+claim before io.append_lines(path, _, _, _) { may_write(path) }
+claim before io.create_new(path, _) { may_write(path) }
+claim before file_details.make_folder(path, _, _) { may_write(path) }
+claim before io.remove(path, _) { may_write(path) }
+claim before io.remove_tree(path, _) { may_write(path) }
 
 // What's saved is either a first pass's own review, or the saved one with other decisions. So no
 // command can add a picture to a review, or bring its fingerprint up to date.
@@ -106,7 +144,7 @@ fn run(given: Arguments) -> Status {
       and keeper.ready.is_empty()
   }
 
-  folder: Path = given.review?.path() else ".seefirst"
+  folder = given.folder()
   local = zone.local(system.time_zone())
   match given.action {
     :collect(program, rest, options) =>

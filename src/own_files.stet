@@ -16,6 +16,7 @@ const draft_prefix = ".seefirst-undo-"
 // How every saved review begins.
 const review_start = `{"tool":{"command":[`
 
+pub fn locked(folder: Path) -> Path { "{folder}/" }
 pub fn review(folder: Path) -> Path { "{folder}/{review_name}" }
 pub fn notes(folder: Path) -> Path { "{folder}/{notes_name}" }
 pub fn originals(folder: Path) -> Path { "{folder}/{originals_name}" }
@@ -23,6 +24,16 @@ pub fn undone(folder: Path) -> Path { "{folder}/undone" }
 
 // The copy of the picture at `path`.
 pub fn original(folder: Path, path: Str) -> Path { "{originals(folder)}/{key(path)}" }
+
+// Whether `path` is the review's folder, or one of the names in it that any command may write.
+pub spec fn is_in_review(path: Path, folder: Path) -> Bool {
+  path == folder
+    or path == locked(folder)
+    or path == review(folder)
+    or path == notes(folder)
+    or path == originals(folder)
+    or original(folder, _) returned path
+}
 
 // Names a new shelf, which is the folder for the exports that one `undo` takes out.
 pub fn unused_shelf(folder: Path) -> Path {

@@ -17,7 +17,7 @@ const lock_wait = 2s
 
 // Keeps other commands from changing the review or running its tool, until the result is dropped.
 pub fn lock(folder: Path) -> io.Lock {
-  held = io.lock("{folder}/", lock_wait) catch e {
+  held = io.lock(own_files.locked(folder), lock_wait) catch e {
     match e.reason {
       :missing => fail no_review(folder)
       :busy => fail error.other("the review is in use by another seefirst command")
