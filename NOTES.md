@@ -3,7 +3,7 @@
 ## Open questions
 - Should `refresh` drop a replaced picture that the tool no longer asks about, as after mv? `undo` couldn't then find its original, against rule 13, so it stays for as long as that's kept.
 - Should `refresh` let her approve a picture that has changed since it was listed? That would break rule 3, so it stays "changed since the first pass", and still takes `collect --start-over`.
-- New or dropped names can change which run of digits is a picture's number. Should that change what a `--numbers` rule decides for a picture that she has already seen? Neither table would show it, so such a picture keeps its old number and series.
+- New or dropped names can change which run of digits is a picture's number. Should that change what a `--numbers` rule decides for a picture that she has already seen? A picture keeps its old number and series if the new one would take it out of a rule that says no. Any other is renumbered, and `refresh` names it on standard error if that changes its answer.
 
 ## Rules that must always hold
 1. The first pass never says yes.

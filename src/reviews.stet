@@ -27,9 +27,13 @@ pub fn Review.has_decisions(self) -> Bool {
   not @rules.is_empty() or @pictures.any((_, picture) => picture.choice is not none)
 }
 
+pub fn Review.has_original(self, path: Text) -> Bool {
+  @replaced.get(path) is some(found) and found.has_original
+}
+
 // Returns the paths of the pictures that have a kept original.
 pub fn Review.paths_with_originals(self) -> List<Text> {
-  @pictures.keys().filter(path => @replaced.get(path) is some(found) and found.has_original)
+  @pictures.keys().filter(path => @has_original(path))
 }
 
 // Whether a question is declined because nothing says where its file is.
