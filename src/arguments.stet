@@ -20,7 +20,8 @@ pub data Arguments {
 pub type Action =
   // run the tool, decline everything and list what it asked
   | collect(tool: Text, arguments: cli.Rest, Collect)
-  | list  // show each file, its answer and what settled it
+  | refresh  // collect again, and keep your rules and choices
+  | list     // show each file, its answer and what settled it
   // decide every file that matches a pattern, such as 'scan_*.tif'
   | rule(answer: Answer, pattern: NamePattern, Selection)
   | unrule(number: Int)                   // take back a rule

@@ -34,6 +34,43 @@ pub fn summary(review: Review, obstacles: Map<Text, Text>, local: Zone) -> Text 
   rules_section(review, local) + totals(review, rows_of(review, obstacles))
 }
 
+// The pictures that a refresh has added to the earlier review, and those that it has dropped.
+pub fn changes(earlier: Review, review: Review, obstacles: Map<Text, Text>) -> Text {
+  var added = rows_by_path(review, obstacles)
+  added.retain((path, _) => not earlier.pictures.has(path))
+  var dropped = List<List<Text>>()
+  for path, picture in earlier.pictures {
+    if not review.pictures.has(path) { dropped.push([picture.name]) }
+  }
+
+  answers_table("Added", added.values()) + titled_table("Dropped", dropped.sorted())
+}
+
+// The pictures whose answer a refresh has changed, which only another number can do.
+pub fn new_answers(earlier: Review, review: Review, obstacles: Map<Text, Text>) -> Text {
+  before = rows_by_path(earlier, obstacles)
+  var turned = rows_by_path(review, obstacles)
+  turned.retain((path, row) => before.get(path) is some(was) and was.answer != row.answer)
+  answers_table(
+    "seefirst: these are now in another series, which changes their answers",
+    turned.values(),
+  )
+}
+
+fn answers_table(title: Str, rows: [Row]) -> Text {
+  cells: List<List<Text>> = rows
+    .sorted_by(row => row.picture.name[..])
+    .map(row => [row.answer?.name else "done", row.picture.name, row.reason])
+  titled_table(title, cells)
+}
+
+fn rows_by_path(review: Review, obstacles: Map<Text, Text>) -> Map<Text, Row> {
+  rows = rows_of(review, obstacles)
+  var by_path = Map<Text, Row>()
+  for at, path in review.pictures.keys() { by_path[path] = rows[at] }
+  by_path
+}
+
 // File names may hold anything, so they mustn't reach the terminal as they are.
 pub fn line(text: Str) -> Text { printf.replace_control_chars(text) + "\n" }
 

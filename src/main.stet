@@ -19,6 +19,7 @@ import ./outcome { Outcome }
 import ./own_files
 import ./phrases
 import ./pictures { Answer }
+import ./refreshing
 import ./replacements { Note, Replacement }
 import ./reviews { Review }
 import ./second_pass
@@ -76,11 +77,24 @@ claim before file_details.make_folder(path, _, _) { may_write(path) }
 claim before io.remove(path, _) { may_write(path) }
 claim before io.remove_tree(path, _) { may_write(path) }
 
-// What's saved is either a first pass's own review, or the saved one with other decisions. So no
-// command can add a picture to a review, or bring its fingerprint up to date.
+// What's saved is a first pass's own review, the saved one with other decisions, or the two merged.
+// So only a first pass adds a picture, and no command brings a listed one's fingerprint up to date.
 claim before storage.save(_, now) {
   (last first_pass.collect returned (collected, _) and identical(now, collected))
     or (last storage.load returned was and now.has_same_findings(was))
+    or is_refreshed(now)
+}
+
+// Whether this is the saved review, merged with a first pass that ran to its end.
+spec fn is_refreshed(now: Review) -> Bool {
+  last storage.load returned was
+    and last first_pass.collect returned (collected, ending)
+    and collected.is_complete
+    and ending != :interrupted
+    and last refreshing.merge(earlier, found) returned merged
+    and identical(earlier, was)
+    and identical(found, collected)
+    and identical(now, merged)
 }
 
 table Status | exit_code: u8 {
@@ -108,7 +122,7 @@ spec fn is_decision_for(action: Action, was: Review, now: Review) -> Bool {
       and any at, rule in was.rules { rule.number == number and now.rules == was.rules.without(at) }
     :choose(answer, _) => now.rules == was.rules and has_named_choices(was, now, answer)
     :unchoose(_) => now.rules == was.rules and has_named_choices(was, now, none)
-    :collect(_, _, _) | :list | :apply(_) | :undo(_, _) | :discard => false
+    :collect(_, _, _) | :refresh | :list | :apply(_) | :undo(_, _) | :discard => false
   }
 }
 
@@ -124,6 +138,7 @@ fn run(given: Arguments) -> Status {
   // A command for rules leaves the choices alone, and one for choices leaves the rules alone.
   claim before storage.save(_, now) {
     given.action is :collect(_, _, _)
+      or (given.action is :refresh and is_refreshed(now))
       or (last storage.load returned was and is_decision_for(given.action, was, now))
   }
 
@@ -149,6 +164,7 @@ fn run(given: Arguments) -> Status {
   match given.action {
     :collect(program, rest, options) =>
       collect(folder, options.to_tool(program, rest.texts()), options.start_over, local)
+    :refresh => refresh(folder, local)
     :list => list(folder, local)
     :rule(answer, pattern, selection) => decide(
       folder,
@@ -216,13 +232,7 @@ fn collect(folder: Path, tool: Tool, may_discard: Bool, local: Zone) -> Status {
     }
   }
 
-  ((review, ending), received) = interruptibly(() => first_pass.collect(tool))
-  if received is some(signal) { Signals.exit_with_signal(signal) }
-  report_ending(ending)
-
-  // Many tools exit with an error when they're declined, so that alone isn't a failure.
-  has_questions = not review.pictures.is_empty() or not review.unclear.is_empty()
-  if ending == :interrupted or (not has_questions and ending != :exited(0)) {
+  review = run_first_pass(tool) else {
     io.print_error("seefirst: no review was saved")
     return :incomplete
   }
@@ -231,6 +241,42 @@ fn collect(folder: Path, tool: Tool, may_discard: Bool, local: Zone) -> Status {
   if may_discard { copies.remove_all(folder) }
   io.write_stdout(listing.whole_list(review, Map(), local))
   if review.is_complete { :done } else { :incomplete }
+}
+
+fn refresh(folder: Path, local: Zone) -> Status {
+  _lock = storage.lock(folder)
+  found = run_first_pass(storage.load(folder).tool) else return not_refreshed()
+  if not found.is_complete { return not_refreshed() }
+
+  // It's read again, since what a killed pass has replaced goes by how its files are now.
+  earlier = storage.load(folder)
+  review = refreshing.merge(earlier, found)
+  storage.save(folder, review)
+
+  set_aside = obstacles(review)
+  warning = listing.new_answers(earlier, review, set_aside)
+  if not warning.is_empty() { io.print_error(warning.trim_end()) }
+  io.write_stdout(
+    listing.changes(earlier, review, set_aside) + listing.summary(review, set_aside, local)
+  )
+  :done
+}
+
+fn not_refreshed() -> Status {
+  io.print_error("seefirst: the review was left as it was")
+  :incomplete
+}
+
+// Returns none if the pass was interrupted, or the tool failed before it asked anything.
+fn run_first_pass(tool: Tool) -> Review? {
+  ((review, ending), received) = interruptibly(() => first_pass.collect(tool))
+  if received is some(signal) { Signals.exit_with_signal(signal) }
+  report_ending(ending)
+
+  // Many tools exit with an error when they're declined, so that alone isn't a failure.
+  has_questions = not review.pictures.is_empty() or not review.unclear.is_empty()
+  if ending == :interrupted or (not has_questions and ending != :exited(0)) { return none }
+  review
 }
 
 fn apply(folder: Path, keeps_copies: Bool) -> Status {

@@ -57,6 +57,7 @@ test "a file that isn't a review is never replaced" {
 test "mistakes on the command line are refused" {
   with_review(() => {
     expect refusal("--review elsewhere list").contains("there's no review in elsewhere")
+    expect refusal("--review elsewhere refresh").contains("begin with `seefirst collect`")
     expect refusal("collect --no Y export").contains("have to differ")
     expect refusal("collect --no 'n\ny' export").contains("control characters")
     expect refusal("collect --question Replace? export").contains("for the file's name")
@@ -149,9 +150,9 @@ test "the second pass types her decisions, and reports one that it couldn't" {
 test "while the tool runs, the review can be read but not changed or run again" {
   with_review(() => {
     Exec.register_once("export", Script { steps: [:sleep(20s)] })
-    running = start_command("apply")
+    running = start_command(each("apply", "refresh"))
     _ = tasks.sleep(1s)
-    for command in ["choose yes gran.jpg", "apply", "collect export", "discard"] {
+    for command in ["choose yes gran.jpg", "apply", "collect export", "discard", "refresh"] {
       expect refusal(command).contains("in use")
     }
 

@@ -7,6 +7,7 @@ with scenarios
 const confined_commands: List<Text> = [
   "collect --in /out export",
   "collect --start-over --in /out export",
+  "refresh",
   "list",
   "rule no 'b*'",
   "unrule 1",

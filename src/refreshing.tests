@@ -1,7 +1,13 @@
+import exec { Script }
+import server/scenarios { read_file, run_command, write_file }
+import ./exports { album, listed, succeed, with_album }
+import ./fake_tool { asking }
 import ./names { Question }
 import ./pictures { Answer, Numbering }
 import ./replacements { Replacement }
 import ./samples { review_of }
+
+with scenarios
 
 test "a picture that isn't asked about stays only for a choice or a kept original" {
   var earlier = review_of(["asked", "chosen", "kept", "discarded", "plain"])
@@ -50,4 +56,94 @@ test "a picture keeps its number if a rule protects it by that" {
   review = merge(earlier, review_of(["roll1_5", "roll1_6", "roll2_5", "roll3_5"]))
   expect decisions.settle(review.pictures["/out/roll1_5"], review.rules) == :conflict([1], [2])
   expect review.pictures["/out/roll2_5"].numbering == Numbering { series: "roll#_5", number: 2 }
+}
+
+// The rest run the real main on a simulated machine.
+fn refresh(shown_names: List<Text>) -> Text {
+  Exec.register_once("export", asking(shown_names))
+  succeed("refresh")
+}
+
+test "new pictures join the list, and her rules and choices stay" {
+  with_album(() => {
+    _ = succeed("rule yes '*.tif'")
+    _ = succeed("unrule 1")
+    _ = succeed("choose no a.tif")
+    for name in ["d.tif", "e.jpg"] { write_file("/out/{name}", "old") }
+    expect refresh(["e.jpg", "lost.tif", "d.tif", "b.tif"]) == """
+      Added
+        yes  d.tif  rule 2
+        no   e.jpg  undecided
+      Dropped
+        c.tif
+      Rules
+        2  yes  named '*.tif'  covers 3 files
+      2 to replace, 2 to keep, 1 always declined.
+
+      """
+    expect Exec.stdin_of(1) == "n\rn\rn\rn\r"
+    expect refresh(["a.tif", "b.tif", "d.tif", "e.jpg"])
+      == "Rules\n  2  yes  named '*.tif'  covers 3 files\n2 to replace, 2 to keep.\n"
+
+    Exec.register_once("export", asking(["a.tif", "b.tif", "c.tif", "d.tif", "e.jpg"]))
+    _ = succeed("apply")
+    expect Exec.stdin_of(3) == "n\ry\rn\ry\rn\r"
+  })
+}
+
+test "a tool with nothing to ask has everything dropped, by name" {
+  with_album(() => {
+    _ = succeed("unrule 1")
+    _ = refresh(["c.tif"])
+    _ = refresh(album.reversed())
+    expect refresh([]) == "Dropped\n  a.tif\n  b.tif\n  c.tif\n0 to replace, 0 to keep.\n"
+  })
+}
+
+test "a picture that she has retouched still gets no" {
+  with_album(() => {
+    if each(false, true) { _ = succeed("choose yes a.tif") }
+    write_file("/out/a.tif", "retouched")
+    expect refresh(album)
+      == "Rules\n  1  yes  named '*'  covers 3 files\n2 to replace, 1 to keep.\n"
+    expect run_command("apply").exit_code == 1 and Exec.stdin_of(2) == "n\ry\ry\r"
+  })
+}
+
+test "a choice outlasts a question that's always declined, but doesn't answer it" {
+  with_album(() => {
+    _ = succeed("choose yes a.tif")
+    expect refresh(album + ["a.tif", "b.tif"]).starts_with("Dropped\n  b.tif\nRules")
+    expect run_command("apply").exit_code == 1 and Exec.stdin_of(2) == "n\rn\ry\r"
+    expect refresh(album).starts_with("Added\n  yes  b.tif  rule 1\nRules")
+    expect listed("a.tif") == "yes: your choice"
+  })
+}
+
+test "she's told if another series changes a picture's answer" {
+  with_album(() => {
+    scans: List<Text> = ["scan_1_600dpi", "scan_2_600dpi"]
+    for name in scans { write_file("/out/{name}", "old") }
+    _ = succeed("rule no '*' --numbers 1")
+    expect refresh([scans[0]]).starts_with("Added\n  yes  scan_1_600dpi  rule 1\n")
+    Exec.register("export", asking(scans))
+    expect run_command("refresh").stderr.ends_with(
+      "changes their answers\n  no  scan_1_600dpi  conflict: yes by rule 1, no by rule 2\n"
+    )
+    expect not run_command("refresh").stderr.contains("seefirst:")
+  })
+}
+
+test "a tool's error only stops a refresh if it asked nothing" {
+  with_album(() => {
+    _ = succeed("choose no a.tif")
+    before = read_file(".seefirst/review.json")
+    Exec.register_once("export", Script { code: 3 })
+    failed = run_command("refresh")
+    expect failed.exit_code == 1 and failed.stdout == ""
+    expect read_file(".seefirst/review.json") == before
+
+    Exec.register_once("export", Script { ..asking(["b.tif"]), code: 3 })
+    expect succeed("refresh").starts_with("Dropped\n  c.tif\nRules")
+  })
 }

@@ -31,6 +31,7 @@ assert not changes("collect", *tool)
 assert not changes("rule", "yes", "*")
 assert not changes("choose", "no", "b")
 assert changes("apply") == {"work/out/a"}  # The tool writes this.
+assert not changes("refresh")
 assert not changes("unchoose", "b")
 assert changes("apply", "--no-copies") == {"work/out/b"}
 assert not changes("list")
