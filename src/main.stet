@@ -250,6 +250,7 @@ fn refresh(folder: Path, local: Zone) -> Status {
 
   // It's read again, since what a killed pass has replaced goes by how its files are now.
   earlier = storage.load(folder)
+  storage.recover(folder, earlier)
   review = refreshing.merge(earlier, found)
   storage.save(folder, review)
 

@@ -199,6 +199,7 @@ type Step =
   | choose(Answer, Photo)
   | unchoose(Photo)
   | retouch(Photo)
+  | refresh(left_out: Photo?)
 
 type Steps = List<Step> where it.size <= 8
 
@@ -208,7 +209,9 @@ data ModelRule { number: Int, answer: Answer, scope: Scope }
 data Model {
   rules: List<ModelRule> = [],
   choices: Map<Photo, Answer> = Map(),
-  retouched: Set<Photo> = Set(),
+  retouched: Set<Photo> = Set(),  // since it was put on the list
+  dropped: Set<Photo> = Set(),
+  grown: Set<Photo> = Set(),  // it was retouched before that, so it's no longer small
 }
 
 // Takes the step in the program too.
@@ -219,6 +222,8 @@ fn Model.follow(edit self, step: Step) {
       @rules.push(ModelRule { number: (@rules.last()?.number else 0) + 1, answer, scope })
     }
     :unrule_oldest => if not @rules.is_empty() { _ = succeed("unrule {@rules.remove(0).number}") }
+    :choose(_, photo) | :unchoose(photo) if @dropped.has(photo) =>
+      _ = refusal("unchoose {photo.file}")
     :choose(answer, photo) => {
       _ = succeed("choose {answer.name} {photo.file}")
       @choices[photo] = answer
@@ -228,8 +233,19 @@ fn Model.follow(edit self, step: Step) {
       _ = @choices.swap_remove(photo)
     }
     :retouch(photo) => {
-      write_file("/out/{photo.file}", "retouched")
+      path = "/out/{photo.file}"
+      write_file(path, "{read_file(path) else panic("no photo is removed")} retouched")
       @retouched.add(photo)
+    }
+    :refresh(left_out) => {
+      asked = Photo.all.filter(photo => photo != left_out)
+      Exec.register_once("export", asking(asked.map(photo => copy photo.file)))
+      _ = succeed("refresh")
+      expect Exec.stdin_of(Exec.calls.size - 1) == "n\r".repeat(asked.size)
+      if left_out is some(photo) and not @choices.has(photo) { @dropped.add(photo) }
+      for photo in asked {
+        if @dropped.swap_remove(photo) and @retouched.swap_remove(photo) { @grown.add(photo) }
+      }
     }
   }
 }
@@ -237,6 +253,7 @@ fn Model.follow(edit self, step: Step) {
 fn Model.rules_saying(self, answer: Answer, photo: Photo) -> Text? {
   numbers = @rules
     .filter(rule => rule.answer == answer and rule.scope.photos.has(photo))
+    .filter(rule => rule.scope != :small or not @grown.has(photo))
     .map(rule => "{rule.number}")
   match numbers {
     [] => none
@@ -246,6 +263,7 @@ fn Model.rules_saying(self, answer: Answer, photo: Photo) -> Text? {
 }
 
 fn Model.decision(self, photo: Photo) -> (Answer, Text) {
+  if @dropped.has(photo) { return (:no, "not in the review") }
   if @choices.get(photo) is some(choice) { return (choice, "your choice") }
   match (@rules_saying(:yes, photo), @rules_saying(:no, photo)) {
     (some(yes), some(no)) => (:no, "conflict: yes by {yes}, no by {no}")
@@ -267,7 +285,13 @@ test "the list and the second pass both agree with a model" (steps: Steps, is_re
       is_changed = model.retouched.has(photo)
       changed = "changed since the first pass"
       expect listed(photo.file)
-        == if is_changed { "no: {changed}" } else { "{decided.name}: {why}" }
+        == if model.dropped.has(photo) {
+          "unlisted"
+        } else if is_changed {
+          "no: {changed}"
+        } else {
+          "{decided.name}: {why}"
+        }
 
       is_missed = decided == :yes and is_changed
       key = if decided == :yes and not is_changed { "y" } else { "n" }
@@ -278,7 +302,7 @@ test "the list and the second pass both agree with a model" (steps: Steps, is_re
 
     Exec.register_once("export", asking(order.map(photo => copy photo.file)))
     applied = run_command("apply")
-    expect Exec.stdin_of(1) == keys
+    expect Exec.stdin_of(Exec.calls.size - 1) == keys
     expect applied.stderr == shown and applied.exit_code == exit_code
   })
 }

@@ -1,8 +1,11 @@
 import exec { Script }
-import server/scenarios { read_file, run_command, write_file }
-import ./exports { album, listed, succeed, with_album }
+import server/scenarios {
+  check_all_or_nothing, check_concurrent, read_file, run_command, write_file,
+}
+import ./exports { album, kept_copies, listed, start_export, succeed, with_album }
 import ./fake_tool { asking }
 import ./names { Question }
+import ./own_files
 import ./pictures { Answer, Numbering }
 import ./replacements { Replacement }
 import ./samples { review_of }
@@ -145,5 +148,72 @@ test "a tool's error only stops a refresh if it asked nothing" {
 
     Exec.register_once("export", Script { ..asking(["b.tif"]), code: 3 })
     expect succeed("refresh").starts_with("Dropped\n  c.tif\nRules")
+  })
+}
+
+// Runs a scene in which a pass has replaced a.tif, and the tool now asks about b.tif and d.tif.
+fn after_export(is_killed: Bool, scene: fn()) {
+  with_album(() => {
+    running = start_export(["a.tif"])
+    if is_killed { running.signal(:kill) }
+    _ = running.wait_for_exit(1m)
+    write_file("/out/d.tif", "old")
+    Exec.register("export", asking(["b.tif", "d.tif"]))
+    scene()
+  })
+}
+
+test "an original can still be put back, though its picture is no longer asked about" {
+  after_export(is_killed: each(false, true), () => {
+    expect succeed("refresh").ends_with("covers 3 files\n2 to replace, 0 to keep, 1 replaced.\n")
+    expect listed("a.tif") == "done: replaced: rule 1" and kept_copies() == ["old a.tif"]
+    expect succeed("undo --all") == "Put back 1 picture.\n"
+    expect read_file("/out/a.tif") == "old a.tif"
+  })
+}
+
+// An error can rightly change the new review: the tool may exit between its questions, and a file
+// may be unreadable. So errors are left to the next two tests.
+test "a kill or a power cut leaves the old review or the whole new one" {
+  set_time_limit(120s)
+  after_export(is_killed: each(false, true), () => {
+    check_all_or_nothing("refresh", reads: ["list"], except: [:error])
+  })
+}
+
+test "a failing disk leaves the old review or the whole new one" {
+  set_time_limit(120s)
+  after_export(is_killed: false, () => {
+    Exec.register("export", asking([]))
+    check_all_or_nothing("refresh", reads: ["list"])
+  })
+}
+
+test "whatever fails, a refresh loses no rule, choice or original" {
+  set_time_limit(120s)
+  with_album(() => {
+    _ = succeed("choose no c.tif")
+    start_export(["a.tif"]).signal(:kill)
+    Exec.register("export", asking(["b.tif", "c.tif"]))
+    simulate(() => _ = run_command("refresh"))
+
+    expect succeed("list").contains("1  yes  named '*'") and listed("c.tif") == "no: your choice"
+    expect succeed("undo a.tif") == "Put back 1 picture.\n"
+    expect read_file("/out/a.tif") == "old a.tif"
+  })
+}
+
+test "a dropped picture leaves no copy that a killed pass didn't get to note" {
+  with_album(() => {
+    write_file("{own_files.original(".seefirst", "/out/a.tif")}", "ol")
+    _ = refresh(["b.tif"])
+    expect kept_copies().is_empty()
+  })
+}
+
+test "a decision that's made during a refresh isn't lost" {
+  set_time_limit(120s)
+  after_export(is_killed: false, () => {
+    check_concurrent("refresh", "choose no b.tif", reads: ["list"], busy: ["in use"])
   })
 }

@@ -68,6 +68,9 @@ pub fn save(folder: Path, review: Review) {
   if io.exists(own_files.notes(folder)) {
     if find(folder) is some(earlier) {
       recover(folder, earlier)
+
+      // If a power cut brought a copy back, its picture might no longer be in the review.
+      io.sync(own_files.originals(folder))
       io.save(own_files.review(folder), json.encode(earlier))
     }
 

@@ -1,5 +1,5 @@
 #!/usr/bin/env python3
-"""An export of 5,000 pictures, and its undoing."""
+"""An export of 5,000 pictures, a refresh, and its undoing."""
 import subprocess
 from pathlib import Path
 
@@ -25,6 +25,12 @@ printed, _ = run.communicate()
 assert per_picture < 100_000, per_picture
 assert printed == "Typed 5000 yes and 0 no.\nKept 5,000 originals (15.0 kB), for undo.\n", printed
 assert replaced() == names
+
+make("in", ["scan_5000.tif"], "new")
+make("out", ["scan_5000.tif"])
+printed = output_of("refresh")
+assert printed.startswith("Added\n  yes  out/scan_5000.tif  rule 1\nRules\n"), printed
+assert printed.endswith("1 to replace, 0 to keep, 5000 replaced.\n"), printed
 
 assert output_of("undo", "--all") == "Put back 5,000 pictures.\n"
 assert replaced() == [] and len(replaced(".seefirst/undone")) == len(names)
