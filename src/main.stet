@@ -244,6 +244,20 @@ fn collect(folder: Path, tool: Tool, may_discard: Bool, local: Zone) -> Status {
 }
 
 fn refresh(folder: Path, local: Zone) -> Status {
+  // It runs the review's own tool, and never says yes.
+  claim before first_pass.collect(tool) {
+    last storage.load(folder) returned saved and tool == saved.tool
+  }
+
+  claim before session.Session.answer(_, answer, _) { answer == :no }
+  claim never uses programs except [first_pass.collect]
+
+  // It only prints or reports success once the new review is saved, and otherwise saves none.
+  claim before io.write_stdout(_) { storage.save returned _ }
+  claim if succeeds {
+    storage.save.calls.size == if result == :done { 1 } else { 0 }
+  }
+
   _lock = storage.lock(folder)
   found = run_first_pass(storage.load(folder).tool) else return not_refreshed()
   if not found.is_complete { return not_refreshed() }

@@ -4,24 +4,80 @@ import ./pictures { Picture }
 import ./reviews { Review }
 import ./series
 
-pub fn merge(earlier: Review, found: Review) -> Review {
-  // A picture that stays keeps its fingerprint, so that a change to its file still gets a no.
-  var listed = copy earlier.pictures, replaced = copy earlier.replaced
-  listed.retain((path, picture) => {
-    found.pictures.has(path) or picture.choice is not none or earlier.has_original(path)
-  })
+// Whether the tool still asks about the picture, or it has a choice or a kept original.
+spec fn belongs(path: Text, earlier: Review, found: Review) -> Bool {
+  found.pictures.has(path)
+    or (earlier.pictures.get(path) is some(was)
+      and (was.choice is not none or earlier.has_original(path)))
+}
 
-  replaced.retain((path, _) => listed.has(path))
-  for path, picture in found.pictures {
-    if not listed.has(path) { listed[path] = picture }
+pub fn merge(earlier: Review, found: Review) -> Review {
+  // No rule, choice or kept original is lost.
+  claim result.rules == earlier.rules
+  claim every path, was in earlier.pictures {
+    result.pictures.get(path)?.choice == was.choice
+      and result.has_original(path) == earlier.has_original(path)
   }
 
-  Review { ..found, pictures: renumbered(listed, earlier), rules: earlier.rules, replaced }
+  // A picture that stays is as she reviewed it, and is replaced just if it was. A new one is as it
+  // was found.
+  claim every path, now in result.pictures {
+    (earlier.pictures.get(path) else found.pictures.get(path)) is some(was)
+      and now == Picture { ..was, numbering: now.numbering }
+      and result.replaced.get(path)
+        == if earlier.pictures.has(path) { earlier.replaced.get(path) } else { none }
+  }
+
+  // A rule that protected a picture still does.
+  claim every path, was in earlier.pictures {
+    every rule in earlier.rules {
+      if rule.answer == :no and rule.covers(was) and result.pictures.get(path) is some(now) {
+        rule.covers(now)
+      }
+    }
+  }
+
+  claim every path: Text { result.pictures.has(path) == belongs(path, earlier, found) }
+  claim identical(result.unclear, found.unclear) and result.tool == found.tool
+
+  listed = renumbered(pictures_to_list(earlier, found), earlier)
+  var replaced = copy earlier.replaced
+  replaced.retain((path, _) => earlier.pictures.has(path) and listed.has(path))
+  Review { ..found, pictures: listed, rules: earlier.rules, replaced }
+}
+
+// A picture that stays keeps its fingerprint, so that a change to its file still gets a no.
+fn pictures_to_list(earlier: Review, found: Review) -> Map<Text, Picture> {
+  claim every path: Text { result.has(path) == belongs(path, earlier, found) }
+  claim every path, picture in result {
+    (earlier.pictures.get(path) else found.pictures.get(path)) == picture
+  }
+
+  var listed = copy found.pictures
+  for path, picture in earlier.pictures {
+    invariant every known, now in listed {
+      is_done = earlier.pictures.has(known) and not _rest.has(known)
+      if is_done { earlier.pictures.get(known) == now } else { found.pictures.get(known) == now }
+    }
+
+    if found.pictures.has(path) or picture.choice is not none or earlier.has_original(path) {
+      listed[path] = picture
+    }
+  }
+
+  listed
 }
 
 // Other names can make another run of a picture's digits its number. That mustn't take it out of a
 // rule that protected it.
 fn renumbered(listed: Map<Text, Picture>, earlier: Review) -> Map<Text, Picture> {
+  claim every path: Text { result.has(path) == listed.has(path) }
+  claim every path, now in result {
+    listed.get(path) is some(was)
+      and now == Picture { ..was, numbering: now.numbering }
+      and (not earlier.pictures.has(path) or now == was or stays_protected(was, now, earlier.rules))
+  }
+
   numberings = series.numberings(listed.map((_, picture) => copy picture.name))
   var by_path = copy listed
   for at, path in listed.keys() {

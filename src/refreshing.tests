@@ -23,7 +23,7 @@ test "a picture that isn't asked about stays only for a choice or a kept origina
   }
 
   review = merge(earlier, review_of(["new", "asked"]))
-  expect review.pictures.keys() == ["/out/asked", "/out/chosen", "/out/kept", "/out/new"]
+  expect review.pictures.keys() == ["/out/new", "/out/asked", "/out/chosen", "/out/kept"]
   expect review.replaced.keys() == ["/out/asked", "/out/kept"]
   expect review.pictures["/out/chosen"] == earlier.pictures["/out/chosen"]
 }
@@ -49,7 +49,7 @@ test "a new picture forms a series with one that stays, asked about or not" {
   if each(false, true) { asked.push("scan_1_600dpi") }
   expect merge(earlier, review_of(asked)).pictures
       .filter_map((_, picture) => copy picture.numbering)
-    == [1, 2].map(number => Numbering { series: "scan_#_600dpi", number })
+    == [2, 1].map(number => Numbering { series: "scan_#_600dpi", number })
 }
 
 test "a picture keeps its number if a rule protects it by that" {
