@@ -47,6 +47,7 @@ pub fn Outcome.new(review: Review, replies: [Reply]) -> Outcome {
 
   var misses = List<Miss>()
   for path, picture in review.pictures {
+    // Each approved picture so far has had its yes, or is among the misses.
     invariant every done, seen in review.pictures {
       if not _rest.has(done) and is_approved(seen, review.rules) and not review.replaced.has(done) {
         (first_reasons.get(done) is some(reason) and reason.answer() == :yes)
