@@ -1,7 +1,11 @@
 #!/usr/bin/env python3
 """Each question gets its own answer and no other key, however the tool pauses and reads."""
+import itertools
 import sys
+from concurrent.futures import ThreadPoolExecutor
+from pathlib import Path
 
+import pausing_tool
 from harness import case, make, replaced, seefirst
 
 
@@ -21,3 +25,29 @@ def a_preview_between_a_question_and_its_key_moves_no_answer():
     seefirst("choose", "yes", "b.tif")
     seefirst("apply")
     assert replaced() == ["b.tif"], replaced()
+
+
+def check_keys(way):
+    folder = "-".join(way)
+    make(f"{folder}/out", "abc")
+    log = Path(folder, "log")
+    review = ["--review", f"{folder}/review"]
+    enter = "\n" if way[-1] == "line" else ""
+    tool = [sys.executable, pausing_tool.__file__, str(log), *way]
+    seefirst(*review, "collect", "--in", f"{folder}/out", *tool)
+    assert log.read_text().split("|") == [key + enter for key in "nnn"], log.read_bytes()
+    seefirst(*review, "choose", "yes", "b")
+    seefirst(*review, "apply")
+    assert log.read_text().split("|") == [key + enter for key in "nyn"], log.read_bytes()
+
+
+@case
+def every_way_to_pause_and_to_read_gets_just_its_own_keys():
+    ways = [
+        *itertools.product(["itself", "helper", "orphan"], pausing_tool.PAUSES, ["read"], ["key"]),
+        *itertools.product(["itself"], ["poll", "keyboard"], pausing_tool.WAITS, ["key", "line"]),
+    ]
+    with ThreadPoolExecutor(16) as pool:
+        runs = {way: pool.submit(check_keys, way) for way in dict.fromkeys(ways)}
+    failures = [f"{way}: {run.exception()}" for way, run in runs.items() if run.exception()]
+    assert not failures, f"{len(failures)} of {len(runs)} failed:\n" + "\n".join(failures)
