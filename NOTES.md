@@ -23,6 +23,7 @@
 15. Nothing but `undo` writes outside the review's folder, and nothing below its undone/ is ever overwritten or deleted.
 16. `refresh` never says yes, and never loses a rule or a choice.
 17. Even if it's killed, `refresh` leaves either the old review or the whole new one.
+18. No key that's typed for one question answers another.
 
 ## Other rules that a user would notice
 - "Changed" counts from the end of the `collect` or `refresh` that put the picture on the list. `list` notices a new size, date or permissions, and only `apply` compares the contents.
@@ -41,6 +42,7 @@
 - `--question` replaces the built-in questions.
 - `profile 1.tif already exists` can also be read as "file 1.tif already exists". If a file fits the longer name, the question is always declined, until `--question` says which wording her tool uses. So is a quoted name, if a file has those quotes in its own.
 - Nothing is typed at an unknown question, or while two processes are reading the terminal. A tool that's plainly waiting there is stopped after 2 seconds. If that isn't plain, she's told after 10 seconds, and the tool runs on. She's also told then of a known question whose tool isn't seen to wait for a key.
+- A tool that polls for a whole line is answered after a quarter of a second of silence, or after 3 seconds if it has just taken a single key or left a line unread. An answer that's taken back unread doesn't count as typed.
 - A redraw goes by what the tool's output does on the screen. A return to the margin on a new line moves nothing back, and clearing an empty line or the end of one erases nothing.
 - The tool is started with SIGHUP ignored. One that restores that signal, as Node does, has to wait for its own background work.
 - A picture counts as asked about again if a later question that's answered leads to it by any name, even after an unanswered one. So it does if that question reads the same as the one that got its yes, though the file has since been moved or has gained a twin.

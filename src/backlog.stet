@@ -41,6 +41,11 @@ pub fn Backlog.pause(edit self) {
   if @name_asked(open_ended) is some(name) { @note(name) }
 }
 
+// Whether a new question has come since the last answer.
+pub fn Backlog.has_open_question(self) -> Bool { @latest_stage == :open }
+
+pub fn Backlog.expect_echo(edit self, echo: Str) { @transcript.expect_echo(echo) }
+
 pub fn Backlog.note_answer(edit self, echo: Str) {
   @transcript.start_over(echo)
   @latest_stage = :answered

@@ -31,6 +31,7 @@ import ./undoing
 // Only the tool and `undo` ever change a picture.
 claim never uses files except [
   files.read,
+  Exec.open_stream,
   exec.start,
   storage.lock,
   storage.create_and_lock,
@@ -45,6 +46,7 @@ claim never uses files except [
 // and each one that makes, writes or removes it by its path has a rule below.
 claim never uses files except [
   files.read,
+  Exec.open_stream,
   exec.start,
   undoing.undo,
   io.make_folders,
@@ -62,6 +64,9 @@ claim never uses files except [
   io.sync,
   io.sync_parent,
 ]
+
+// The tool's end of its terminal is opened just to read.
+claim before Exec.open_stream(_, way) { way == :reads }
 
 spec fn may_write(path: Path) -> Bool {
   last cli.read<Arguments> returned given

@@ -22,11 +22,18 @@ pub type Attention =
 
 pub data Survey {
   attention: Attention,
-  is_at_rest: Bool,      // nothing will happen until something is typed
-  listeners: List<Int>,  // the processes that might get it
+  is_at_rest: Bool,                // nothing will happen until something is typed
+  listeners: List<Int>,            // the processes that might get it
+  pollers: List<Sleeper>? = none,  // the threads that may be polling it, if all can be seen
 }
 
+// A thread that's asleep, and how many times it has gone to sleep.
+pub data Sleeper { process: Int, thread: Text, sleeps: Int }
+
 type Thread { process: Int, activity: Activity }
+
+// `parent` is the folder of the thread that started the process.
+type Found { process: Int, parent: Path? = none }
 
 // The numbers of system calls, by processor.
 // - `reads`: read and readv.
@@ -39,34 +46,98 @@ table Machine | reads: [Int] | waits: [Int]   | sleeps: [Int] | futex: Int {
 
 // Looks at a process and all its descendants.
 pub fn survey(root: Int) -> Survey {
-  var threads = List<Thread>(), pending: List<Int> = [root]
-  while pending.pop() is some(process) {
-    {
-      for thread in io.list_names("/proc/{process}/task") {
-        folder: Path = "/proc/{process}/task/{thread}"
-        threads.push(Thread { process, activity: activity_of(folder, is_root: process == root) })
-        pending.append(io.read_text("{folder}/children").words().filter_map(id => id.to_int()))
-      }
-    } catch _ {
+  var threads = List<Thread>(), pollers = List<Sleeper>(), is_all_seen = true
+  var pending: List<Found> = [Found { process: root }], seen = Set<Int>()
+  while pending.pop() is some(found) {
+    process = found.process
+    if not seen.add(process) { continue }
+    ids = io.list_names("/proc/{process}/task") catch _ {
       // It has just ended, or /proc is hidden from this user.
       threads.push(Thread { process, activity: :unclear })
+      if process == root or found.is_still_a_child() { is_all_seen = false }
+      continue
+    }
+
+    for id in ids {
+      folder = thread_folder(process, id)
+      activity = {
+        for child in children(folder) { pending.push(Found { process: child, parent: folder }) }
+        activity_of(folder, is_root: process == root)
+      } catch _ {
+        :unclear
+      }
+
+      threads.push(Thread { process, activity })
+      if activity != :unclear { continue }
+      if sleeper(process, id) is some(poller) { pollers.push(poller) }
+
+      // Once the tool has ended, what it left running is no longer among its children.
+      if process == root and state_of(folder) == 'Z' {
+        left = session_members(root)
+        if left.is_empty() { is_all_seen = false }
+        for member in left { pending.push(Found { process: member }) }
+      }
     }
   }
 
-  sum_up(threads)
+  Survey { ..sum_up(threads), pollers: if is_all_seen { pollers } else { none } }
 }
 
-// Whether any process can be seen to be alive in the session that this one began.
-pub fn is_session_alive(leader: Int) -> Bool {
-  entries = io.list_names("/proc") catch _ { return false }
+fn thread_folder(process: Int, thread: Str) -> Path { "/proc/{process}/task/{thread}" }
+
+fn children(thread: Path) -> List<Int> {
+  io.read_text("{thread}/children").words().filter_map(id => id.to_int())
+}
+
+fn Found.is_still_a_child(self) -> Bool {
+  @parent is some(thread) and (children(thread).has(@process) catch _ { false })
+}
+
+// Returns the processes that can be seen to be alive in the session that this one began.
+pub fn session_members(leader: Int) -> List<Int> {
+  entries = io.list_names("/proc") catch _ { return [] }
+  var members = List<Int>()
   for process in entries.filter_map(name => name.to_int()) {
     status = io.read("/proc/{process}/stat") catch _ { continue }
     fields = status.cut_last(')').1 else continue
     [state, _, _, session, ..] = fields.words().list() else continue
-    if not state.starts_with("Z") and session.to_int() == leader { return true }
+    if not state.starts_with("Z") and session.to_int() == leader { members.push(process) }
   }
 
-  false
+  members
+}
+
+// Returns the number of each pseudo-terminal that this program holds the master of.
+pub fn own_terminals() -> List<Int> {
+  folder = trusted("/proc/self/fdinfo")
+  descriptors = io.list_names(folder) catch _ { return [] }
+  descriptors.filter_map(descriptor => {
+    details = io.read("{folder}/{descriptor}") catch _ { return none }
+    number_after("\ntty-index:", details)
+  })
+}
+
+fn number_after(label: Str, text: [u8]) -> Int? {
+  rest = try text.cut_bytes(label).1
+  (try rest.words().first()).to_int()
+}
+
+// Returns none unless the thread is asleep.
+fn sleeper(process: Int, thread: Str) -> Sleeper? {
+  status = io.read("{thread_folder(process, thread)}/status") catch _ { return none }
+  if not status.contains("\nState:\tS") { return none }
+  Sleeper { process, thread, sleeps: try number_after("\nvoluntary_ctxt_switches:", status) }
+}
+
+// Returns the thread as it is now, if it has woken and gone back to sleep.
+pub fn Sleeper.after_waking(self) -> Sleeper? {
+  now = try sleeper(@process, @thread)
+  if now.sleeps > @sleeps { now } else { none }
+}
+
+// Whether it has woken, and has since gone back to sleep or ended.
+pub fn Sleeper.has_had_a_turn(self) -> Bool {
+  @after_waking() is not none or state_of(thread_folder(@process, @thread)) is none | some('Z')
 }
 
 // Returns the working folder of whichever process asked, if that's known.
@@ -131,13 +202,18 @@ fn sum_up(threads: [Thread]) -> Survey {
   Survey { attention, is_at_rest, listeners: listeners.map(thread => thread.process) }
 }
 
-fn activity_of(thread: Path, is_root: Bool) -> Activity {
+// Returns none if the thread has gone.
+fn state_of(thread: Path) -> u8? {
   // The state follows the program's name, which is in parentheses and may contain anything.
-  status = io.read("{thread}/stat")
-  match status.cut_last(')').1 {
-    some([' ', 'S', ..]) => activity_of_sleeper(thread) catch _ { :unclear }
-    // Once the tool has ended, what it left running is no longer among its children.
-    some([' ', 'Z', ..]) => if is_root { :unclear } else { :parked }
+  status = io.read("{thread}/stat") catch _ { return none }
+  (try status.cut_last(')').1).get(1)
+}
+
+fn activity_of(thread: Path, is_root: Bool) -> Activity {
+  match state_of(thread) {
+    some('S') => activity_of_sleeper(thread)
+    // The tool may have left something running that can't be seen.
+    some('Z') => if is_root { :unclear } else { :parked }
     else => :working
   }
 }

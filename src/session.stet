@@ -7,6 +7,7 @@ import printf
 import system
 import tasks
 import ./backlog { Backlog }
+import ./keyboard { Keyboard }
 import ./names { Question }
 import ./pictures { Answer }
 import ./processes { Survey }
@@ -17,6 +18,10 @@ import ./wordings { Wording }
 
 // How long a question has to stand before it's answered, unless the tool is plainly waiting.
 const settle_time = 250ms
+
+// The same, if it polls for a line but took a single key last time, or left a line unread. It's
+// probably not ready, and might turn to single keys just as the Enter is typed.
+const wary_time = 3s
 
 // How long the tool may sit at a prompt that can't be answered, before it's stopped.
 const patience = 2s
@@ -45,11 +50,13 @@ pub type Session {
   wordings: List<Wording>,
   child: exec.Child,
   terminal: net.ConnId,
+  keyboard: Keyboard,
   transcript: Transcript,
   backlog: Backlog,
   quiet_since: MonotonicTime,
   last_prompt: List<Text> = [],
   repeats: Int = 0,
+  is_wary_of_lines: Bool = false,
 }
   claim every pub method { @tool == old @tool and @wordings == old @wordings }
 
@@ -74,6 +81,7 @@ pub fn Session.start(tool: Tool) -> Session {
 
   program = tool.command[0]
   words = without_hangups(tool.command, options)
+  inherited = processes.own_terminals()
   child = match exec.start(exec.any_program(words[0], words[1..]), options) {
     :started(started) => started
     :not_runnable => fail error.other("can't run {program}: it isn't a program")
@@ -81,6 +89,7 @@ pub fn Session.start(tool: Tool) -> Session {
   }
 
   terminal = Exec.stream(child, :input) else panic("the tool was given a terminal")
+  number = copy processes.own_terminals().first_where(held => not inherited.has(held))
   known = tool.wordings()
   lines = Transcript(wordings.max_lines(known))
   Session {
@@ -89,6 +98,7 @@ pub fn Session.start(tool: Tool) -> Session {
     wordings: known,
     child,
     terminal,
+    keyboard: Keyboard(terminal, number),
     transcript: lines,
     quiet_since: Clock.monotonic(),
   }
@@ -166,7 +176,7 @@ pub fn Session.next(edit self) -> Event {
 }
 
 // Types an answer to the question that `next` returned, and shows it with `reason`. Returns false,
-// having typed nothing, if the tool has moved on meanwhile, as one with a timeout may.
+// leaving nothing typed, if the tool doesn't take it or has moved on, as one with a timeout may.
 pub fn Session.answer(edit self, answer: Answer, reason: Str) -> Bool {
   spec expected = if answer == :yes {
     (old @tool).yes_keys.bytes
@@ -176,7 +186,11 @@ pub fn Session.answer(edit self, answer: Answer, reason: Str) -> Bool {
 
   claim before Net.write(_, sent) { sent == expected or sent == expected + ['\r'] }
   claim Net.write.calls.size <= 1
-  claim if succeeds { result == (Net.write returned :sent) }
+
+  // An answer counts just if it was typed, and wasn't all taken back.
+  claim if succeeds {
+    result == (Net.write returned :sent and Keyboard.hand_over never returned false)
+  }
 
   // Nothing is typed unless the tool is still listening, and has printed nothing more.
   claim before Net.write(_, _) {
@@ -187,19 +201,36 @@ pub fn Session.answer(edit self, answer: Answer, reason: Str) -> Bool {
 
   keys = @tool.keys_for(answer)
   prompt = @transcript.recent_lines()
-  :ok(modes) = Exec.modes(@terminal) else fail error.other("the tool's terminal can't be read")
+  if not tasks.yield_now() { return false }
+  survey = @survey()
+  if not @is_listening(survey) { return false }
 
-  // To a tool that reads single keys, an Enter would accept the next question's default.
+  // To a tool that reads single keys, an Enter would accept the next question's default. The modes
+  // only show that once it's listening.
+  :ok(modes) = Exec.modes(@terminal) else fail error.other("the tool's terminal can't be read")
   typed = if modes.has(:icanon) or @tool.always_needs_enter { "{keys}\r" } else { keys }
+  echo = if modes.has(:echo) { keys } else { "" }
 
   // The output is read last, so that a tool that's waiting is known to be at this question.
-  if not tasks.yield_now() or not @is_listening(@survey()) or @receive(0s) { return false }
-  if Net.write(@terminal, typed) is not :sent { return false }
+  if @receive(0s) or Net.write(@terminal, typed) is not :sent { return false }
+
+  // A tool may poll its terminal before it's ready to read, as Node does after its first question.
+  is_polled = survey.attention == :maybe and survey.pollers is not none
+  if is_polled and modes.has(:icanon) and not @keyboard.hand_over(typed) {
+    if not echo.is_empty() {
+      @transcript.expect_echo("{echo}\r\n")
+      @backlog.expect_echo("{echo}\r\n")
+    }
+
+    @is_wary_of_lines = true
+    @quiet_since = Clock.monotonic()
+    return false
+  }
 
   show("{@transcript.unfinished_line() else ""} {keys}  ({reason})")
   @repeats = if prompt == @last_prompt { @repeats + 1 } else { 1 }
   @last_prompt = prompt
-  echo = if modes.has(:echo) { keys } else { "" }
+  @is_wary_of_lines = not modes.has(:icanon)
   @transcript.start_over(echo)
   @backlog.note_answer(echo)
   @quiet_since = Clock.monotonic()
@@ -218,16 +249,17 @@ fn Session.last_line(self) -> Text { @transcript.recent_lines().last() else "" }
 
 // What to tell the owner about a long silence, unless the tool seems just to be working.
 fn Session.hint(self, survey: Survey) -> Text? {
-  if survey.attention != :busy {
-    "the tool is silent after \"{@last_line()}\". If it's waiting for an answer, press Ctrl-C, and see --question and --enter. If it has left a program running, close that."
-  } else if wordings.recognize(@wordings, @transcript.recent_lines()) is not none {
+  if wordings.recognize(@wordings, @transcript.recent_lines()) is not none
+      and survey.attention is :busy | :maybe {
     "the tool shows \"{@last_line()}\", but isn't seen to wait for a key, so nothing is typed. To stop it, press Ctrl-C."
+  } else if survey.attention != :busy {
+    "the tool is silent after \"{@last_line()}\". If it's waiting for an answer, press Ctrl-C, and see --question and --enter. If it has left a program running, close that."
   } else {
     none
   }
 }
 
-fn Session.is_listening(self, survey: Survey) -> Bool {
+fn Session.is_listening(edit self, survey: Survey) -> Bool {
   // Unless the tool is plainly waiting, it has to have been silent for a while.
   claim if survey.attention == :waiting { result }
   claim if survey.attention is :crowded | :busy { not result }
@@ -235,12 +267,26 @@ fn Session.is_listening(self, survey: Survey) -> Bool {
     last Session.quiet_time returned quiet and quiet >= settle_time
   }
 
+  // One that isn't seen to read the terminal has to be seen to poll it, unless it's hidden.
+  claim if result and survey.attention == :maybe and survey.pollers is not none {
+    last Keyboard.is_watched returned true
+  }
+
+  silence = @quiet_time()
   match survey.attention {
     :waiting => true
-    :divided => @quiet_time() >= settle_time
-    :maybe => @quiet_time() >= settle_time and @transcript.unfinished_line() is not none
+    :divided => silence >= settle_time
+    :maybe => silence >= settle_time
+      and @transcript.unfinished_line() is not none
+      and @is_polling(survey, silence)
     :crowded | :busy => false
   }
+}
+
+fn Session.is_polling(edit self, survey: Survey, quiet: Duration) -> Bool {
+  wants_line = Exec.modes(@terminal) is :ok(modes) and modes.has(:icanon)
+  if wants_line and @is_wary_of_lines and quiet < wary_time { return false }
+  if survey.pollers is some(pollers) { @keyboard.is_watched(pollers) } else { true }
 }
 
 fn Session.question(edit self, survey: Survey) -> Question? {
@@ -265,6 +311,9 @@ fn Session.receive(edit self, wait: Duration) -> Bool {
 
   for line in @transcript.push(output) { show(line) }
   @backlog.push(output)
+
+  // Whatever is left of an earlier answer mustn't reach a new question.
+  if @backlog.has_open_question() { _ = @keyboard.take_back() }
   @quiet_since = Clock.monotonic()
   true
 }

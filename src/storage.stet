@@ -35,7 +35,7 @@ fn wait_for_killed_pass(folder: Path) {
     .filter_map((_, event) => if event is :expected(_, tool) { tool } else { none })
   deadline = Clock.monotonic() + session.stop_grace + 1s
   for tool in Set.of(tools) {
-    while processes.is_session_alive(tool) and Clock.monotonic() < deadline {
+    while not processes.session_members(tool).is_empty() and Clock.monotonic() < deadline {
       _ = tasks.sleep(50ms)
     }
   }

@@ -54,8 +54,11 @@ pub fn Transcript.start_over(edit self, echo: Str) {
   @earlier.clear()
   @line.clear()
   @screen.forget_redraw()
-  @echo = copy echo.bytes
+  @expect_echo(echo)
 }
+
+// Leaves this out, if it's what the terminal shows next.
+pub fn Transcript.expect_echo(edit self, echo: Str) { @echo = copy echo.bytes }
 
 // Whether any of the text came after the tool moved the cursor back or erased something.
 pub fn Transcript.is_redrawn(self) -> Bool { @screen.is_redrawn }

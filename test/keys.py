@@ -27,6 +27,19 @@ def a_preview_between_a_question_and_its_key_moves_no_answer():
     assert replaced() == ["b.tif"], replaced()
 
 
+@case
+def an_enter_that_is_left_unread_is_gone_before_the_next_question_is_read():
+    make("out", "abc")
+    script = """
+    for name in a b c; do
+      printf "Overwrite $name? [Y/n] "; sleep 0.5
+      if [ "$(dd bs=1 count=1 2>/dev/null)" != n ]; then printf new >out/$name; fi
+    done
+    """
+    seefirst("collect", "--in", "out", "sh", "-c", script)
+    assert replaced() == [], replaced()
+
+
 def check_keys(way):
     folder = "-".join(way)
     make(f"{folder}/out", "abc")

@@ -8,6 +8,7 @@ from harness import PROGRAM, expect_in
 
 WAYS_TO_WAIT = [
     "while not select.select([0], [], [], 0)[0]: time.sleep(0.05)",
+    "select.select([os.pipe()[0]], [], [])",
     "os.read(os.pipe()[0], 1)",
     "import threading; threading.Event().wait()",
     "os.kill(os.getpid(), signal.SIGSTOP)",
