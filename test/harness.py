@@ -33,7 +33,9 @@ def output_of(*arguments, code=0):
 def signaled(signal, *arguments):
     """Sends a command this signal when its tool prints "ready", and returns its standard output."""
     pipe = subprocess.PIPE
-    run = subprocess.Popen([PROGRAM, *arguments], stdout=pipe, stderr=pipe, text=True)
+    # A test that's run in the background may have inherited an ignored SIGINT.
+    command = ["env", "--default-signal=INT", PROGRAM, *arguments]
+    run = subprocess.Popen(command, stdout=pipe, stderr=pipe, text=True)
     assert "ready\n" in run.stderr
     run.send_signal(signal)
     printed, _ = run.communicate(timeout=100)

@@ -27,6 +27,20 @@ def what_the_tool_writes_while_it_is_being_stopped_counts():
 
 
 @case
+def a_picture_that_ctrl_c_leaves_half_written_is_reported():
+    make("out", ["a.tif"])
+    script = "ask a.tif /dev/null; if [ $a = y ]; then printf n >out/a.tif; echo ready; sleep 30; fi"
+    seefirst("collect", "--in", "out", "sh", "-c", ASK + script)
+    seefirst("rule", "yes", "*")
+    applied = signaled(signal.SIGINT, "apply")
+    assert applied == (
+        "Replaced, but perhaps not whole\n  a.tif  the pass ended early\n"
+        "Typed 1 yes and 0 no.\nKept 1 original (3 B), for undo.\n"
+    ), applied
+    expect_in(output_of("list"), "done  a.tif")
+
+
+@case
 def any_change_counts_as_a_replacement():
     for change in [
         "chmod 600 a",
