@@ -1,5 +1,6 @@
 #!/usr/bin/env python3
 """Keeping the originals, with real tools and signals."""
+import itertools
 import signal
 from pathlib import Path
 
@@ -38,6 +39,29 @@ def a_picture_that_ctrl_c_leaves_half_written_is_reported():
         "Typed 1 yes and 0 no.\nKept 1 original (3 B), for undo.\n"
     ), applied
     expect_in(output_of("list"), "done  a.tif")
+
+
+@case
+def however_a_pass_is_cut_short_just_its_last_yes_is_reported_if_that_changed():
+    endings = [
+        ("echo ready; sleep 30", signal.SIGTERM, True),
+        ("echo ready; sleep 30", signal.SIGHUP, True),
+        ("printf 'Password: '; read a", None, True),
+        ("exec 3<&0; head -1 <&3 & read a", None, True),
+        ("while :; do ask c out/c; done", None, True),
+        ("exit 3", None, False),
+        ("kill -9 $$", None, False),
+    ]
+    exports = [("out/b", []), ("out/b", ["--no-copies"]), ("/dev/null", [])]
+    for (ending, sent, is_cut_short), (target, options) in itertools.product(endings, exports):
+        make("out", "abc")
+        script = f"ask a out/a; ask b {target}; key=$a; ask c out/c; [ $key = y ] || exit 0; {ending}"
+        seefirst("collect", "--start-over", "--in", "out", "sh", "-c", ASK + script)
+        seefirst("choose", "yes", "a", "b")
+        applied = signaled(sent, "apply", *options) if sent else output_of("apply", *options, code=1)
+        table = "Replaced, but perhaps not whole\n  b  the pass ended early\n"
+        expected = table if is_cut_short and "b" in replaced() else ""
+        assert applied.startswith(expected + "Typed 2 yes"), (ending, target, options, applied)
 
 
 @case
