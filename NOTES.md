@@ -1,9 +1,7 @@
 # Notes
 
 ## Open questions
-- Should `refresh` drop a replaced picture that the tool no longer asks about, as after mv? `undo` couldn't then find its original, against rule 13, so it stays for as long as that's kept.
-- Should `refresh` let her approve a picture that has changed since it was listed? That would break rule 3, so it stays "changed since the first pass", and still takes `collect --start-over`.
-- New or dropped names can change which run of digits is a picture's number. Should that change what a `--numbers` rule decides for a picture that she has already seen? A picture keeps its old number and series if the new one would take it out of a rule that says no. Any other is renumbered, and `refresh` names it on standard error if that changes its answer.
+- Should "Replaced, but perhaps not whole" also be reported if the tool crashes, fails or is killed by something else? The ticket names only an `apply` that's interrupted or stops the tool, so it isn't.
 
 ## Rules that must always hold
 1. The first pass never says yes.
@@ -51,6 +49,8 @@
 - `collect` won't discard decisions without `--start-over`, and never carries them over to files that she hasn't seen.
 - To `refresh`, a picture whose question is now always declined counts as no longer asked about. If it stays for her choice, that question still gets no.
 - A replaced picture with no kept original is dropped like any other. A dropped picture that the tool asks about in a later `refresh` is a new one.
+- New or dropped names can change which run of digits is a picture's number. A picture keeps its old number and series if the new one would take it out of a rule that says no. Any other is renumbered, and `refresh` names it on standard error if that changes its answer.
+- Only `collect --start-over` lets her approve a picture that has changed since it was listed.
 - While a pass runs, its review can be listed but not changed.
 - After `apply` is killed, a picture that got its yes, or was being checked for it, counts as replaced if it has changed by the time a command next changes the review. That command first waits up to 6 seconds for the killed pass's tool to end.
 - A file that can't be read when the pass ends counts as replaced, and as one that `apply` couldn't note, so its original goes back whatever has happened to it since.

@@ -326,7 +326,8 @@ fn apply(folder: Path, keeps_copies: Bool) -> Status {
   if received is some(signal) { Signals.exit_with_signal(signal) }
 
   typed = Outcome(review, replies)
-  io.write_stdout(typed.report() + outcome.kept_originals(review, notes))
+  half_written = outcome.half_written(review, replies, ending, notes)
+  io.write_stdout(typed.report(half_written) + outcome.kept_originals(review, notes))
   if ending == :exited(0) and typed.is_as_planned() and is_noted { :done } else { :incomplete }
 }
 

@@ -5,6 +5,7 @@ import ./phrases
 import ./replacements { Note }
 import ./reviews { Review }
 import ./second_pass { Reason, Reply, is_asked_again }
+import ./session { Ending }
 
 // An approved file that got no yes.
 pub data Miss { name: Text, why: Text }
@@ -99,11 +100,26 @@ fn paths_asked_again(replies: [Reply]) -> Set<Text> {
 
 pub fn Outcome.is_as_planned(self) -> Bool { @misses.is_empty() and @asked_again.is_empty() }
 
-pub fn Outcome.report(self) -> Text {
+// Returns the name of the picture that the tool may have been stopped in the middle of writing.
+pub fn half_written(review: Review, replies: [Reply], ending: Ending, notes: [Note]) -> Text? {
+  if not ending.is_cut_short() { return none }
+  last_yes = try replies.last_where(reply => reply.reason.answer() == :yes)
+  changed = try notes.first_where(note => note.path == last_yes.path and note.event is :replaced(_))
+  review.pictures[changed.path].name
+}
+
+pub fn Outcome.report(self, half_written: Text?) -> Text {
+  cut: List<List<Text>> = if half_written is some(name) {
+    [[name, "the pass ended early"]]
+  } else {
+    []
+  }
+
   rows: List<List<Text>> = @misses.map(miss => [miss.name, miss.why])
   doubtful: List<List<Text>> = @asked_again.map(name => [name, "asked about again after its yes"])
   listing.titled_table("Approved, but not replaced", rows)
     + listing.titled_table("Approved, but perhaps not replaced", doubtful)
+    + listing.titled_table("Replaced, but perhaps not whole", cut)
     + "Typed {@yes_count} yes and {@no_count} no.\n"
 }
 

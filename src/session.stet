@@ -43,6 +43,14 @@ pub type Ending =
   | rejected             // it kept asking the same question
   | interrupted
 
+// Whether it was this program that ended the tool.
+pub fn Ending.is_cut_short(self) -> Bool {
+  match self {
+    :stuck(_) | :crowded | :rejected | :interrupted => true
+    :exited(_) | :killed(_) => false
+  }
+}
+
 pub type Event = asked(Question) | ended(Ending)
 
 pub type Session {
