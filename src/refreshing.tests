@@ -113,6 +113,16 @@ test "a picture that she has retouched still gets no" {
   })
 }
 
+test "a retouched picture that's dropped and comes back still gets no" {
+  with_album(() => {
+    write_file("/out/a.tif", "retouched")
+    Exec.register_once("export", Script { ..asking(["b.tif", "c.tif"]), code: 3 })
+    expect succeed("refresh").starts_with("Dropped\n  a.tif\nRules")
+    expect refresh(album).starts_with("Added\n  no  a.tif  changed since the first pass\nRules")
+    expect run_command("apply").exit_code == 1 and Exec.stdin_of(3) == "n\ry\ry\r"
+  })
+}
+
 test "a choice outlasts a question that's always declined, but doesn't answer it" {
   with_album(() => {
     _ = succeed("choose yes a.tif")
