@@ -209,9 +209,8 @@ data ModelRule { number: Int, answer: Answer, scope: Scope }
 data Model {
   rules: List<ModelRule> = [],
   choices: Map<Photo, Answer> = Map(),
-  retouched: Set<Photo> = Set(),  // since it was put on the list
+  retouched: Set<Photo> = Set(),  // since it was first put on the list
   dropped: Set<Photo> = Set(),
-  grown: Set<Photo> = Set(),  // it was retouched before that, so it's no longer small
 }
 
 // Takes the step in the program too.
@@ -243,9 +242,7 @@ fn Model.follow(edit self, step: Step) {
       _ = succeed("refresh")
       expect Exec.stdin_of(Exec.calls.size - 1) == "n\r".repeat(asked.size)
       if left_out is some(photo) and not @choices.has(photo) { @dropped.add(photo) }
-      for photo in asked {
-        if @dropped.swap_remove(photo) and @retouched.swap_remove(photo) { @grown.add(photo) }
-      }
+      for photo in asked { _ = @dropped.swap_remove(photo) }
     }
   }
 }
@@ -253,7 +250,6 @@ fn Model.follow(edit self, step: Step) {
 fn Model.rules_saying(self, answer: Answer, photo: Photo) -> Text? {
   numbers = @rules
     .filter(rule => rule.answer == answer and rule.scope.photos.has(photo))
-    .filter(rule => rule.scope != :small or not @grown.has(photo))
     .map(rule => "{rule.number}")
   match numbers {
     [] => none

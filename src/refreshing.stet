@@ -46,6 +46,16 @@ pub fn merge(earlier: Review, found: Review) -> Review {
   Review { ..found, pictures: listed, rules: earlier.rules, replaced }
 }
 
+// Whatever one refresh finds, the next doesn't take a changed or replaced picture for a new one.
+pub proof fn dropping_forgets_nothing(earlier: Review, first: Review, second: Review) {
+  claim every path, now in merge(merge(earlier, first), second).pictures {
+    if earlier.pictures.get(path) is some(was) {
+      now.fingerprint == was.fingerprint
+        and merge(merge(earlier, first), second).replaced.get(path) == earlier.replaced.get(path)
+    }
+  }
+}
+
 // A picture that stays keeps its fingerprint, so that a change to its file still gets a no.
 fn pictures_to_list(earlier: Review, found: Review) -> Map<Text, Picture> {
   claim every path: Text { result.has(path) == belongs(path, earlier, found) }
