@@ -6,7 +6,7 @@
 ## Rules that must always hold
 1. The first pass never says yes.
 2. Yes is typed only for a file that was on my list and that I approved, in whatever order the questions come.
-3. Yes is never typed for a file that has changed since it was put on my list.
+3. Yes is never typed for a file that has changed since it was put on my list, however often I refresh.
 4. My choice for one picture beats any rule.
 5. If my rules disagree about a picture, or nothing decides it, the answer is no.
 6. A shortened name that could mean two files is always declined.
@@ -24,7 +24,7 @@
 18. No key that's typed for one question answers another.
 
 ## Other rules that a user would notice
-- "Changed" counts from the end of the `collect` or `refresh` that put the picture on the list. `list` notices a new size, date or permissions, and only `apply` compares the contents.
+- "Changed" counts from the end of the `collect` or `refresh` that first put the picture on the list. `list` notices a new size, date or permissions, and only `apply` compares the contents.
 - A file that the first pass asks about twice is always declined, since the tool may mean two files.
 - A file that the tool creates in the first pass isn't in the review unless it then asks about it, so it's declined in the second.
 - Under `--in` alone, a name with no folder counts as shortened, unless it's from one of the tools that README.md names. So cover.tif is declined if two subfolders have one, whether or not the tool asked about both.
@@ -48,7 +48,7 @@
 - If the pass of `collect` ends early, what it collected is saved and marked as unfinished. After Ctrl-C, or a failure before any question, the earlier review stays. A tool's error code doesn't fail a `collect` that found questions.
 - `collect` won't discard decisions without `--start-over`, and never carries them over to files that she hasn't seen.
 - To `refresh`, a picture whose question is now always declined counts as no longer asked about. If it stays for her choice, that question still gets no.
-- A replaced picture with no kept original is dropped like any other. A dropped picture that the tool asks about in a later `refresh` is a new one.
+- A replaced picture with no kept original is dropped like any other. If it comes back, it's under "Added" as `done`.
 - New or dropped names can change which run of digits is a picture's number. A picture keeps its old number and series if the new one would take it out of a rule that says no. Any other is renumbered, and `refresh` names it on standard error if that changes its answer.
 - Only `collect --start-over` lets her approve a picture that has changed since it was listed.
 - While a pass runs, its review can be listed but not changed.

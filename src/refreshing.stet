@@ -19,19 +19,24 @@ pub fn merge(earlier: Review, found: Review) -> Review {
       and result.has_original(path) == earlier.has_original(path)
   }
 
-  // A picture that stays is as she reviewed it, and is replaced just if it was. A new one is as it
-  // was found.
+  // A picture that stays or returns is as she reviewed it, and is replaced just if it was. A new
+  // one is as it was found.
   claim every path, now in result.pictures {
-    (earlier.pictures.get(path) else found.pictures.get(path)) is some(was)
+    (earlier.once_listed(path) else found.pictures.get(path)) is some(was)
       and now == Picture { ..was, numbering: now.numbering }
-      and result.replaced.get(path)
-        == if earlier.pictures.has(path) { earlier.replaced.get(path) } else { none }
+  }
+
+  claim identical(result.replaced, earlier.replaced)
+
+  // One that isn't on the list is remembered as it was.
+  claim every path: Text {
+    result.pictures.has(path) or result.dropped.get(path) == earlier.once_listed(path)
   }
 
   // A rule that protected a picture still does.
-  claim every path, was in earlier.pictures {
+  claim every path, now in result.pictures {
     every rule in earlier.rules {
-      if rule.answer == :no and rule.covers(was) and result.pictures.get(path) is some(now) {
+      if rule.answer == :no and earlier.once_listed(path) is some(was) and rule.covers(was) {
         rule.covers(now)
       }
     }
@@ -41,9 +46,10 @@ pub fn merge(earlier: Review, found: Review) -> Review {
   claim identical(result.unclear, found.unclear) and result.tool == found.tool
 
   listed = renumbered(pictures_to_list(earlier, found), earlier)
-  var replaced = copy earlier.replaced
-  replaced.retain((path, _) => earlier.pictures.has(path) and listed.has(path))
-  Review { ..found, pictures: listed, rules: earlier.rules, replaced }
+  var dropped = copy earlier.dropped
+  for path, picture in earlier.pictures { dropped[path] = picture }
+  dropped.retain((path, _) => not listed.has(path))
+  Review { ..found, pictures: listed, rules: earlier.rules, replaced: earlier.replaced, dropped }
 }
 
 // Whatever one refresh finds, the next doesn't take a changed or replaced picture for a new one.
@@ -56,21 +62,20 @@ pub proof fn dropping_forgets_nothing(earlier: Review, first: Review, second: Re
   }
 }
 
-// A picture that stays keeps its fingerprint, so that a change to its file still gets a no.
+// A picture that stays or returns keeps its fingerprint, so that a change to its file gets a no.
 fn pictures_to_list(earlier: Review, found: Review) -> Map<Text, Picture> {
   claim every path: Text { result.has(path) == belongs(path, earlier, found) }
   claim every path, picture in result {
-    (earlier.pictures.get(path) else found.pictures.get(path)) == picture
+    (earlier.once_listed(path) else found.pictures.get(path)) == picture
   }
 
-  var listed = copy found.pictures
-  for path, picture in earlier.pictures {
-    invariant every known, now in listed {
-      is_done = earlier.pictures.has(known) and not _rest.has(known)
-      if is_done { earlier.pictures.get(known) == now } else { found.pictures.get(known) == now }
-    }
+  var listed = Map<Text, Picture>()
+  for path, picture in found.pictures {
+    listed[path] = earlier.pictures.get(path) else earlier.dropped.get(path) else picture
+  }
 
-    if found.pictures.has(path) or picture.choice is not none or earlier.has_original(path) {
+  for path, picture in earlier.pictures {
+    if not found.pictures.has(path) and (picture.choice is not none or earlier.has_original(path)) {
       listed[path] = picture
     }
   }
@@ -85,7 +90,7 @@ fn renumbered(listed: Map<Text, Picture>, earlier: Review) -> Map<Text, Picture>
   claim every path, now in result {
     listed.get(path) is some(was)
       and now == Picture { ..was, numbering: now.numbering }
-      and (not earlier.pictures.has(path) or now == was or stays_protected(was, now, earlier.rules))
+      and (not earlier.has_listed(path) or now == was or stays_protected(was, now, earlier.rules))
   }
 
   numberings = series.numberings(listed.map((_, picture) => copy picture.name))
@@ -93,7 +98,7 @@ fn renumbered(listed: Map<Text, Picture>, earlier: Review) -> Map<Text, Picture>
   for at, path in listed.keys() {
     was = listed[path]
     now = Picture { ..was, numbering: numberings[at] }
-    if not earlier.pictures.has(path) or stays_protected(was, now, earlier.rules) {
+    if not earlier.has_listed(path) or stays_protected(was, now, earlier.rules) {
       by_path[path] = now
     }
   }

@@ -24,7 +24,8 @@ test "a picture that isn't asked about stays only for a choice or a kept origina
 
   review = merge(earlier, review_of(["new", "asked"]))
   expect review.pictures.keys() == ["/out/new", "/out/asked", "/out/chosen", "/out/kept"]
-  expect review.replaced.keys() == ["/out/asked", "/out/kept"]
+  expect review.dropped.keys() == ["/out/discarded", "/out/plain"]
+  expect review.replaced == earlier.replaced
   expect review.pictures["/out/chosen"] == earlier.pictures["/out/chosen"]
 }
 
@@ -179,6 +180,17 @@ test "an original can still be put back, though its picture is no longer asked a
     expect listed("a.tif") == "done: replaced: rule 1" and kept_copies() == ["old a.tif"]
     expect succeed("undo --all") == "Put back 1 picture.\n"
     expect read_file("/out/a.tif") == "old a.tif"
+  })
+}
+
+test "a replaced picture that's dropped is still done when it comes back, until a new collect" {
+  after_export(is_killed: false, () => {
+    _ = succeed("discard")
+    expect succeed("refresh").contains("Dropped\n  a.tif\n")
+    expect refresh(["a.tif"]).starts_with("Added\n  done  a.tif  replaced: rule 1\n")
+    _ = succeed("refresh")
+    _ = succeed("collect --start-over --in /out export")
+    expect refresh(["a.tif"]).starts_with("Added\n  no  a.tif  undecided\n")
   })
 }
 

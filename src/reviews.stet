@@ -19,6 +19,8 @@ pub data Review {
   unclear: Map<Question, Doubt> = Map(),  // these are always declined
   rules: List<Rule> = [],
   replaced: Map<Text, Replacement> = Map(),  // by real path
+  // those that a refresh took off the list, in case they return
+  dropped: Map<Text, Picture> = Map(),
 }
 
 pub Review is Json { is_saved = true }
@@ -26,6 +28,13 @@ pub Review is Json { is_saved = true }
 pub fn Review.has_decisions(self) -> Bool {
   not @rules.is_empty() or @pictures.any((_, picture) => picture.choice is not none)
 }
+
+// Returns the picture as she reviewed it, even if it has since been dropped.
+pub spec fn Review.once_listed(self, path: Text) -> Picture? {
+  @pictures.get(path) else @dropped.get(path)
+}
+
+pub fn Review.has_listed(self, path: Text) -> Bool { @pictures.has(path) or @dropped.has(path) }
 
 pub fn Review.has_original(self, path: Text) -> Bool {
   @replaced.get(path) is some(found) and found.has_original
