@@ -134,6 +134,22 @@ test "a choice outlasts a question that's always declined, but doesn't answer it
   })
 }
 
+test "a picture that stays only for her yes is no, until a refresh finds it again" {
+  with_album(() => {
+    _ = succeed("choose yes a.tif")
+    write_file("/out/1950/a.tif", "old")
+    refreshed = run_command("refresh")
+    expect refreshed.stdout.ends_with("2 to replace, 1 to keep, 1 always declined.\n")
+    expect not refreshed.stderr.contains("seefirst:")
+    expect listed("a.tif") == "no: not found by the last refresh"
+    expect succeed("apply") == "Typed 2 yes and 1 no.\n"
+
+    Exec.register("export", asking(["/out/a.tif"]))
+    expect not run_command("refresh").stderr.contains("seefirst:")
+    expect listed("a.tif") == "yes: your choice"
+  })
+}
+
 test "she's told if another series changes a picture's answer" {
   with_album(() => {
     scans: List<Text> = ["scan_1_600dpi", "scan_2_600dpi"]
