@@ -211,6 +211,7 @@ data Model {
   choices: Map<Photo, Answer> = Map(),
   retouched: Set<Photo> = Set(),  // since it was first put on the list
   dropped: Set<Photo> = Set(),
+  not_found: Photo? = none,  // by the last refresh
 }
 
 // Takes the step in the program too.
@@ -242,6 +243,7 @@ fn Model.follow(edit self, step: Step) {
       _ = succeed("refresh")
       expect Exec.stdin_of(Exec.calls.size - 1) == "n\r".repeat(asked.size)
       if left_out is some(photo) and not @choices.has(photo) { @dropped.add(photo) }
+      @not_found = left_out
       for photo in asked { _ = @dropped.swap_remove(photo) }
     }
   }
@@ -258,7 +260,14 @@ fn Model.rules_saying(self, answer: Answer, photo: Photo) -> Text? {
   }
 }
 
+const not_found = "not found by the last refresh"
+
 fn Model.decision(self, photo: Photo) -> (Answer, Text) {
+  wish = @wish(photo)
+  if wish.0 == :yes and @not_found == photo { (:no, not_found) } else { wish }
+}
+
+fn Model.wish(self, photo: Photo) -> (Answer, Text) {
   if @dropped.has(photo) { return (:no, "not in the review") }
   if @choices.get(photo) is some(choice) { return (choice, "your choice") }
   match (@rules_saying(:yes, photo), @rules_saying(:no, photo)) {
@@ -270,6 +279,22 @@ fn Model.decision(self, photo: Photo) -> (Answer, Text) {
 }
 
 test "the list and the second pass both agree with a model" (steps: Steps, is_reversed: Bool) {
+  check_against_model(steps, is_reversed)
+}
+
+// Drawn steps are seldom all about one picture.
+test "they agree with it whatever is done to a picture before and after a refresh that misses it" {
+  steps: List<Step> = [
+    :choose(:yes, :gran),
+    :choose(:no, :gran),
+    :unchoose(:gran),
+    :retouch(:gran),
+    :refresh(none),
+  ]
+  check_against_model([:rule(:yes, :all), each(steps), :refresh(:gran), each(steps)], false)
+}
+
+fn check_against_model(steps: List<Step>, is_reversed: Bool) {
   with_review(() => {
     var model = Model {}
     for step in steps { model.follow(step) }
@@ -283,7 +308,7 @@ test "the list and the second pass both agree with a model" (steps: Steps, is_re
       expect listed(photo.file)
         == if model.dropped.has(photo) {
           "unlisted"
-        } else if is_changed {
+        } else if is_changed and why != not_found {
           "no: {changed}"
         } else {
           "{decided.name}: {why}"
@@ -296,6 +321,7 @@ test "the list and the second pass both agree with a model" (steps: Steps, is_re
       if is_missed { exit_code = 1 }
     }
 
+    expect succeed("list").contains("\n{keys.count("y")} to replace, ")
     Exec.register_once("export", asking(order.map(photo => copy photo.file)))
     applied = run_command("apply")
     expect Exec.stdin_of(Exec.calls.size - 1) == keys
