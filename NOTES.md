@@ -12,7 +12,7 @@
 6. A shortened name that could mean two files is always declined.
 7. The list shows me the choice or the rules that really settled each picture.
 8. Yes is never typed for a file whose folder was only guessed.
-9. Once I've said where the files are, each approved, unchanged picture still gets its yes, unless it's already replaced or no copy could be kept.
+9. Once I've said where the files are, each approved, unchanged picture still gets its yes, unless it's already replaced, the last `refresh` didn't find it or no copy could be kept.
 10. Yes is never typed where an earlier question might take it.
 11. A name that looks like a DOS alias gets no yes, unless it's taken as a whole path.
 12. `apply` never exits with 0 if a picture was asked about again after its yes.
@@ -47,7 +47,8 @@
 - A tool that asks the same question over 1,000 times in a row is taken to be rejecting the answer, and is stopped.
 - If the pass of `collect` ends early, what it collected is saved and marked as unfinished. After Ctrl-C, or a failure before any question, the earlier review stays. A tool's error code doesn't fail a `collect` that found questions.
 - `collect` won't discard decisions without `--start-over`, and never carries them over to files that she hasn't seen.
-- To `refresh`, a picture whose question is now always declined counts as no longer asked about. If it stays for her choice, that question still gets no.
+- To `refresh`, a picture whose question is now always declined counts as no longer asked about.
+- A picture that stays though the last `refresh` didn't find it gets no yes from a later choice or rule either. It's only listed as not found in place of a yes, and then even if it has changed or gone.
 - A replaced picture with no kept original is dropped like any other. If it comes back, it's under "Added" as `done`.
 - New or dropped names can change which run of digits is a picture's number. A picture keeps its old number and series if the new one would take it out of a rule that says no. Any other is renumbered, and `refresh` names it on standard error if that changes its answer.
 - Only `collect --start-over` lets her approve a picture that has changed since it was listed.

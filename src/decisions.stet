@@ -11,11 +11,12 @@ pub type Verdict =
   | ruled(Answer, rules: List<Int>)
   | conflict(yes_rules: List<Int>, no_rules: List<Int>)
   | undecided
+  | not_found  // it would get a yes, but the last refresh didn't find it
 
 pub fn Verdict.answer(self) -> Answer {
   match self {
     :chosen(answer) | :ruled(answer, _) => answer
-    :conflict(_, _) | :undecided => :no
+    :conflict(_, _) | :undecided | :not_found => :no
   }
 }
 
@@ -28,11 +29,15 @@ spec fn some_rule_says(answer: Answer, rules: [Rule], picture: Picture) -> Bool 
 }
 
 // Whether the owner wants this picture replaced, in the spec's words.
-pub spec fn is_approved(picture: Picture, rules: [Rule]) -> Bool {
+spec fn is_wanted(picture: Picture, rules: [Rule]) -> Bool {
   match picture.choice {
     some(choice) => choice == :yes
     none => some_rule_says(:yes, rules, picture) and not some_rule_says(:no, rules, picture)
   }
+}
+
+pub spec fn is_approved(picture: Picture, rules: [Rule]) -> Bool {
+  picture.is_found and is_wanted(picture, rules)
 }
 
 // Whether `numbers` are those of just the rules that give this answer for the picture.
@@ -56,6 +61,21 @@ fn rules_saying(answer: Answer, rules: [Rule], picture: Picture) -> List<Int> {
 
 pub fn settle(picture: Picture, rules: [Rule]) -> Verdict {
   claim (result.answer() == :yes) == is_approved(picture, rules)
+
+  // Her decision stands, unless it's a yes for a picture that wasn't found.
+  claim result
+    == if is_wanted(picture, rules) and not picture.is_found {
+      :not_found
+    } else {
+      decision(picture, rules)
+    }
+
+  verdict = decision(picture, rules)
+  if verdict.answer() == :yes and not picture.is_found { :not_found } else { verdict }
+}
+
+fn decision(picture: Picture, rules: [Rule]) -> Verdict {
+  claim (result.answer() == :yes) == is_wanted(picture, rules)
 
   // An individual choice beats any rule.
   claim if picture.choice is some(choice) {

@@ -46,11 +46,15 @@ pub fn changes(earlier: Review, review: Review, obstacles: Map<Text, Text>) -> T
   answers_table("Added", added.values()) + titled_table("Dropped", dropped.sorted())
 }
 
-// The pictures whose answer a refresh has changed, which only another number can do.
+// The pictures whose answer a refresh has changed by giving them another number.
 pub fn new_answers(earlier: Review, review: Review, obstacles: Map<Text, Text>) -> Text {
   before = rows_by_path(earlier, obstacles)
   var turned = rows_by_path(review, obstacles)
-  turned.retain((path, row) => before.get(path) is some(was) and was.answer != row.answer)
+  turned.retain(
+    (path, row) => before.get(path) is some(was)
+      and was.answer != row.answer
+      and was.picture.is_found == row.picture.is_found
+  )
   answers_table(
     "seefirst: these are now in another series, which changes their answers",
     turned.values(),
@@ -82,7 +86,7 @@ pub fn titled_table(title: Str, rows: [List<Text>], alignments: [unicode.Align] 
 
 fn rows_of(review: Review, obstacles: Map<Text, Text>) -> List<Row> {
   // Each picture has one row. If it's replaced, that has the verdict that its yes had. Otherwise,
-  // unless there's an obstacle, it has the verdict that `apply` goes by.
+  // it has the verdict that `apply` goes by, or an obstacle, if it wasn't set aside as not found.
   claim result.size == review.pictures.size
   claim every at, entry in review.pictures.entry_list() {
     row = result[at]
@@ -90,7 +94,7 @@ fn rows_of(review: Review, obstacles: Map<Text, Text>) -> List<Row> {
     row.picture == entry.value
       and if review.replaced.get(entry.key) is some(replacement) {
         row.answer is none and row.reason == phrases.for_replaced(replacement.verdict)
-      } else if obstacles.get(entry.key) is some(reason) {
+      } else if verdict != :not_found and obstacles.get(entry.key) is some(reason) {
         row.answer == :no and row.reason == reason
       } else {
         row.answer == verdict.answer() and row.reason == phrases.for_verdict(verdict)
@@ -102,8 +106,11 @@ fn rows_of(review: Review, obstacles: Map<Text, Text>) -> List<Row> {
       return Row { picture, answer: none, reason: phrases.for_replaced(replacement.verdict) }
     }
 
-    if obstacles.get(path) is some(reason) { return Row { picture, answer: :no, reason } }
     verdict = decisions.settle(picture, review.rules)
+    if verdict != :not_found and obstacles.get(path) is some(reason) {
+      return Row { picture, answer: :no, reason }
+    }
+
     Row { picture, answer: verdict.answer(), reason: phrases.for_verdict(verdict) }
   })
 }

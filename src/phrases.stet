@@ -33,6 +33,7 @@ pub fn for_verdict(verdict: Verdict) -> Text {
     :ruled(_, rules) => rule_numbers(rules)
     :conflict(yes, no) => "conflict: yes by {rule_numbers(yes)}, no by {rule_numbers(no)}"
     :undecided => "undecided"
+    :not_found => "not found by the last refresh"
   }
 }
 

@@ -22,6 +22,7 @@ pub data Picture {
   fingerprint: Fingerprint,
   numbering: Numbering? = none,
   choice: Answer? = none,  // the owner's decision about this one picture
+  is_found: Bool = true,   // whether a question led to it in the latest `collect` or `refresh`
 }
 
 // A picture's place in a numbered series: scan_007.tif is number 7 of "scan_#.tif".

@@ -23,7 +23,7 @@ pub fn merge(earlier: Review, found: Review) -> Review {
   // one is as it was found.
   claim every path, now in result.pictures {
     (earlier.once_listed(path) else found.pictures.get(path)) is some(was)
-      and now == Picture { ..was, numbering: now.numbering }
+      and now == Picture { ..was, numbering: now.numbering, is_found: found.pictures.has(path) }
   }
 
   claim identical(result.replaced, earlier.replaced)
@@ -66,17 +66,19 @@ pub proof fn dropping_forgets_nothing(earlier: Review, first: Review, second: Re
 fn pictures_to_list(earlier: Review, found: Review) -> Map<Text, Picture> {
   claim every path: Text { result.has(path) == belongs(path, earlier, found) }
   claim every path, picture in result {
-    (earlier.once_listed(path) else found.pictures.get(path)) == picture
+    (earlier.once_listed(path) else found.pictures.get(path)) is some(was)
+      and picture == Picture { ..was, is_found: found.pictures.has(path) }
   }
 
   var listed = Map<Text, Picture>()
   for path, picture in found.pictures {
-    listed[path] = earlier.pictures.get(path) else earlier.dropped.get(path) else picture
+    was = earlier.pictures.get(path) else earlier.dropped.get(path) else picture
+    listed[path] = Picture { ..was, is_found: true }
   }
 
   for path, picture in earlier.pictures {
     if not found.pictures.has(path) and (picture.choice is not none or earlier.has_original(path)) {
-      listed[path] = picture
+      listed[path] = Picture { ..picture, is_found: false }
     }
   }
 

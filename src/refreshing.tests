@@ -26,7 +26,8 @@ test "a picture that isn't asked about stays only for a choice or a kept origina
   expect review.pictures.keys() == ["/out/new", "/out/asked", "/out/chosen", "/out/kept"]
   expect review.dropped.keys() == ["/out/discarded", "/out/plain"]
   expect review.replaced == earlier.replaced
-  expect review.pictures["/out/chosen"] == earlier.pictures["/out/chosen"]
+  expect review.pictures["/out/chosen"]
+    == Picture { ..earlier.pictures["/out/chosen"], is_found: false }
 }
 
 test "a picture that has changed keeps the fingerprint that she reviewed" {
@@ -128,7 +129,7 @@ test "a choice outlasts a question that's always declined, but doesn't answer it
   with_album(() => {
     _ = succeed("choose yes a.tif")
     expect refresh(album + ["a.tif", "b.tif"]).starts_with("Dropped\n  b.tif\nRules")
-    expect run_command("apply").exit_code == 1 and Exec.stdin_of(2) == "n\rn\ry\r"
+    expect succeed("apply") == "Typed 1 yes and 2 no.\n" and Exec.stdin_of(2) == "n\rn\ry\r"
     expect refresh(album).starts_with("Added\n  yes  b.tif  rule 1\nRules")
     expect listed("a.tif") == "yes: your choice"
   })
