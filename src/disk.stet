@@ -47,15 +47,18 @@ spec fn are_from_disk(listed: Map<Text, List<Text>>, earlier: Map<Text, List<Tex
   }
 }
 
-// Returns the real path of the file that a question is about. Fails with a Doubt unless that's just
-// one plain file.
-pub fn locate(question: Question, edit listings: Listings) -> Text {
+// A file's real path, and the one that a question gave for it, which may go through links.
+pub data Location { path: Text, as_asked: Text }
+
+// Finds the file that a question is about. Fails with a Doubt unless that's just one plain file.
+pub fn locate(question: Question, edit listings: Listings) -> Location {
   claim if succeeds {
     not question.is_folder_guessed()
       and not question.is_out_of_turn
       and not question.may_be_dos_alias
-      and last real_file(path) returned result
-      and leads_to(question, path, listings.by_root)
+      and last real_file(result.as_asked) returned real
+      and real == result.path
+      and leads_to(question, result.as_asked, listings.by_root)
   }
 
   claim are_from_disk(listings.by_root, old listings.by_root)
@@ -108,15 +111,27 @@ pub fn tidy_folder(path: Str) -> Text {
   if io.is_same_file(to_path(tidy), to_path(path)) { tidy } else { path }
 }
 
+// Returns the real path of the folder that `path` leads to, or none if it can't be followed to one.
+pub fn real_folder(path: Str) -> Text? {
+  found = try (io.stat(to_path(path)) catch io.Error {
+    reason: :not_folder | :denied | :invalid | :link,
+    ..,
+  } {
+    none
+  })
+
+  if found.kind == :folder { io.real_path(to_path(path)) } else { none }
+}
+
 // Fails with a Doubt if it can't tell.
 fn is_same_folder(first: Text, second: Text) -> Bool {
   io.is_same_file(to_path(first), to_path(second)) catch io.Error(e) { fail doubt_from(e) }
 }
 
-fn find_file(question: Question, edit listings: Listings) -> Text {
+fn find_file(question: Question, edit listings: Listings) -> Location {
   path = question.whole_path()
     else (search_for(question.as_listed(), edit listings) catch io.Error(e) { fail doubt_from(e) })
-  real_file(path)
+  Location { path: real_file(path), as_asked: path }
 }
 
 // Returns the real path of a plain file. Fails with a Doubt if there's none at `path`.

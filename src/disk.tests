@@ -12,7 +12,7 @@ fn make_files(paths: List<Text>) {
 
 fn look_up(name: Str) -> Text {
   var listings = Listings()
-  locate(Question { name, folder: "/out", reach: :around }, edit listings)
+  locate(Question { name, folder: "/out", reach: :around }, edit listings).path
 }
 
 test "every spelling of a name leads to the same file" {
@@ -139,7 +139,7 @@ test "a lone file is found however its path is written, and wherever its bytes a
       mark = if from == to { "" } else { "…" }
       name = system.decode_file_name(concat([folder, own[..from], mark, own[to..]]))
       var listings = Listings()
-      expect locate(Question { name, folder: "/out", reach: :below }, edit listings)
+      expect locate(Question { name, folder: "/out", reach: :below }, edit listings).path
         == "/out/1950/é写真.tif"
     }
   }

@@ -1,7 +1,7 @@
 // Runs the tool, declines everything, and makes a review of what it asked.
 import net
 import tasks
-import ./disk { Listings }
+import ./disk { Listings, Location }
 import ./names { Doubt, Question }
 import ./pictures { Picture }
 import ./reviews { Review }
@@ -11,7 +11,7 @@ import ./tools { Tool }
 
 // Whether a question led to this path, and the picture has its name, its fingerprint and no choice.
 spec fn is_as_found(picture: Picture, path: Text, tool: Tool) -> Bool {
-  disk.locate returned path
+  (any disk.locate returned found { found.path == path })
     and (any disk.fingerprint(hashed) returned found {
       hashed == path and found == picture.fingerprint
     })
@@ -34,27 +34,34 @@ pub fn collect(tool: Tool) -> (Review, Ending) {
   // Nothing is decided for her.
   claim if succeeds { result.0.rules.is_empty() and result.0.tool == tool }
 
-  (questions, ending) = decline_everything(tool)
+  var aliases = Map<Text, Text>()
+  (questions, ending) = decline_everything(tool, edit aliases)
   var review = Review { tool, is_complete: ending is :exited(_) }
 
   // The files are looked at only now, since one that the tool has made can make a name ambiguous.
-  for (question, path) in locate_all(questions, edit review.unclear) {
+  for (question, location) in locate_all(questions, edit review.unclear) {
     invariant every known, picture in review.pictures { is_as_found(picture, known, tool) }
 
     if not tasks.yield_now() { break }
+    path = location.path
     fingerprint = disk.fingerprint(path) catch doubt {
       review.unclear[question] = doubt
       continue
     }
 
-    review.pictures[path] = Picture { name: names.relative(path, tool.base_folder()), fingerprint }
+    review.pictures[path] = Picture {
+      name: names.relative(path, tool.base_folder()),
+      fingerprint,
+      tools_folder: tools_folder(question, location, aliases),
+    }
   }
 
   number_pictures(edit review.pictures)
   (review, if tasks.is_canceled() { :interrupted } else { ending })
 }
 
-fn decline_everything(tool: Tool) -> (List<Question>, Ending) {
+// `aliases` gets the path that the tool took to each of its working folders, by the real one.
+fn decline_everything(tool: Tool, edit aliases: Map<Text, Text>) -> (List<Question>, Ending) {
   claim if succeeds {
     every question in result.0 { Session.next returned :asked(question) }
   }
@@ -62,33 +69,49 @@ fn decline_everything(tool: Tool) -> (List<Question>, Ending) {
   var running = Session.start(tool), questions = List<Question>()
   loop {
     match running.next() {
-      :asked(question) => if running.answer(:no, "first pass") { questions.push(question) }
+      :asked(question) => {
+        if running.path_to(question.folder) is some(alias) { aliases[question.folder] = alias }
+        if running.answer(:no, "first pass") { questions.push(question) }
+      }
       :ended(ending) => return (questions, ending)
     }
   }
 }
 
-// Returns each question that has a file all to itself, with that file's path. The rest are unclear.
-fn locate_all(questions: [Question], edit unclear: Map<Question, Doubt>) -> List<(Question, Text)> {
-  claim every (_, path) in result { disk.locate returned path }
+// Returns none if the tool goes to the file's folder by its real path.
+fn tools_folder(question: Question, file: Location, aliases: Map<Text, Text>) -> Text? {
+  var path = copy file.as_asked
+  if not question.name.starts_with("/") and aliases.get(question.folder) is some(alias) {
+    path = names.join(alias, names.relative(path, question.folder))
+  }
 
-  var listings = Listings(), by_file = Map<(Int, Int), List<(Question, Text)>>()
+  if path == file.path { none } else { names.parent(path) }
+}
+
+// Returns each question that has a file all to itself, and where that is. The rest are unclear.
+fn locate_all(
+  questions: [Question],
+  edit unclear: Map<Question, Doubt>,
+) -> List<(Question, Location)> {
+  claim every (_, found) in result { disk.locate returned found }
+
+  var listings = Listings(), by_file = Map<(Int, Int), List<(Question, Location)>>()
   for question in questions {
     invariant every _, asked in by_file {
-      every (_, path) in asked { disk.locate returned path }
+      every (_, found) in asked { disk.locate returned found }
     }
 
     {
-      path = disk.locate(question, edit listings)
-      by_file.get_or_insert(disk.identity(path), []).push((question, path))
+      found = disk.locate(question, edit listings)
+      by_file.get_or_insert(disk.identity(found.path), []).push((question, found))
     } catch doubt {
       unclear[question] = doubt
     }
   }
 
-  var located = List<(Question, Text)>()
+  var located = List<(Question, Location)>()
   for _, asked in by_file {
-    invariant every (_, path) in located { disk.locate returned path }
+    invariant every (_, found) in located { disk.locate returned found }
 
     if asked is [only] {
       located.push(only)

@@ -14,6 +14,7 @@ import ./disk
 import ./first_pass
 import ./keeping { Keeper }
 import ./listing
+import ./moves
 import ./names
 import ./outcome { Outcome }
 import ./own_files
@@ -264,11 +265,14 @@ fn refresh(folder: Path, local: Zone) -> Status {
   }
 
   _lock = storage.lock(folder)
-  found = run_first_pass(storage.load(folder).tool) else return not_refreshed()
+  at_start = storage.load(folder)
+  moves.refuse_if_moved(at_start)
+  found = run_first_pass(at_start.tool) else return not_refreshed()
   if not found.is_complete { return not_refreshed() }
 
   // It's read again, since what a killed pass has replaced goes by how its files are now.
   earlier = storage.load(folder)
+  moves.refuse_if_moved(earlier)
   storage.recover(folder, earlier)
   review = refreshing.merge(earlier, found)
   storage.save(folder, review)

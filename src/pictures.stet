@@ -21,8 +21,9 @@ pub data Picture {
   name: Text,  // as the list shows it
   fingerprint: Fingerprint,
   numbering: Numbering? = none,
-  choice: Answer? = none,  // the owner's decision about this one picture
-  is_found: Bool = true,   // whether a question led to it in the latest `collect` or `refresh`
+  choice: Answer? = none,      // the owner's decision about this one picture
+  is_found: Bool = true,       // whether a question led to it in the latest `collect` or `refresh`
+  tools_folder: Text? = none,  // the tool's path to its folder, if that isn't the real one
 }
 
 // A picture's place in a numbered series: scan_007.tif is number 7 of "scan_#.tif".

@@ -160,6 +160,13 @@ fn working_folder(process: Int) -> Text? {
   io.real_path(trusted("/proc/{process}/cwd")) catch _ { return none }
 }
 
+// Returns the $PWD that a process was started with, which keeps the links that a shell's cd took.
+pub fn starting_folder(process: Int) -> Text? {
+  variables = io.read("/proc/{process}/environ") catch _ { return none }
+  entry = try variables.split(0).first_where(variable => variable.starts_with("PWD=/"))
+  system.decode_file_name(entry["PWD=".size..])
+}
+
 // Only the kernel makes the links in /proc, so nobody can have planted one.
 fn trusted(link: Path) -> Path { link.any_links() }
 

@@ -11,6 +11,14 @@ spec fn belongs(path: Text, earlier: Review, found: Review) -> Bool {
       and (was.choice is not none or earlier.has_original(path)))
 }
 
+// The same picture, with whether this pass found it, and by which path.
+spec fn as_last_seen(was: Picture, path: Text, found: Review) -> Picture {
+  match found.pictures.get(path) {
+    some(seen) => Picture { ..was, is_found: true, tools_folder: seen.tools_folder }
+    none => Picture { ..was, is_found: false }
+  }
+}
+
 pub fn merge(earlier: Review, found: Review) -> Review {
   // No rule, choice or kept original is lost.
   claim result.rules == earlier.rules
@@ -23,7 +31,7 @@ pub fn merge(earlier: Review, found: Review) -> Review {
   // one is as it was found.
   claim every path, now in result.pictures {
     (earlier.once_listed(path) else found.pictures.get(path)) is some(was)
-      and now == Picture { ..was, numbering: now.numbering, is_found: found.pictures.has(path) }
+      and now == Picture { ..as_last_seen(was, path, found), numbering: now.numbering }
   }
 
   claim identical(result.replaced, earlier.replaced)
@@ -67,13 +75,13 @@ fn pictures_to_list(earlier: Review, found: Review) -> Map<Text, Picture> {
   claim every path: Text { result.has(path) == belongs(path, earlier, found) }
   claim every path, picture in result {
     (earlier.once_listed(path) else found.pictures.get(path)) is some(was)
-      and picture == Picture { ..was, is_found: found.pictures.has(path) }
+      and picture == as_last_seen(was, path, found)
   }
 
   var listed = Map<Text, Picture>()
   for path, picture in found.pictures {
     was = earlier.pictures.get(path) else earlier.dropped.get(path) else picture
-    listed[path] = Picture { ..was, is_found: true }
+    listed[path] = Picture { ..was, is_found: true, tools_folder: picture.tools_folder }
   }
 
   for path, picture in earlier.pictures {

@@ -2,7 +2,7 @@
 import io
 import net
 import ./decisions { Verdict, is_approved }
-import ./disk { Listings }
+import ./disk { Listings, Location }
 import ./keeping { Keeper }
 import ./names { Doubt, Question }
 import ./phrases
@@ -160,7 +160,11 @@ fn likely_file(question: Question, yeses: Map<Text, List<Yes>>) -> Text? {
 
   if not question.is_out_of_turn { return none }
   var listings = Listings()
-  disk.locate(Question { ..question, is_out_of_turn: false }, edit listings) catch _ { return none }
+  found = disk.locate(Question { ..question, is_out_of_turn: false }, edit listings) catch _ {
+    return none
+  }
+
+  found.path
 }
 
 // Looks at the disk afresh for each question, since the tool and other programs keep changing it.
@@ -170,7 +174,8 @@ fn reply_to(review: Review, question: Question, answered: Set<Text>, edit keeper
   // it has just been read and found unchanged.
   claim if result.reason.answer() == :yes {
     result.path is some(path)
-      and last disk.locate(question, _) returned path
+      and last disk.locate(question, _) returned found
+      and found.path == path
       and review.pictures.get(path) is some(reviewed)
       and is_approved(reviewed, review.rules)
       and last disk.fingerprint(path) returned now
@@ -203,7 +208,7 @@ fn reply_to(review: Review, question: Question, answered: Set<Text>, edit keeper
   // file that isn't replaced yet. If that's unchanged and could be prepared, it gets its yes.
   claim review.doubt_about(question) is not none
     or disk.locate(question, _) failed _
-    or (last disk.locate(question, _) returned path and result.path == path)
+    or (last disk.locate(question, _) returned found and result.path == found.path)
   claim if result.path is some(path)
       and not answered.has(path)
       and not review.replaced.has(path)
@@ -246,7 +251,7 @@ fn reply_to(review: Review, question: Question, answered: Set<Text>, edit keeper
   }
 
   var listings = Listings()
-  path = disk.locate(question, edit listings) catch doubt {
+  Location { path, .. } = disk.locate(question, edit listings) catch doubt {
     return Reply { path: none, reason: :unclear(doubt) }
   }
 

@@ -7,6 +7,7 @@ import printf
 import system
 import tasks
 import ./backlog { Backlog }
+import ./disk
 import ./keyboard { Keyboard }
 import ./names { Question }
 import ./pictures { Answer }
@@ -64,6 +65,7 @@ pub type Session {
   quiet_since: MonotonicTime,
   last_prompt: List<Text> = [],
   repeats: Int = 0,
+  asker: Int? = none,  // the process that was listening for the latest answer
   is_wary_of_lines: Bool = false,
 }
   claim every pub method { @tool == old @tool and @wordings == old @wordings }
@@ -251,6 +253,12 @@ fn show(line: Str) {
 
 pub fn Session.process(self) -> Int { Exec.pid(@child) }
 
+// Returns the path by which the process that has just asked came to work in `folder`, if it shows.
+pub fn Session.path_to(self, folder: Str) -> Text? {
+  path = try processes.starting_folder(try @asker)
+  if path == folder or (disk.real_folder(path) catch _ { none }) == folder { path } else { none }
+}
+
 fn Session.quiet_time(self) -> Duration { Clock.monotonic() - @quiet_since }
 fn Session.survey(self) -> Survey { processes.survey(Exec.pid(@child)) }
 fn Session.last_line(self) -> Text { @transcript.recent_lines().last() else "" }
@@ -300,6 +308,7 @@ fn Session.is_polling(edit self, survey: Survey, quiet: Duration) -> Bool {
 fn Session.question(edit self, survey: Survey) -> Question? {
   @backlog.pause()
   mention = try wordings.recognize(@wordings, @transcript.recent_lines())
+  @asker = survey.listeners.first()
   placed = @tool.question_about(mention, survey.asking_folder())
   Question { ..placed, is_out_of_turn: @backlog.is_behind }
 }
