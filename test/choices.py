@@ -1,8 +1,9 @@
 #!/usr/bin/env python3
 """Which picture a name on her command line means, among real links."""
 import os
+import subprocess
 
-from harness import ASK, case, expect_in, make, output_of, replaced, seefirst
+from harness import ASK, PROGRAM, case, expect_in, make, output_of, replaced, seefirst
 
 
 @case
@@ -14,3 +15,54 @@ def a_choice_for_a_link_does_not_overturn_her_no_for_its_picture():
     seefirst("choose", "no", "c.tif")
     expect_in(seefirst("choose", "yes", "album/link.tif", code=2), "link.tif")
     assert output_of("apply") == "Typed 0 yes and 2 no.\n" and replaced("album") == []
+
+
+@case
+def a_command_changes_just_the_picture_whose_own_name_she_gave():
+    pictures = ["a", "b", "1950/a"]
+    make("album", pictures)
+    for link, target in [
+        ("album/link", "a"),
+        ("album/chain", "link"),
+        ("album/1950/b", "../b"),
+        ("shortcut", "album/a"),
+        ("b", "album/a"),
+        ("photos", "album"),
+        ("album/fifties", "1950"),
+    ]:
+        os.symlink(target, link)
+    os.link("album/b", "album/twin")
+
+    links = ["link", "album/link", "album/chain", "photos/link", "album/1950/b", "shortcut", "b"]
+    meanings = {
+        **dict.fromkeys(["a", "album/a", "photos/a", "album/fifties/../a"], ["a"]),
+        **dict.fromkeys(["1950/a", "photos/fifties/a", os.path.abspath("photos/1950/a")], ["1950/a"]),
+        **dict.fromkeys([*links, os.path.abspath("album/link"), "album/link/", "album/twin"], []),
+    }
+    tool = ["sh", "-c", ASK + f"for f in {' '.join(pictures)}; do ask $f album/$f; done"]
+    failures = []
+    for command in [["choose", "no"], ["unchoose"], ["undo"]]:
+        for name, meant in meanings.items():
+            make("album", pictures)
+            seefirst("collect", "--start-over", "--in", "album", "--whole-names", *tool)
+            seefirst("choose", "yes", *(f"album/{picture}" for picture in pictures))
+            if command == ["undo"]:
+                seefirst("apply")
+
+            before = output_of("list").splitlines()
+            code = subprocess.run([PROGRAM, *command, name], capture_output=True).returncode
+            rows = [row for row in output_of("list").splitlines() if row.startswith("  ")]
+            changed = [row.split()[1] for row in rows if row not in before]
+            if (code, changed) != (0 if meant else 2, meant):
+                failures.append(f"{command} {name} exited with {code} and changed {changed}")
+    assert not failures, f"{len(failures)} failed:\n" + "\n".join(failures)
+
+
+@case
+def a_listed_picture_that_has_become_a_link_to_another_is_refused_too():
+    make("album", "ab")
+    seefirst("collect", "--in", "album", "sh", "-c", ASK + "ask a; ask b")
+    os.remove("album/a")
+    os.symlink("b", "album/a")
+    seefirst("choose", "yes", "album/a", code=2)
+    assert "your choice" not in output_of("list")
