@@ -22,6 +22,7 @@
 16. `refresh` never says yes, and never loses a rule or a choice.
 17. Even if it's killed, `refresh` leaves either the old review or the whole new one.
 18. No key that's typed for one question answers another.
+19. A choice changes only the pictures that I named.
 
 ## Other rules that a user would notice
 - "Changed" counts from the end of the `collect` or `refresh` that first put the picture on the list. `list` notices a new size, date or permissions, and only `apply` compares the contents.
@@ -60,7 +61,7 @@
 - A picture that's now a link or a folder counts as leading elsewhere, even if the pass left it so or was killed. Once that's moved away, `undo` puts the original back.
 - A replaced picture that's already exactly its original, as after a killed `undo`, counts as put back by the next `undo`.
 - `undo` leaves a file that some program has open for writing, and reports it as busy.
-- `undo` also takes a path from her own folder to a picture that's now missing or a link.
+- `undo` refuses a link to a picture, as `choose` does. But it takes a path from her own folder to a picture that's now missing or a link.
 - A picture that's put back is a new file, so its other hard links keep what the tool wrote. Its owner, group and extended attributes aren't kept, so it gets those of the export that it replaces, where the system allows.
 - A killed `undo` may leave a hidden .seefirst-undo-… file beside a picture. The next `undo` of that picture removes it.
 - `discard` counts the originals that the review says are kept, even one whose copy has gone.

@@ -212,9 +212,18 @@ fn choose(edit review: Review, files: [cli.File], choice: Answer?) {
   claim if succeeds { Review.path_named.calls.size == files.size }
 
   for file in files {
-    path = review.path_named(file.text(), real_path(file.path()))
+    target = real_path(file.path())
+    is_link = place_of(file) != target
+    path = review.path_named(file.text(), if is_link { none } else { target }, target)
     review.pictures[path].choice = choice
   }
+}
+
+// Follows the links on the way to a file, but not the file itself if it's one.
+fn place_of(file: cli.File) -> Text? {
+  name = file.text()
+  start = name.find_last('/').map(slash => slash + 1) else 0
+  real_path(disk.to_path("{name[..start]}.")).map(parent => names.join(parent, name[start..]))
 }
 
 // Returns none if there's nothing there.
@@ -354,12 +363,9 @@ fn undo(folder: Path, files: [cli.File], is_all: Bool) -> Status {
 
 // Takes a name as `choose` does, though the tool may have removed the picture or left a link there.
 fn path_to_undo(review: Review, file: cli.File) -> Text {
-  name = file.text()
-  start = name.find_last('/').map(slash => slash + 1) else 0
-  place =
-    real_path(disk.to_path("{name[..start]}.")).map(parent => names.join(parent, name[start..]))
+  place = place_of(file)
   is_picture = place is some(path) and review.pictures.has(path)
-  review.path_named(name, if is_picture { place } else { real_path(file.path()) })
+  review.path_named(file.text(), place, if is_picture { none } else { real_path(file.path()) })
 }
 
 fn discard(folder: Path) -> Status {
