@@ -50,6 +50,16 @@ def an_unknown_question_stops_the_tool_and_keeps_what_was_collected():
 
 
 @case
+def a_reversed_question_is_unknown_until_she_describes_it():
+    make("out", ["a.tif"])
+    script = "printf 'Do not overwrite a.tif? [y/n] '; read a; [ $a != n ] || printf new >out/a.tif"
+    expect_in(seefirst("collect", "--in", "out", "sh", "-c", script, code=1), "--question")
+    described = ["--question", "Do not overwrite {}? [y/n]", "--yes", "n", "--no", "y"]
+    expect_in(seefirst("collect", "--in", "out", *described, "sh", "-c", script), "no  a.tif")
+    assert replaced() == []
+
+
+@case
 def two_questions_at_once_are_not_answered():
     make(".", ["a", "b"])
     script = "exec 3<&0; head -1 <&3 >typed & sleep 0.5; cp -i a b"
