@@ -83,3 +83,23 @@ test "the name that a tool meant is never cut down without being kept as a readi
     else panic("it's a question")
   expect mention.name == meant or mention.longer_names.has(meant)
 }
+
+test "no built-in wording is known directly after a word that reverses it" {
+  lead = each("Do not", "DON'T", "don’t", "[3/9] Never", "Skip", "Cannot", "Overwrite mode: not")
+    + each(" ", "  ", "\t")
+
+  // Where the name comes first, all that's before it may be part of it.
+  for wording in built_in().filter(each_one => not each_one.template.starts_with(name_mark)) {
+    question = wording.template.replace("*", "0444").replace(name_mark, "'a'")
+    expect known(lead + question) is none
+    expect custom(lead + wording.template, [lead + question])?.name == "a"
+    expect recognize(built_in(), [lead, question]) == known(question)
+  }
+}
+
+test "such a word reverses nothing elsewhere on the line" {
+  expect known(each("b: skip. ", "Not cached: ", "knot ") + "Overwrite a? [y/n]") == loose("a")
+  expect known("Overwrite do not touch? [y/n]") == loose("do not touch")
+  expect known("never again already exists. Replace? (y/n)") == loose("never again")
+  expect known("cp: overwrite 'do not overwrite this'?") == whole("do not overwrite this")
+}
