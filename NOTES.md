@@ -39,6 +39,7 @@
 - A picture's number is the run of digits that puts it in the largest series, or else the last one before its extension.
 - In a rule's pattern, case matters. One with no slash matches in every folder. Dates are local, and 1 MB is a million bytes.
 - `--question` replaces the built-in questions.
+- A word that reverses a question is a whole one, with only spaces or tabs after it, and "cannot" and "don’t" count too. Directly before a name that begins the question, it's part of the name. A reversed question that the tool leaves behind may still be waiting, so by rule 10 all later ones are declined.
 - `profile 1.tif already exists` can also be read as "file 1.tif already exists". If a file fits the longer name, the question is always declined, until `--question` says which wording her tool uses. So is a quoted name, if a file has those quotes in its own.
 - Nothing is typed at an unknown question, or while two processes are reading the terminal. A tool that's plainly waiting there is stopped after 2 seconds. If that isn't plain, she's told after 10 seconds, and the tool runs on. She's also told then of a known question whose tool isn't seen to wait for a key.
 - A tool that polls for a whole line is answered after a quarter of a second of silence, or after 3 seconds if it has just taken a single key or left a line unread. An answer that's taken back unread doesn't count as typed.

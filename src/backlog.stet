@@ -63,8 +63,9 @@ fn Backlog.name_just_finished(self, last_byte: u8) -> Text? {
   none
 }
 
+// A reversed question is never answered, but it could still take another's answer.
 fn Backlog.name_asked(self, known: [Wording]) -> Text? {
-  mention = try wordings.recognize(known, @transcript.recent_lines(max_question_bytes))
+  mention = try wordings.mention_in(known, @transcript.recent_lines(max_question_bytes))
   mention.name.trim()
 }
 

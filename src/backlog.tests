@@ -126,6 +126,10 @@ test "questions in different wordings count together" {
   expect is_behind_after("cp: overwrite 'a'? Overwrite b? [Y/N] |\nOverwrite c? [y/n]")
 }
 
+test "a reversed question may be waiting too" {
+  expect is_behind_after("Do not overwrite a? [y/n] \nOverwrite b? [y/n] ")
+}
+
 test "a question may end in its name, or take several lines" {
   open_ended: List<Wording> = [Wording { template: `Redo {}` }]
   expect is_behind_after("Redo a1\nRedo a2", open_ended)

@@ -249,10 +249,10 @@ test "an alias gets a yes only as a whole path, though the file that it fits is 
 }
 
 test "an alias in a longer reading doesn't leave its yes to the shorter one" {
-  make_files(["1.tif", "holiday_1952/don't overwrite 1.tif"])
+  make_files(["1.tif", "holiday_1952/do overwrite 1.tif"])
   review = all_approved(["1.tif"])
   Exec.register_once("export", Script {
-    steps: [:stdout("Replace HOLIDA~1/don't overwrite 1.tif? [y/n] "), :read_until("\r")],
+    steps: [:stdout("Replace HOLIDA~1/do overwrite 1.tif? [y/n] "), :read_until("\r")],
   })
 
   expect applied(review).1 == :exited(0)

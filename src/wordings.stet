@@ -2,6 +2,7 @@
 import ./quoting
 
 const name_mark = `{}`
+const reversing_words: List<Text> = ["not", "cannot", "don't", "don’t", "never", "skip"]
 
 // The end of a question. {} stands for the file's name, * for any other text that varies, and \n
 // for a line break. Case doesn't matter.
@@ -15,7 +16,7 @@ pub type Spelling =
   | bare          // a whole path, just as it is
   | unknown       // it may be in quotes, be shortened or lack its folders
 
-pub data Wording { template: Template, spelling: Spelling = :unknown }
+pub data Wording { template: Template, spelling: Spelling = :unknown, is_built_in: Bool = false }
 
 // A file's name as a question gave it. In "profile 1.tif already exists", "file " may be the
 // question's own word or part of the name, and so may quotes. `longer_names` has those readings.
@@ -55,7 +56,7 @@ pub fn built_in() -> List<Wording> {
     }
   }
 
-  wordings
+  wordings.map(wording => Wording { ..wording, is_built_in: true })
 }
 
 // These leave out what a Transcript does.
@@ -75,8 +76,40 @@ pub fn max_lines(wordings: [Wording]) -> Size {
   wordings.map(wording => wording.lines().size).max() else 1
 }
 
-// Returns the file that the last of these lines asks about, if it's a question.
+// Returns the file that the last of these lines asks about, if it's a question that can be
+// answered.
 pub fn recognize(wordings: [Wording], lines: [Text]) -> Mention? {
+  mention = try mention_in(wordings, lines)
+  if is_reversed(wordings, lines[lines.size - 1]) { none } else { mention }
+}
+
+// Whether a built-in wording comes directly after a word that may swap its yes and no.
+fn is_reversed(wordings: [Wording], line: Str) -> Bool {
+  lowered = line.lower_ascii()
+  for word in reversing_words {
+    var rest = lowered[..]
+    while rest.cut_text(word) is (before, some(after)) {
+      is_whole_word = before.bytes.last() is not some('a'..='z')
+      if is_whole_word
+          and wordings.any(wording => wording.is_built_in and wording.begins(after.trim_start())) {
+        return true
+      }
+
+      rest = after
+    }
+  }
+
+  false
+}
+
+// Whether `lowered` is this question, with nothing before its first words.
+fn Wording.begins(self, lowered: Str) -> Bool {
+  lead = @template.cut_text(name_mark).0
+  not lead.is_empty() and lowered.starts_with(lead) and find_name(@template, lowered) is not none
+}
+
+// Like `recognize`, but takes a reversed question too.
+pub fn mention_in(wordings: [Wording], lines: [Text]) -> Mention? {
   for wording in wordings {
     shown = wording.name_in(lines) else continue
     path: Text? = match wording.spelling {

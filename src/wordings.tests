@@ -49,8 +49,9 @@ test "any name is read back" (name: Text) {
 test "a name that begins with a question's words is also read whole" {
   expect known("profile 1.tif already exists. Replace? (y/n)")
     == Mention { ..loose("1.tif"), longer_names: ["profile 1.tif"] }
-  expect known("Replace don't overwrite 1.tif? [y/n]")
-    == Mention { ..loose("1.tif"), longer_names: ["don't overwrite 1.tif"] }
+  expect known("Replace do overwrite 1.tif? [y/n]")
+    == Mention { ..loose("1.tif"), longer_names: ["do overwrite 1.tif"] }
+  expect known("Replace don't overwrite 1.tif? [y/n]") is none
   expect known("File /a.tif already exists. Replace? (y/n)") == loose("/a.tif")
 }
 
