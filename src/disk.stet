@@ -56,10 +56,13 @@ pub fn locate(question: Question, edit listings: Listings) -> Location {
     not question.is_folder_guessed()
       and not question.is_out_of_turn
       and not question.may_be_dos_alias
-      and last real_file(result.as_asked) returned real
-      and real == result.path
-      and leads_to(question, result.as_asked, listings.by_root)
   }
+
+  claim if succeeds {
+    last real_file(path) returned real and result == Location { path: real, as_asked: path }
+  }
+
+  claim if succeeds { leads_to(question, result.as_asked, listings.by_root) }
 
   claim are_from_disk(listings.by_root, old listings.by_root)
 

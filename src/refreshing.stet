@@ -55,36 +55,61 @@ pub fn merge(earlier: Review, found: Review) -> Review {
 
   listed = renumbered(pictures_to_list(earlier, found), earlier)
   var dropped = copy earlier.dropped
-  for path, picture in earlier.pictures { dropped[path] = picture }
+  for path, picture in earlier.pictures {
+    invariant every known: Text {
+      dropped.get(known)
+        == if _rest.has(known) { earlier.dropped.get(known) } else { earlier.once_listed(known) }
+    }
+
+    dropped[path] = picture
+  }
+
   dropped.retain((path, _) => not listed.has(path))
   Review { ..found, pictures: listed, rules: earlier.rules, replaced: earlier.replaced, dropped }
 }
 
 // Whatever one refresh finds, the next doesn't take a changed or replaced picture for a new one.
 pub proof fn dropping_forgets_nothing(earlier: Review, first: Review, second: Review) {
-  claim every path, now in merge(merge(earlier, first), second).pictures {
-    if earlier.pictures.get(path) is some(was) {
-      now.fingerprint == was.fingerprint
-        and merge(merge(earlier, first), second).replaced.get(path) == earlier.replaced.get(path)
+  claim if merge(earlier, first) returns between and merge(between, second) returns later {
+    every path, now in later.pictures {
+      if earlier.pictures.get(path) is some(was) {
+        now.fingerprint == was.fingerprint
+          and later.replaced.get(path) == earlier.replaced.get(path)
+      }
     }
+  }
+}
+
+spec fn are_as_reviewed(listed: Map<Text, Picture>, earlier: Review, found: Review) -> Bool {
+  every path, picture in listed {
+    (earlier.once_listed(path) else found.pictures.get(path)) is some(was)
+      and picture == as_last_seen(was, path, found)
   }
 }
 
 // A picture that stays or returns keeps its fingerprint, so that a change to its file gets a no.
 fn pictures_to_list(earlier: Review, found: Review) -> Map<Text, Picture> {
   claim every path: Text { result.has(path) == belongs(path, earlier, found) }
-  claim every path, picture in result {
-    (earlier.once_listed(path) else found.pictures.get(path)) is some(was)
-      and picture == as_last_seen(was, path, found)
-  }
+  claim are_as_reviewed(result, earlier, found)
 
   var listed = Map<Text, Picture>()
   for path, picture in found.pictures {
+    invariant are_as_reviewed(listed, earlier, found)
+    invariant every known: Text {
+      listed.has(known) == (found.pictures.has(known) and not _rest.has(known))
+    }
+
     was = earlier.pictures.get(path) else earlier.dropped.get(path) else picture
     listed[path] = Picture { ..was, is_found: true, tools_folder: picture.tools_folder }
   }
 
   for path, picture in earlier.pictures {
+    invariant are_as_reviewed(listed, earlier, found)
+    invariant every known: Text {
+      listed.has(known)
+        == (found.pictures.has(known) or (belongs(known, earlier, found) and not _rest.has(known)))
+    }
+
     if not found.pictures.has(path) and (picture.choice is not none or earlier.has_original(path)) {
       listed[path] = Picture { ..picture, is_found: false }
     }
