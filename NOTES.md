@@ -21,7 +21,7 @@
 15. Nothing but `undo` writes outside the review's folder, and nothing below its undone/ is ever overwritten or deleted.
 16. `refresh` never says yes, and never loses a rule or a choice.
 17. Even if it's killed, `refresh` leaves either the old review or the whole new one.
-18. No key that's typed for one question answers another.
+18. No key that's typed for one question answers another. README.md names the tools for which that can't be known.
 19. A choice changes only the pictures that I named.
 
 ## Other rules that a user would notice
@@ -55,6 +55,7 @@
 - New or dropped names can change which run of digits is a picture's number. A picture keeps its old number and series if the new one would take it out of a rule that says no. Any other is renumbered, and `refresh` names it on standard error if that changes its answer.
 - Only `collect --start-over` lets her approve a picture that has changed since it was listed.
 - `refresh` looks for a moved folder both before and after it runs the tool, and a dropped picture's folder counts too. An older review only knows of the link in `--in`, until it has been refreshed.
+- If the asking program changes its own working folder, and a link in the folder where the tool starts leads there, it's taken to have gone through that link.
 - While a pass runs, its review can be listed but not changed.
 - After `apply` is killed, a picture that got its yes, or was being checked for it, counts as replaced if it has changed by the time a command next changes the review. That command first waits up to 6 seconds for the killed pass's tool to end.
 - A file that can't be read when the pass ends counts as replaced, and as one that `apply` couldn't note, so its original goes back whatever has happened to it since.

@@ -126,6 +126,21 @@ pub fn real_folder(path: Str) -> Text? {
   if found.kind == :folder { io.real_path(to_path(path)) } else { none }
 }
 
+// Returns a path to a real folder that begins with one of the links in `start`, if any can be seen.
+pub fn path_through_link(start: Str, folder: Str) -> Text? {
+  entries = entries_of(to_path(start)) catch _ { return none }
+  for entry in entries {
+    if entry.kind is not :link | :unknown { continue }
+    link = names.join(start, entry.text())
+    target = (real_folder(link) catch _ { none }) else continue
+    if target != link and "{folder}/".starts_with("{target}/") {
+      return link + folder[target.size..]
+    }
+  }
+
+  none
+}
+
 // Fails with a Doubt if it can't tell.
 fn is_same_folder(first: Text, second: Text) -> Bool {
   io.is_same_file(to_path(first), to_path(second)) catch io.Error(e) { fail doubt_from(e) }

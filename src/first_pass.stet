@@ -70,7 +70,10 @@ fn decline_everything(tool: Tool, edit aliases: Map<Text, Text>) -> (List<Questi
   loop {
     match running.next() {
       :asked(question) => {
-        if running.path_to(question.folder) is some(alias) { aliases[question.folder] = alias }
+        if not aliases.has(question.folder) {
+          aliases[question.folder] = running.path_to(question.folder)
+        }
+
         if running.answer(:no, "first pass") { questions.push(question) }
       }
       :ended(ending) => return (questions, ending)

@@ -156,7 +156,7 @@ pub fn Survey.asking_folder(self) -> Text? {
 }
 
 // Returns none if the system won't say.
-fn working_folder(process: Int) -> Text? {
+pub fn working_folder(process: Int) -> Text? {
   io.real_path(trusted("/proc/{process}/cwd")) catch _ { return none }
 }
 

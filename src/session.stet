@@ -253,10 +253,18 @@ fn show(line: Str) {
 
 pub fn Session.process(self) -> Int { Exec.pid(@child) }
 
-// Returns the path by which the process that has just asked came to work in `folder`, if it shows.
-pub fn Session.path_to(self, folder: Str) -> Text? {
-  path = try processes.starting_folder(try @asker)
-  if path == folder or (disk.real_folder(path) catch _ { none }) == folder { path } else { none }
+// Returns the path by which the process that has just asked came to work in `folder`, or else
+// `folder` itself.
+pub fn Session.path_to(self, folder: Text) -> Text {
+  asker = @asker else return folder
+  if processes.working_folder(asker) != folder { return folder }
+  if processes.starting_folder(asker) is some(path)
+      and (disk.real_folder(path) catch _ { none }) == folder {
+    return path
+  }
+
+  // It went there by itself, perhaps through a link in the folder where the tool starts.
+  disk.path_through_link(@tool.folder, folder) else folder
 }
 
 fn Session.quiet_time(self) -> Duration { Clock.monotonic() - @quiet_since }

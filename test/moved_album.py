@@ -37,6 +37,7 @@ TOOLS = [
     ([], "cd out && cp -i $OLDPWD/a.tif 1950"),
     ([], "ask $PWD/out/1950/a.tif"),
     (["--whole-names"], "ask out/1950/a.tif"),
+    (["--whole-names"], "cd out && ask 1950/a.tif"),
     (["--in", "out"], "ask a...f"),
     (["--in", "out", "--whole-names"], "ask 1950/a.tif"),
     (["--in", "out/1950"], "ask a.tif"),
