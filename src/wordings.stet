@@ -80,32 +80,31 @@ pub fn max_lines(wordings: [Wording]) -> Size {
 // answered.
 pub fn recognize(wordings: [Wording], lines: [Text]) -> Mention? {
   mention = try mention_in(wordings, lines)
-  if is_reversed(wordings, lines[lines.size - 1]) { none } else { mention }
+  if wordings.any(wording => wording.is_reversed_in(lines)) { none } else { mention }
 }
 
-// Whether a built-in wording comes directly after a word that may swap its yes and no.
-fn is_reversed(wordings: [Wording], line: Str) -> Bool {
-  lowered = line.lower_ascii()
-  for word in reversing_words {
-    var rest = lowered[..]
-    while rest.cut_text(word) is (before, some(after)) {
-      is_whole_word = before.bytes.last() is not some('a'..='z')
-      if is_whole_word
-          and wordings.any(wording => wording.is_built_in and wording.begins(after.trim_start())) {
-        return true
-      }
+// Whether this is a built-in wording, and comes directly after a word that may swap its yes and no.
+fn Wording.is_reversed_in(self, lines: [Text]) -> Bool {
+  lead = @template.cut_text(name_mark).0
+  if not @is_built_in or lead.is_empty() or @name_in(lines) is none { return false }
 
-      rest = after
-    }
+  lowered = lines[lines.size - 1].lower_ascii()
+  var rest = lowered[..]
+  while rest.cut_text(lead) is (before, some(after)) {
+    if ends_in_reversing_word(before.trim_end()) { return true }
+
+    // In a known tool's question, what follows is plainly the file's name.
+    if @spelling != :unknown { break }
+    rest = after
   }
 
   false
 }
 
-// Whether `lowered` is this question, with nothing before its first words.
-fn Wording.begins(self, lowered: Str) -> Bool {
-  lead = @template.cut_text(name_mark).0
-  not lead.is_empty() and lowered.starts_with(lead) and find_name(@template, lowered) is not none
+fn ends_in_reversing_word(text: Str) -> Bool {
+  reversing_words.any(
+    word => text.strip_suffix(word) is some(front) and front.bytes.last() is not some('a'..='z')
+  )
 }
 
 // Like `recognize`, but takes a reversed question too.

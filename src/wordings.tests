@@ -103,4 +103,6 @@ test "such a word reverses nothing elsewhere on the line" {
   expect known("Overwrite do not touch? [y/n]") == loose("do not touch")
   expect known("never again already exists. Replace? (y/n)") == loose("never again")
   expect known("cp: overwrite 'do not overwrite this'?") == whole("do not overwrite this")
+  expect known("replace x?don'treplace a? [y]es, [n]o, [A]ll, [N]one, [r]ename:")
+    == whole("x?don'treplace a")
 }
