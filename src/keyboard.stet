@@ -10,6 +10,9 @@ import ./processes { Sleeper }
 const nudges = 4
 
 const wake_time = 1ms
+
+// How long a line is left for a thread that stays asleep, and for one that's at work.
+const max_waking_time = 10ms
 const max_reading_time = 250ms
 
 pub type Keyboard {
@@ -53,9 +56,14 @@ pub fn Keyboard.is_watched(edit self, sleepers: [Sleeper]) -> Bool {
 // Gives the threads that `is_watched` found a turn at the line that has just been typed, and takes
 // back what they leave. Returns false if that's all of it.
 pub fn Keyboard.hand_over(self, line: Str) -> Bool {
-  deadline = Clock.monotonic() + max_reading_time
-  while tasks.sleep(wake_time) == :woke and Clock.monotonic() < deadline {
-    if @watchers.all(watcher => watcher.has_had_a_turn()) { break }
+  typed_at = Clock.monotonic()
+  while tasks.sleep(wake_time) == :woke {
+    waited = Clock.monotonic() - typed_at
+    may_yet_read = @watchers.any(watcher => {
+      (waited < max_waking_time and watcher.is_still_asleep()) or watcher.is_running()
+    })
+
+    if not may_yet_read or waited >= max_reading_time { break }
   }
 
   @take_back() < line.size

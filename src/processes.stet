@@ -135,9 +135,10 @@ pub fn Sleeper.after_waking(self) -> Sleeper? {
   if now.sleeps > @sleeps { now } else { none }
 }
 
-// Whether it has woken, and has since gone back to sleep or ended.
-pub fn Sleeper.has_had_a_turn(self) -> Bool {
-  @after_waking() is not none or state_of(thread_folder(@process, @thread)) is none | some('Z')
+pub fn Sleeper.is_still_asleep(self) -> Bool { sleeper(@process, @thread) == self }
+
+pub fn Sleeper.is_running(self) -> Bool {
+  state_of(thread_folder(@process, @thread)) is some('R' | 'D')
 }
 
 // Returns the working folder of whichever process asked, if that's known.

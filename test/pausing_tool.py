@@ -47,7 +47,8 @@ def receive():
 def watch_for_hangup():
     poll = select.poll()
     poll.register(0, 0)
-    poll.poll(MOMENT * 1000)
+    # This looks like polling for keys, so it has to end well apart from seefirst's tries.
+    poll.poll(MOMENT * 3000)
 
 
 def run_short_programs():
