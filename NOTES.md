@@ -1,28 +1,19 @@
 # Notes
 
-## Open questions
-- Should "Replaced, but perhaps not whole" also be reported if the tool crashes, fails or is killed by something else? The ticket names only an `apply` that's interrupted or stops the tool, so it isn't.
-
 ## Rules that must always hold
-1. The first pass never says yes.
-2. Yes is typed only for a file that was on my list and that I approved, in whatever order the questions come.
-3. Yes is never typed for a file that has changed since it was put on my list, however often I refresh.
-4. My choice for one picture beats any rule.
-5. If my rules disagree about a picture, or nothing decides it, the answer is no.
-6. A shortened name that could mean two files is always declined.
-7. The list shows me the choice or the rules that really settled each picture.
-8. Yes is never typed for a file whose folder was only guessed.
-9. Once I've said where the files are, each approved, unchanged picture still gets its yes, unless it's already replaced, the last `refresh` didn't find it or no copy could be kept.
-10. Yes is never typed where an earlier question might take it.
-11. A name that looks like a DOS alias gets no yes, unless it's taken as a whole path.
-12. `apply` never exits with 0 if a picture was asked about again after its yes.
-13. Unless I give `--no-copies`, yes is never typed until an exact copy of the reviewed picture is safely kept, where `undo` finds it even after a crash.
-14. `undo` never loses a picture, old or new, even if it's killed, and puts back only that file's own original, exactly as I reviewed it.
-15. Nothing but `undo` writes outside the review's folder, and nothing below its undone/ is ever overwritten or deleted.
-16. `refresh` never says yes, and never loses a rule or a choice.
-17. Even if it's killed, `refresh` leaves either the old review or the whole new one.
-18. No key that's typed for one question answers another. README.md names the tools for which that can't be known.
-19. A choice changes only the pictures that I named.
+1. A first pass, by `collect` or `refresh`, never says yes.
+2. Yes is typed only for a file that's on my list, that I approved and that hasn't changed since it was first listed. That holds in any order of questions, however often I refresh.
+3. A name that may mean another file gets no yes. That's a shortened one that fits two files, one whose folder was only guessed, or one that looks like a DOS alias and isn't taken as a whole path.
+4. No key that's typed for one question answers another, earlier or later. README.md names the tools for which that can't be known.
+5. Once I've said where the files are, each approved, unchanged picture gets its yes, unless it's already replaced, the last `refresh` didn't find it or no copy could be kept.
+6. My choice beats any rule, and changes only the pictures that I named.
+7. If my rules disagree about a picture, or nothing decides it, the answer is no.
+8. The list shows me the choice or the rules that really settled each picture.
+9. `refresh` never loses a rule or a choice. Even if it's killed, it leaves either the old review or the whole new one.
+10. `apply` never exits with 0 if a picture was asked about again after its yes.
+11. Unless I give `--no-copies`, yes is never typed until an exact copy of the reviewed picture is safely kept, where `undo` finds it even after a crash.
+12. `undo` never loses a picture, old or new, even if it's killed, and puts back only that file's own original, exactly as I reviewed it.
+13. Nothing but `undo` writes outside the review's folder, and nothing below its undone/ is ever overwritten or deleted.
 
 ## Other rules that a user would notice
 - "Changed" counts from the end of the `collect` or `refresh` that first put the picture on the list. `list` notices a new size, date or permissions, and only `apply` compares the contents.
@@ -39,7 +30,7 @@
 - A picture's number is the run of digits that puts it in the largest series, or else the last one before its extension.
 - In a rule's pattern, case matters. One with no slash matches in every folder. Dates are local, and 1 MB is a million bytes.
 - `--question` replaces the built-in questions.
-- A word that reverses a question is a whole one, with only spaces or tabs after it, and "cannot" and "don’t" count too. Directly before a name that begins the question, it's part of the name. A reversed question that the tool leaves behind may still be waiting, so by rule 10 all later ones are declined.
+- A word that reverses a question is a whole one, with only spaces or tabs after it, and "cannot" and "don’t" count too. Directly before a name that begins the question, it's part of the name. A reversed question that the tool leaves behind may still be waiting, so by rule 4 all later ones are declined.
 - `profile 1.tif already exists` can also be read as "file 1.tif already exists". If a file fits the longer name, the question is always declined, until `--question` says which wording her tool uses. So is a quoted name, if a file has those quotes in its own.
 - Nothing is typed at an unknown question, or while two processes are reading the terminal. A tool that's plainly waiting there is stopped after 2 seconds. If that isn't plain, she's told after 10 seconds, and the tool runs on. She's also told then of a known question whose tool isn't seen to wait for a key.
 - A tool that polls for a whole line is answered after a quarter of a second of silence, or after 3 seconds if it has just taken a single key or left a line unread. An answer that's taken back unread doesn't count as typed.
