@@ -6,4 +6,4 @@ limits src/main.stet
   // A picture may be anywhere, and `undo` has to put it back there.
   may edit anything
   may run anything
-  only src/session, src/keyboard may use programs
+  only src/launcher, src/session, src/keyboard may use programs

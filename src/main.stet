@@ -13,6 +13,7 @@ import ./copies
 import ./disk
 import ./first_pass
 import ./keeping { Keeper }
+import ./launcher
 import ./listing
 import ./moves
 import ./names
@@ -397,7 +398,7 @@ fn try_to_note(save: fn() fails io.Error) -> Bool {
 
 // Lets a pass stop its tool at Ctrl-C. Also returns the signal, which should then end this program.
 fn interruptibly<R, E>(pass: fn() -> R fails E) -> (R, unix.SignalKind?) {
-  sockets.until_signal([:int, :term, :hup], session.stop_grace * 2, pass)
+  sockets.until_signal([:int, :term, :hup], launcher.stop_grace * 2, pass)
 }
 
 fn report_ending(ending: Ending) {

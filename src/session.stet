@@ -4,16 +4,15 @@ import exec
 import io
 import net
 import printf
-import system
 import tasks
 import ./backlog { Backlog }
 import ./disk
 import ./keyboard { Keyboard }
+import ./launcher
 import ./names { Question }
 import ./pictures { Answer }
 import ./processes { Survey }
-import ./screen
-import ./tools { CommandLine, Tool }
+import ./tools { Tool }
 import ./transcript { Transcript }
 import ./wordings { Wording }
 
@@ -29,8 +28,6 @@ const patience = 2s
 
 // How long a tool that may be at such a prompt stays silent, before the owner is told.
 const hint_time = 10s
-
-pub const stop_grace = 5s
 
 // Many files in a row may share a shortened name, so a few repeats don't show that a tool is
 // rejecting its answer.
@@ -73,31 +70,8 @@ pub type Session {
 pub fn Session.start(tool: Tool) -> Session {
   claim if succeeds { result.tool == tool and result.wordings == tool.wordings() }
 
-  options = exec.Start {
-    input: :terminal,
-    output: :terminal,
-    error: :terminal,
-    input_permit: exec.any_input(),
-    terminal_modes: exec.TerminalModes {},
-    rows: screen.rows,
-    columns: screen.columns,
-    folder: system.any_path(tool.folder),
-    // What the tool leaves running may still be writing a picture, so it's waited for.
-    group: :tree(Duration.from_ms(Int.max_value())),
-    // If this program is killed, the tool still gets a chance to clean up a half-written file.
-    parent_death_signal: :term,
-    ends_group: :after(stop_grace),
-  }
-
-  program = tool.command[0]
-  words = without_hangups(tool.command, options)
   inherited = processes.own_terminals()
-  child = match exec.start(exec.any_program(words[0], words[1..]), options) {
-    :started(started) => started
-    :not_runnable => fail error.other("can't run {program}: it isn't a program")
-    :failed(cause) => fail error.other("can't run {program} in {tool.folder}: {cause}")
-  }
-
+  child = launcher.start(tool)
   terminal = Exec.stream(child, :input) else panic("the tool was given a terminal")
   number = copy processes.own_terminals().first_where(held => not inherited.has(held))
   known = tool.wordings()
@@ -112,31 +86,6 @@ pub fn Session.start(tool: Tool) -> Session {
     transcript: lines,
     quiet_since: Clock.monotonic(),
   }
-}
-
-// When a terminal's first process ends, Linux sends SIGHUP to those that it left at work. So the
-// tool is started by a program that ignores that signal, if the system has one. A shell is the last
-// resort, since it may drop or change variables.
-fn without_hangups(command: CommandLine, options: exec.Start) -> CommandLine {
-  // A tool that can't be run is started directly, for an error that says why.
-  exec.check_exists(exec.any_program(command[0]), options) catch _ { return command }
-
-  // env would take a program with = in its name for a variable, so nice passes the command on.
-  launcher: CommandLine = ["/usr/bin/env", "--ignore-signal=HUP", "/usr/bin/nice"]
-  if succeeds_quietly(launcher) { return launcher + ["-n", "0", "--"] + command }
-  if not (io.exists("/bin/sh") catch _ { false }) { return command }
-
-  show(
-    "seefirst: env --ignore-signal doesn't work here, so the tool is started through /bin/sh, which may drop exported functions and variables with names like out-dir"
-  )
-  shell: List<Text> = ["/bin/sh", "-c", `trap '' HUP; exec "$@"`, "seefirst"]
-  shell + command
-}
-
-fn succeeds_quietly(words: CommandLine) -> Bool {
-  if not (io.exists(system.any_path(words[0])) catch _ { false }) { return false }
-  :started(child) = exec.start(exec.any_program(words[0], words[1..])) else return false
-  exec.wait_for_end(child) is :exited(0)
 }
 
 // Waits until the tool wants the answer to an overwrite question, or has ended.
@@ -355,6 +304,6 @@ fn Session.finish(edit self) -> Ending {
 }
 
 fn Session.stop(self, ending: Ending) -> Event {
-  _ = exec.stop(@child, :term, stop_grace)
+  _ = exec.stop(@child, :term, launcher.stop_grace)
   :ended(ending)
 }

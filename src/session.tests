@@ -2,7 +2,6 @@
 // test/ cover the rest.
 import exec { FakeExec, FakeStreams, Script, ScriptStep, Scripts }
 import system { FakeDisk }
-import ./fake_tool
 
 with Exec, Scripts = FakeExec.new(),
   Net = FakeStreams.new(),
@@ -55,14 +54,4 @@ test "a wording that's copied from the screen is recognized, however it's spaced
   layout =
     each("", "\n") + `Found {}` + each("\n", " \n", "\n \n", "\n\n\n  ") + each("Redo?", "Redo? ")
   expect is_recognized(layout.replace("\n", `\n`), layout.replace(`{}`, "a.tif"))
-}
-
-test "a shell starts the tool only if env can't" {
-  fake_tool.make_files(["usr/bin/env", "bin/sh"], "")
-  is_env_old = each(false, true)
-  Exec.register("/usr/bin/env", Script { code: if is_env_old { 125 } else { 0 } })
-  Exec.register("/bin/sh", Script {})
-  _ = start_tool([])
-  expect Exec.calls[1][0] == if is_env_old { "/bin/sh" } else { "/usr/bin/env" }
-  expect Exec.calls[1].last() == "export"
 }

@@ -6,11 +6,11 @@ import json
 import tasks
 import ./copies
 import ./disk
+import ./launcher
 import ./own_files
 import ./processes
 import ./replacements { Event, Note }
 import ./reviews { Review }
-import ./session
 
 // Long enough for another command to save a decision, but not for it to run the tool.
 const lock_wait = 2s
@@ -33,7 +33,7 @@ pub fn lock(folder: Path) -> io.Lock {
 fn wait_for_killed_pass(folder: Path) {
   tools = latest_events(read_notes(folder))
     .filter_map((_, event) => if event is :expected(_, tool) { tool } else { none })
-  deadline = Clock.monotonic() + session.stop_grace + 1s
+  deadline = Clock.monotonic() + launcher.stop_grace + 1s
   for tool in Set.of(tools) {
     while not processes.session_members(tool).is_empty() and Clock.monotonic() < deadline {
       _ = tasks.sleep(50ms)
