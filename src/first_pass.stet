@@ -5,6 +5,7 @@ import ./disk { Listings, Location }
 import ./names { Doubt, Question }
 import ./pictures { Picture }
 import ./reviews { Review }
+import ./routes
 import ./series
 import ./session { Ending, Session }
 import ./tools { Tool }
@@ -34,8 +35,8 @@ pub fn collect(tool: Tool) -> (Review, Ending) {
   // Nothing is decided for her.
   claim if succeeds { result.0.rules.is_empty() and result.0.tool == tool }
 
-  var aliases = Map<Text, Text>()
-  (questions, ending) = decline_everything(tool, edit aliases)
+  var working_routes = Map<Text, Text>()
+  (questions, ending) = decline_everything(tool, edit working_routes)
   var review = Review { tool, is_complete: ending is :exited(_) }
 
   // The files are looked at only now, since one that the tool has made can make a name ambiguous.
@@ -52,7 +53,7 @@ pub fn collect(tool: Tool) -> (Review, Ending) {
     review.pictures[path] = Picture {
       name: names.relative(path, tool.base_folder()),
       fingerprint,
-      tools_folder: tools_folder(question, location, aliases),
+      tools_folder: routes.to_folder_of(location, question, working_routes),
     }
   }
 
@@ -60,8 +61,11 @@ pub fn collect(tool: Tool) -> (Review, Ending) {
   (review, if tasks.is_canceled() { :interrupted } else { ending })
 }
 
-// `aliases` gets the path that the tool took to each of its working folders, by the real one.
-fn decline_everything(tool: Tool, edit aliases: Map<Text, Text>) -> (List<Question>, Ending) {
+// `working_routes` gets the route to each of the tool's working folders, by its real path.
+fn decline_everything(
+  tool: Tool,
+  edit working_routes: Map<Text, Text>,
+) -> (List<Question>, Ending) {
   claim if succeeds {
     every question in result.0 { Session.next returned :asked(question) }
   }
@@ -70,8 +74,9 @@ fn decline_everything(tool: Tool, edit aliases: Map<Text, Text>) -> (List<Questi
   loop {
     match running.next() {
       :asked(question) => {
-        if not aliases.has(question.folder) {
-          aliases[question.folder] = running.path_to(question.folder)
+        if not working_routes.has(question.folder) {
+          working_routes[question.folder] =
+            routes.to_working_folder(running.asker, question.folder, tool.folder)
         }
 
         if running.answer(:no, "first pass") { questions.push(question) }
@@ -79,16 +84,6 @@ fn decline_everything(tool: Tool, edit aliases: Map<Text, Text>) -> (List<Questi
       :ended(ending) => return (questions, ending)
     }
   }
-}
-
-// Returns none if the tool goes to the file's folder by its real path.
-fn tools_folder(question: Question, file: Location, aliases: Map<Text, Text>) -> Text? {
-  var path = copy file.as_asked
-  if not question.name.starts_with("/") and aliases.get(question.folder) is some(alias) {
-    path = names.join(alias, names.relative(path, question.folder))
-  }
-
-  if path == file.path { none } else { names.parent(path) }
 }
 
 // Returns each question that has a file all to itself, and where that is. The rest are unclear.

@@ -6,7 +6,6 @@ import net
 import printf
 import tasks
 import ./backlog { Backlog }
-import ./disk
 import ./keyboard { Keyboard }
 import ./launcher
 import ./names { Question }
@@ -62,7 +61,7 @@ pub type Session {
   quiet_since: MonotonicTime,
   last_prompt: List<Text> = [],
   repeats: Int = 0,
-  asker: Int? = none,  // the process that was listening for the latest answer
+  pub readonly asker: Int? = none,  // the process that was listening at the latest question
   is_wary_of_lines: Bool = false,
 }
   claim every pub method { @tool == old @tool and @wordings == old @wordings }
@@ -201,20 +200,6 @@ fn show(line: Str) {
 }
 
 pub fn Session.process(self) -> Int { Exec.pid(@child) }
-
-// Returns the path by which the process that has just asked came to work in `folder`, or else
-// `folder` itself.
-pub fn Session.path_to(self, folder: Text) -> Text {
-  asker = @asker else return folder
-  if processes.working_folder(asker) != folder { return folder }
-  if processes.starting_folder(asker) is some(path)
-      and (disk.real_folder(path) catch _ { none }) == folder {
-    return path
-  }
-
-  // It went there by itself, perhaps through a link in the folder where the tool starts.
-  disk.path_through_link(@tool.folder, folder) else folder
-}
 
 fn Session.quiet_time(self) -> Duration { Clock.monotonic() - @quiet_since }
 fn Session.survey(self) -> Survey { processes.survey(Exec.pid(@child)) }
