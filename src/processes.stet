@@ -20,17 +20,28 @@ pub type Attention =
   | maybe    // none is seen to read it, but one may be polling it
   | busy
 
+// Which threads may be polling the terminal.
+pub type Pollers =
+  | among(List<Sleeper>)
+  | hidden  // part of the tool can't be seen
+
 pub data Survey {
   attention: Attention,
-  is_at_rest: Bool,                // nothing will happen until something is typed
-  listeners: List<Int>,            // the processes that might get it
-  pollers: List<Sleeper>? = none,  // the threads that may be polling it, if all can be seen
+  is_at_rest: Bool,      // nothing will happen until something is typed
+  listeners: List<Int>,  // the processes that might get it
+  pollers: Pollers = :among([]),
 }
 
 // A thread that's asleep, and how many times it has gone to sleep.
 pub data Sleeper { process: Int, thread: Text, sleeps: Int }
 
-type Thread { process: Int, activity: Activity }
+type Thread {
+  process: Int,
+  activity: Activity,
+  poller: Sleeper? = none,    // itself, if it's asleep and its activity is unclear
+  started: List<Found> = [],  // the processes that it has started
+  is_hidden: Bool = false,    // it can't be seen, or else what it left running can't
+}
 
 // `parent` is the folder of the thread that started the process.
 type Found { process: Int, parent: Path? = none }
@@ -45,42 +56,53 @@ table Machine | reads: [Int] | waits: [Int]   | sleeps: [Int] | futex: Int {
 }
 
 // Looks at a process and all its descendants.
-pub fn survey(root: Int) -> Survey {
-  var threads = List<Thread>(), pollers = List<Sleeper>(), is_all_seen = true
-  var pending: List<Found> = [Found { process: root }], seen = Set<Int>()
+pub fn survey(root: Int) -> Survey { sum_up(threads_below(root)) }
+
+fn threads_below(root: Int) -> List<Thread> {
+  var threads = List<Thread>(), pending: List<Found> = [Found { process: root }], seen = Set<Int>()
   while pending.pop() is some(found) {
-    process = found.process
-    if not seen.add(process) { continue }
-    ids = io.list_names("/proc/{process}/task") catch _ {
-      // It has just ended, or /proc is hidden from this user.
-      threads.push(Thread { process, activity: :unclear })
-      if process == root or found.is_still_a_child() { is_all_seen = false }
-      continue
-    }
-
-    for id in ids {
-      folder = thread_folder(process, id)
-      activity = {
-        for child in children(folder) { pending.push(Found { process: child, parent: folder }) }
-        activity_of(folder, is_root: process == root)
-      } catch _ {
-        :unclear
-      }
-
-      threads.push(Thread { process, activity })
-      if activity != :unclear { continue }
-      if sleeper(process, id) is some(poller) { pollers.push(poller) }
-
-      // Once the tool has ended, what it left running is no longer among its children.
-      if process == root and state_of(folder) == 'Z' {
-        left = session_members(root)
-        if left.is_empty() { is_all_seen = false }
-        for member in left { pending.push(Found { process: member }) }
-      }
+    if not seen.add(found.process) { continue }
+    for thread in threads_of(found, is_root: found.process == root) {
+      pending.extend(thread.started)
+      threads.push(thread)
     }
   }
 
-  Survey { ..sum_up(threads), pollers: if is_all_seen { pollers } else { none } }
+  threads
+}
+
+fn threads_of(found: Found, is_root: Bool) -> List<Thread> {
+  process = found.process
+  ids = io.list_names("/proc/{process}/task") catch _ {
+    // It has just ended, or /proc hides it from this user.
+    return [Thread { process, activity: :unclear, is_hidden: is_root or found.is_still_a_child() }]
+  }
+
+  ids.map(id => {
+    thread = look_at(process, id, is_root)
+    if is_root { with_orphans(thread, id) } else { thread }
+  })
+}
+
+fn look_at(process: Int, id: Str, is_root: Bool) -> Thread {
+  folder = thread_folder(process, id)
+  var started = List<Found>()
+  activity = {
+    started = children(folder).map(child => Found { process: child, parent: folder })
+    activity_of(folder, is_root)
+  } catch _ {
+    :unclear
+  }
+
+  poller = if activity == :unclear { sleeper(process, id) } else { none }
+  Thread { process, activity, poller, started }
+}
+
+// Once the tool's first process has ended, what it left running is no longer among its children.
+fn with_orphans(take root: Thread, id: Str) -> Thread {
+  if root.activity != :unclear or state_of(thread_folder(root.process, id)) != 'Z' { return root }
+  orphans = session_members(root.process).map(process => Found { process })
+  Thread { ..root, started: root.started + orphans, is_hidden: orphans.is_empty() }
 }
 
 fn thread_folder(process: Int, thread: Str) -> Path { "/proc/{process}/task/{thread}" }
@@ -207,7 +229,17 @@ fn sum_up(threads: [Thread]) -> Survey {
     readers
   }
 
-  Survey { attention, is_at_rest, listeners: listeners.map(thread => thread.process) }
+  Survey {
+    attention,
+    is_at_rest,
+    listeners: listeners.map(thread => thread.process),
+    pollers: pollers_of(threads),
+  }
+}
+
+fn pollers_of(threads: [Thread]) -> Pollers {
+  if threads.any(thread => thread.is_hidden) { return :hidden }
+  :among(threads.filter_map(thread => copy thread.poller))
 }
 
 // Returns none if the thread has gone.

@@ -28,3 +28,13 @@ test "a tool that doesn't read its terminal is busy" {
 test "two readers are a crowd, whatever the others do" {
   expect survey_of([:reading, each(Activity.all), :reading]).attention == :crowded
 }
+
+test "the pollers are only known if no part of the tool is hidden" {
+  asleep = Sleeper { process: 1, thread: "1", sleeps: 5 }
+  is_hidden = each(false, true)
+  threads = [
+    Thread { process: 1, activity: :unclear, poller: asleep },
+    Thread { process: 2, activity: :unclear, is_hidden },
+  ]
+  expect sum_up(threads).pollers == if is_hidden { :hidden } else { :among([asleep]) }
+}

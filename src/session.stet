@@ -173,7 +173,7 @@ pub fn Session.answer(edit self, answer: Answer, reason: Str) -> Bool {
   if @receive(0s) or Net.write(@terminal, typed) is not :sent { return false }
 
   // A tool may poll its terminal before it's ready to read, as Node does after its first question.
-  is_polled = survey.attention == :maybe and survey.pollers is not none
+  is_polled = survey.attention == :maybe and survey.pollers is not :hidden
   if is_polled and modes.has(:icanon) and not @keyboard.hand_over(typed) {
     if not echo.is_empty() {
       @transcript.expect_echo("{echo}\r\n")
@@ -226,7 +226,7 @@ fn Session.is_listening(edit self, survey: Survey) -> Bool {
   }
 
   // One that isn't seen to read the terminal has to be seen to poll it, unless it's hidden.
-  claim if result and survey.attention == :maybe and survey.pollers is not none {
+  claim if result and survey.attention == :maybe and survey.pollers is not :hidden {
     last Keyboard.is_watched returned true
   }
 
@@ -244,7 +244,7 @@ fn Session.is_listening(edit self, survey: Survey) -> Bool {
 fn Session.is_polling(edit self, survey: Survey, quiet: Duration) -> Bool {
   wants_line = Exec.modes(@terminal) is :ok(modes) and modes.has(:icanon)
   if wants_line and @is_wary_of_lines and quiet < wary_time { return false }
-  if survey.pollers is some(pollers) { @keyboard.is_watched(pollers) } else { true }
+  if survey.pollers is :among(pollers) { @keyboard.is_watched(pollers) } else { true }
 }
 
 fn Session.question(edit self, survey: Survey) -> Question? {
