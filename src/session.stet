@@ -1,12 +1,11 @@
 // One run of the tool on a pseudo-terminal. What it prints is shown on standard error.
-import error
 import exec
 import io
 import net
 import printf
 import tasks
 import ./backlog { Backlog }
-import ./keyboard { Keyboard }
+import ./keyboard { Keyboard, Listener }
 import ./launcher
 import ./names { Question }
 import ./pictures { Answer }
@@ -17,10 +16,6 @@ import ./wordings { Wording }
 
 // How long a question has to stand before it's answered, unless the tool is plainly waiting.
 const settle_time = 250ms
-
-// The same, if it polls for a line but took a single key last time, or left a line unread. It's
-// probably not ready, and might turn to single keys just as the Enter is typed.
-const wary_time = 3s
 
 // How long the tool may sit at a prompt that can't be answered, before it's stopped.
 const patience = 2s
@@ -50,6 +45,14 @@ pub fn Ending.is_cut_short(self) -> Bool {
 
 pub type Event = asked(Question) | ended(Ending)
 
+// The latest prompt that was answered, and how many times in a row.
+data Streak { prompt: List<Text> = [], repeats: Int = 0 }
+
+fn Streak.add(edit self, take prompt: List<Text>) {
+  @repeats = if prompt == @prompt { @repeats + 1 } else { 1 }
+  @prompt = prompt
+}
+
 pub type Session {
   pub readonly tool: Tool,
   wordings: List<Wording>,
@@ -59,10 +62,8 @@ pub type Session {
   transcript: Transcript,
   backlog: Backlog,
   quiet_since: MonotonicTime,
-  last_prompt: List<Text> = [],
-  repeats: Int = 0,
+  streak: Streak = Streak {},
   pub readonly asker: Int? = none,  // the process that was listening at the latest question
-  is_wary_of_lines: Bool = false,
 }
   claim every pub method { @tool == old @tool and @wordings == old @wordings }
 
@@ -113,8 +114,8 @@ pub fn Session.next(edit self) -> Event {
     if Exec.has_ended(@child) { return :ended(@finish()) }
 
     survey = @survey()
-    if @is_listening(survey) and @question(survey) is some(question) {
-      return if @repeats < max_repeats { :asked(question) } else { @stop(:rejected) }
+    if @probe(survey) is not none and @question(survey) is some(question) {
+      return if @streak.repeats < max_repeats { :asked(question) } else { @stop(:rejected) }
     }
 
     if not survey.is_at_rest {
@@ -152,47 +153,43 @@ pub fn Session.answer(edit self, answer: Answer, reason: Str) -> Bool {
 
   // Nothing is typed unless the tool is still listening, and has printed nothing more.
   claim before Net.write(_, _) {
-    last Session.is_listening returned true
+    last Session.probe returned some(_)
       and Session.receive returned false
       and Session.receive never returned true
   }
 
-  keys = @tool.keys_for(answer)
-  prompt = @transcript.recent_lines()
   if not tasks.yield_now() { return false }
-  survey = @survey()
-  if not @is_listening(survey) { return false }
-
-  // To a tool that reads single keys, an Enter would accept the next question's default. The modes
-  // only show that once it's listening.
-  :ok(modes) = Exec.modes(@terminal) else fail error.other("the tool's terminal can't be read")
-  typed = if modes.has(:icanon) or @tool.always_needs_enter { "{keys}\r" } else { keys }
-  echo = if modes.has(:echo) { keys } else { "" }
+  listener = @probe(@survey()) else return false
+  keys = @tool.keys_for(answer)
+  strokes = @keyboard.keystrokes_for(keys, @tool.always_needs_enter)
 
   // The output is read last, so that a tool that's waiting is known to be at this question.
-  if @receive(0s) or Net.write(@terminal, typed) is not :sent { return false }
-
-  // A tool may poll its terminal before it's ready to read, as Node does after its first question.
-  is_polled = survey.attention == :maybe and survey.pollers is not :hidden
-  if is_polled and modes.has(:icanon) and not @keyboard.hand_over(typed) {
-    if not echo.is_empty() {
-      @transcript.expect_echo("{echo}\r\n")
-      @backlog.expect_echo("{echo}\r\n")
+  if @receive(0s) { return false }
+  delivery = @keyboard.send(strokes, listener)
+  match delivery {
+    :not_sent => return false
+    :taken_back => @skip_echoed_line(strokes.echo)
+    :delivered => {
+      show("{@transcript.unfinished_line() else ""} {keys}  ({reason})")
+      @close_question(strokes.echo)
     }
-
-    @is_wary_of_lines = true
-    @quiet_since = Clock.monotonic()
-    return false
   }
 
-  show("{@transcript.unfinished_line() else ""} {keys}  ({reason})")
-  @repeats = if prompt == @last_prompt { @repeats + 1 } else { 1 }
-  @last_prompt = prompt
-  @is_wary_of_lines = not modes.has(:icanon)
+  @quiet_since = Clock.monotonic()
+  delivery == :delivered
+}
+
+// The terminal shows a line even if it's taken back, and the question has to outlast that.
+fn Session.skip_echoed_line(edit self, echo: Str) {
+  if echo.is_empty() { return }
+  @transcript.expect_echo("{echo}\r\n")
+  @backlog.expect_echo("{echo}\r\n")
+}
+
+fn Session.close_question(edit self, echo: Str) {
+  @streak.add(@transcript.recent_lines())
   @transcript.start_over(echo)
   @backlog.note_answer(echo)
-  @quiet_since = Clock.monotonic()
-  true
 }
 
 fn show(line: Str) {
@@ -217,34 +214,29 @@ fn Session.hint(self, survey: Survey) -> Text? {
   }
 }
 
-fn Session.is_listening(edit self, survey: Survey) -> Bool {
+// Tests whether the tool is listening, and returns how. This may nudge its terminal.
+fn Session.probe(edit self, survey: Survey) -> Listener? {
   // Unless the tool is plainly waiting, it has to have been silent for a while.
-  claim if survey.attention == :waiting { result }
-  claim if survey.attention is :crowded | :busy { not result }
-  claim if result and survey.attention != :waiting {
+  claim if survey.attention == :waiting { result is not none }
+  claim if survey.attention is :crowded | :busy { result is none }
+  claim if result is not none and survey.attention != :waiting {
     last Session.quiet_time returned quiet and quiet >= settle_time
   }
 
-  // One that isn't seen to read the terminal has to be seen to poll it, unless it's hidden.
-  claim if result and survey.attention == :maybe and survey.pollers is not :hidden {
-    last Keyboard.is_watched returned true
+  // One that isn't seen to read the terminal has to pass the keyboard's own test.
+  claim if result is some(listener) and survey.attention == :maybe {
+    last Keyboard.probe(_, survey.pollers, _) returned some(listener)
   }
 
   silence = @quiet_time()
+  is_settled = silence >= settle_time
   match survey.attention {
-    :waiting => true
-    :divided => silence >= settle_time
-    :maybe => silence >= settle_time
-      and @transcript.unfinished_line() is not none
-      and @is_polling(survey, silence)
-    :crowded | :busy => false
+    :waiting => :reading
+    :divided if is_settled => :reading
+    :maybe if is_settled and @transcript.unfinished_line() is not none =>
+      @keyboard.probe(survey.pollers, silence)
+    :divided | :maybe | :crowded | :busy => none
   }
-}
-
-fn Session.is_polling(edit self, survey: Survey, quiet: Duration) -> Bool {
-  wants_line = Exec.modes(@terminal) is :ok(modes) and modes.has(:icanon)
-  if wants_line and @is_wary_of_lines and quiet < wary_time { return false }
-  if survey.pollers is :among(pollers) { @keyboard.is_watched(pollers) } else { true }
 }
 
 fn Session.question(edit self, survey: Survey) -> Question? {
