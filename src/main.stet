@@ -16,7 +16,7 @@ import ./keeping { Keeper }
 import ./launcher
 import ./listing
 import ./moves
-import ./names
+import ./operands
 import ./outcome { Outcome }
 import ./own_files
 import ./phrases
@@ -137,7 +137,7 @@ spec fn is_decision_for(action: Action, was: Review, now: Review) -> Bool {
 spec fn has_named_choices(was: Review, now: Review, choice: Answer?) -> Bool {
   every path, picture in now.pictures {
     was.pictures.get(path) is some(earlier)
-      and picture.choice == if Review.path_named returned path { choice } else { earlier.choice }
+      and picture.choice == if operands.path_named returned path { choice } else { earlier.choice }
   }
 }
 
@@ -210,26 +210,12 @@ fn decide<E>(folder: Path, local: Zone, change: fn(edit Review) fails E) -> Stat
 fn choose(edit review: Review, files: [cli.File], choice: Answer?) {
   claim review.has_same_findings(old review) and review.rules == old review.rules
   claim has_named_choices(old review, review, choice)
-  claim if succeeds { Review.path_named.calls.size == files.size }
+  claim if succeeds { operands.path_named.calls.size == files.size }
 
   for file in files {
-    target = real_path(file.path())
-    is_link = place_of(file) != target
-    path = review.path_named(file.text(), if is_link { none } else { target }, target)
+    path = operands.to_decide(review, file)
     review.pictures[path].choice = choice
   }
-}
-
-// Follows the links on the way to a file, but not the file itself if it's one.
-fn place_of(file: cli.File) -> Text? {
-  name = file.text()
-  start = name.find_last('/').map(slash => slash + 1) else 0
-  real_path(disk.to_path("{name[..start]}.")).map(parent => names.join(parent, name[start..]))
-}
-
-// Returns none if there's nothing there.
-fn real_path(path: Path) -> Text? {
-  io.real_path(path) catch io.Error { reason: :missing | :not_folder, .. } { return none }
 }
 
 fn collect(folder: Path, tool: Tool, may_discard: Bool, local: Zone) -> Status {
@@ -353,20 +339,13 @@ fn undo(folder: Path, files: [cli.File], is_all: Bool) -> Status {
   paths = if is_all {
     review.paths_with_originals()
   } else {
-    files.map(file => path_to_undo(review, file))
+    files.map(file => operands.to_undo(review, file))
   }
 
   storage.recover(folder, review)
   tally = undoing.undo(folder, review, Set.of(paths))
   io.write_stdout(tally.report())
   if tally.misses.is_empty() { :done } else { :incomplete }
-}
-
-// Takes a name as `choose` does, though the tool may have removed the picture or left a link there.
-fn path_to_undo(review: Review, file: cli.File) -> Text {
-  place = place_of(file)
-  is_picture = place is some(path) and review.pictures.has(path)
-  review.path_named(file.text(), place, if is_picture { none } else { real_path(file.path()) })
 }
 
 fn discard(folder: Path) -> Status {

@@ -125,30 +125,3 @@ pub fn Review.remove_rule(edit self, number: Int) {
     else fail error.other("there's no rule {number}")
   _ = @rules.remove(at)
 }
-
-// Returns the path of the picture that the owner means by `name`. That may be a name from the list,
-// or a path from her own folder, whose last step is at `place`. If that's a link, it leads on to
-// `target`, which she hasn't named.
-pub fn Review.path_named(self, name: Str, place: Text?, target: Text? = none) -> Text {
-  // It's the only picture that the name can mean.
-  spec as_listed = names.join(@tool.base_folder(), name)
-  claim if succeeds {
-    @pictures.has(result) and (result == as_listed or result == place)
-  }
-
-  claim if succeeds and @pictures.has(as_listed) { result == as_listed }
-  claim if succeeds and place is some(path) and @pictures.has(path) { result == path }
-  claim if succeeds and target is some(path) and @pictures.has(path) { result == path }
-
-  var paths: List<Text> = [names.join(@tool.base_folder(), name)]
-  if place is some(path) { _ = paths.push_unique(path) }
-  if target is some(path) and @pictures.has(path) and not paths.has(path) {
-    fail error.other("{name} isn't one of the files that can be decided: it's a link to {path}")
-  }
-
-  match paths.filter(path => @pictures.has(path)) {
-    [] => fail error.other("{name} isn't one of the files that can be decided")
-    [only] => only
-    else => fail error.other("{name} could be {paths.join(" or ")}, so give its whole path")
-  }
-}
