@@ -325,10 +325,9 @@ fn apply(folder: Path, keeps_copies: Bool) -> Status {
   is_noted = try_to_note(() => storage.add_notes(folder, notes)) and is_recovered
   if received is some(signal) { Signals.exit_with_signal(signal) }
 
-  typed = Outcome(review, replies)
-  half_written = outcome.half_written(review, replies, ending, notes)
-  io.write_stdout(typed.report(half_written) + outcome.kept_originals(review, notes))
-  if ending == :exited(0) and typed.is_as_planned() and is_noted { :done } else { :incomplete }
+  outcome = Outcome(review, replies, ending, notes)
+  io.write_stdout(outcome.report())
+  if outcome.is_as_planned() and is_noted { :done } else { :incomplete }
 }
 
 fn undo(folder: Path, files: [cli.File], is_all: Bool) -> Status {

@@ -1,4 +1,4 @@
-// Sets what the second pass typed beside what the owner approved.
+// Sets what the second pass did beside what the owner approved, and reports it.
 import ./decisions { is_approved }
 import ./listing
 import ./phrases
@@ -15,9 +15,13 @@ pub data Outcome {
   no_count: Int,
   misses: List<Miss>,
   asked_again: List<Text>,  // the names of the pictures whose yes the tool may have rejected
+  half_written: Text?,      // the name of the one that it may have been stopped while writing
+  kept_sizes: List<Int>,    // of the originals that this pass kept
+  ending: Ending,
 }
 
-pub fn Outcome.new(review: Review, replies: [Reply]) -> Outcome {
+// `notes` are those that the pass closed with.
+pub fn Outcome.new(review: Review, replies: [Reply], ending: Ending, notes: [Note]) -> Outcome {
   // An approved picture that got no yes is always reported, unless an earlier pass replaced it.
   claim every path, picture in review.pictures {
     if is_approved(picture, review.rules) and not review.replaced.has(path) {
@@ -35,6 +39,25 @@ pub fn Outcome.new(review: Review, replies: [Reply]) -> Outcome {
     any path, picture in review.pictures { picture.name == name and is_asked_again(path, replies) }
   }
 
+  repeated = paths_asked_again(replies)
+  var asked_again = List<Text>()
+  for path, picture in review.pictures {
+    if repeated.has(path) { asked_again.push(picture.name) }
+  }
+
+  yes_count = replies.count(reply => reply.reason.answer() == :yes)
+  Outcome {
+    yes_count,
+    no_count: replies.size - yes_count,
+    misses: misses_of(review, replies),
+    asked_again,
+    half_written: if ending.is_cut_short() { last_written(review, replies, notes) } else { none },
+    kept_sizes: sizes_of_originals(review, notes),
+    ending,
+  }
+}
+
+fn misses_of(review: Review, replies: [Reply]) -> List<Miss> {
   var first_reasons = Map<Text, Reason>()
   for reply in replies {
     invariant every path, reason in first_reasons {
@@ -66,14 +89,7 @@ pub fn Outcome.new(review: Review, replies: [Reply]) -> Outcome {
     }
   }
 
-  repeated = paths_asked_again(replies)
-  var asked_again = List<Text>()
-  for path, picture in review.pictures {
-    if repeated.has(path) { asked_again.push(picture.name) }
-  }
-
-  yes_count = replies.count(reply => reply.reason.answer() == :yes)
-  Outcome { yes_count, no_count: replies.size - yes_count, misses, asked_again }
+  misses
 }
 
 fn paths_asked_again(replies: [Reply]) -> Set<Text> {
@@ -98,35 +114,35 @@ fn paths_asked_again(replies: [Reply]) -> Set<Text> {
   repeated
 }
 
-pub fn Outcome.is_as_planned(self) -> Bool { @misses.is_empty() and @asked_again.is_empty() }
-
-// Returns the name of the picture that the tool may have been stopped in the middle of writing.
-pub fn half_written(review: Review, replies: [Reply], ending: Ending, notes: [Note]) -> Text? {
-  if not ending.is_cut_short() { return none }
+// Returns the name of the picture that got the last yes, if the pass left it changed.
+fn last_written(review: Review, replies: [Reply], notes: [Note]) -> Text? {
   last_yes = try replies.last_where(reply => reply.reason.answer() == :yes)
   changed = try notes.first_where(note => note.path == last_yes.path and note.event is :replaced(_))
   review.pictures[changed.path].name
 }
 
-pub fn Outcome.report(self, half_written: Text?) -> Text {
-  cut: List<List<Text>> = if half_written is some(name) {
-    [[name, "the pass ended early"]]
-  } else {
-    []
-  }
-
-  rows: List<List<Text>> = @misses.map(miss => [miss.name, miss.why])
-  doubtful: List<List<Text>> = @asked_again.map(name => [name, "asked about again after its yes"])
-  listing.titled_table("Approved, but not replaced", rows)
-    + listing.titled_table("Approved, but perhaps not replaced", doubtful)
-    + listing.titled_table("Replaced, but perhaps not whole", cut)
-    + "Typed {@yes_count} yes and {@no_count} no.\n"
-}
-
-// The end of the report, for a pass that closed with these notes.
-pub fn kept_originals(review: Review, notes: [Note]) -> Text {
-  sizes = notes
+fn sizes_of_originals(review: Review, notes: [Note]) -> List<Int> {
+  notes
     .filter(note => note.event is :replaced(replacement) and replacement.has_original)
     .map(note => review.pictures[note.path].fingerprint.stamp.size)
-  if sizes.is_empty() { "" } else { "Kept {phrases.originals(sizes)}, for undo.\n" }
+}
+
+pub fn Outcome.is_as_planned(self) -> Bool {
+  @ending == :exited(0) and @misses.is_empty() and @asked_again.is_empty()
+}
+
+pub fn Outcome.report(self) -> Text {
+  missed: List<List<Text>> = @misses.map(miss => [miss.name, miss.why])
+  doubtful: List<List<Text>> = @asked_again.map(name => [name, "asked about again after its yes"])
+  var text = listing.titled_table("Approved, but not replaced", missed)
+  text += listing.titled_table("Approved, but perhaps not replaced", doubtful)
+  if @half_written is some(name) {
+    text += listing.titled_table("Replaced, but perhaps not whole", [
+      [name, "the pass ended early"],
+    ])
+  }
+
+  text += "Typed {@yes_count} yes and {@no_count} no.\n"
+  if not @kept_sizes.is_empty() { text += "Kept {phrases.originals(@kept_sizes)}, for undo.\n" }
+  text
 }

@@ -65,10 +65,10 @@ test "a picture that's already replaced is declined, and isn't missed" {
   }
 
   Exec.register_once("export", asking(["a", "b"]))
-  (replies, _) = applied(review)
+  (replies, ending) = applied(review)
   expect replies.map(reply => reply.reason.phrase()) == ["already replaced", "rule 1"]
   expect Exec.stdin_of(1) == "n\ry\r"
-  expect Outcome(review, replies).is_as_planned()
+  expect Outcome(review, replies, ending, notes: []).is_as_planned()
 }
 
 type Change = contents | date | permissions | link | removal | unreadable
