@@ -13,8 +13,10 @@ import ./reviews { Review }
 // A command that names hundreds of files is shown only this far.
 const max_command_bytes = 160
 
-// A picture that has been replaced has no answer.
-type Row { picture: Picture, answer: Answer?, reason: Text }
+// The answer that a picture is due to get, unless it has been replaced.
+type Status = due(Answer) | done
+
+type Row { picture: Picture, status: Status, reason: Text }
 type Group { title: Text, rows: List<Row> }
 
 // `obstacles` says, by path, why a file can no longer be replaced whatever was decided.
@@ -36,43 +38,38 @@ pub fn summary(review: Review, obstacles: Map<Text, Text>, local: Zone) -> Text 
 
 // The pictures that a refresh has added to the earlier review, and those that it has dropped.
 pub fn changes(earlier: Review, review: Review, obstacles: Map<Text, Text>) -> Text {
-  var added = rows_by_path(review, obstacles)
-  added.retain((path, _) => not earlier.pictures.has(path))
+  added = review.pictures.filter_map((path, picture) => {
+    if earlier.pictures.has(path) { none } else { some(row_of(path, picture, review, obstacles)) }
+  })
+
   var dropped = List<List<Text>>()
   for path, picture in earlier.pictures {
     if not review.pictures.has(path) { dropped.push([picture.name]) }
   }
 
-  answers_table("Added", added.values()) + titled_table("Dropped", dropped.sorted())
+  answers_table("Added", added) + titled_table("Dropped", dropped.sorted())
 }
 
 // The pictures whose answer a refresh has changed by giving them another number.
 pub fn new_answers(earlier: Review, review: Review, obstacles: Map<Text, Text>) -> Text {
-  before = rows_by_path(earlier, obstacles)
-  var turned = rows_by_path(review, obstacles)
-  turned.retain(
-    (path, row) => before.get(path) is some(was)
-      and was.answer != row.answer
-      and was.picture.is_found == row.picture.is_found
-  )
-  answers_table(
-    "seefirst: these are now in another series, which changes their answers",
-    turned.values(),
-  )
+  var turned = List<Row>()
+  for path, picture in review.pictures {
+    was = earlier.pictures.get(path) else continue
+
+    // Losing a picture or finding it again can change its answer too, whatever its number is.
+    if was.is_found != picture.is_found { continue }
+    row = row_of(path, picture, review, obstacles)
+    if row.status != row_of(path, was, earlier, obstacles).status { turned.push(row) }
+  }
+
+  answers_table("seefirst: these are now in another series, which changes their answers", turned)
 }
 
 fn answers_table(title: Str, rows: [Row]) -> Text {
   cells: List<List<Text>> = rows
     .sorted_by(row => row.picture.name[..])
-    .map(row => [row.answer?.name else "done", row.picture.name, row.reason])
+    .map(row => [row.status.word(), row.picture.name, row.reason])
   titled_table(title, cells)
-}
-
-fn rows_by_path(review: Review, obstacles: Map<Text, Text>) -> Map<Text, Row> {
-  rows = rows_of(review, obstacles)
-  var by_path = Map<Text, Row>()
-  for at, path in review.pictures.keys() { by_path[path] = rows[at] }
-  by_path
 }
 
 // File names may hold anything, so they mustn't reach the terminal as they are.
@@ -93,26 +90,35 @@ fn rows_of(review: Review, obstacles: Map<Text, Text>) -> List<Row> {
     verdict = decisions.settle(entry.value, review.rules)
     row.picture == entry.value
       and if review.replaced.get(entry.key) is some(replacement) {
-        row.answer is none and row.reason == phrases.for_replaced(replacement.verdict)
+        row.status == :done and row.reason == phrases.for_replaced(replacement.verdict)
       } else if verdict != :not_found and obstacles.get(entry.key) is some(reason) {
-        row.answer == :no and row.reason == reason
+        row.status == :due(:no) and row.reason == reason
       } else {
-        row.answer == verdict.answer() and row.reason == phrases.for_verdict(verdict)
+        row.status == :due(verdict.answer()) and row.reason == phrases.for_verdict(verdict)
       }
   }
 
-  review.pictures.map((path, picture) => {
-    if review.replaced.get(path) is some(replacement) {
-      return Row { picture, answer: none, reason: phrases.for_replaced(replacement.verdict) }
-    }
+  review.pictures.map((path, picture) => row_of(path, picture, review, obstacles))
+}
 
-    verdict = decisions.settle(picture, review.rules)
-    if verdict != :not_found and obstacles.get(path) is some(reason) {
-      return Row { picture, answer: :no, reason }
-    }
+fn row_of(path: Text, picture: Picture, review: Review, obstacles: Map<Text, Text>) -> Row {
+  if review.replaced.get(path) is some(replacement) {
+    return Row { picture, status: :done, reason: phrases.for_replaced(replacement.verdict) }
+  }
 
-    Row { picture, answer: verdict.answer(), reason: phrases.for_verdict(verdict) }
-  })
+  verdict = decisions.settle(picture, review.rules)
+  if verdict != :not_found and obstacles.get(path) is some(reason) {
+    return Row { picture, status: :due(:no), reason }
+  }
+
+  Row { picture, status: :due(verdict.answer()), reason: phrases.for_verdict(verdict) }
+}
+
+fn Status.word(self) -> Text {
+  match self {
+    :due(answer) => answer.name
+    :done => "done"
+  }
 }
 
 // Returns each series in the order of its numbers, and then the files that stand alone.
@@ -150,13 +156,13 @@ fn Group.text(self, local: Zone) -> Text {
 
 fn Row.cells(self, local: Zone) -> List<Text> {
   claim result is [answer, name, _, _, reason]
-    and answer == (@answer?.name else "done")
+    and answer == (if @status is :due(due) { due.name } else { "done" })
     and name == @picture.name
     and reason == @reason
 
   stamp = @picture.fingerprint.stamp
   date = local.format("%Y-%m-%d %H:%M", stamp.modified.moment())
-  [@answer?.name else "done", @picture.name, phrases.size(stamp.size), date, @reason]
+  [@status.word(), @picture.name, phrases.size(stamp.size), date, @reason]
 }
 
 fn heading(review: Review) -> Text {
@@ -200,9 +206,9 @@ fn rules_section(review: Review, local: Zone) -> Text {
 }
 
 fn totals(review: Review, rows: [Row]) -> Text {
-  to_replace = rows.count(row => row.answer == :yes)
-  to_keep = rows.count(row => row.answer == :no)
-  done = rows.count(row => row.answer is none)
+  to_replace = rows.count(row => row.status == :due(:yes))
+  to_keep = rows.count(row => row.status == :due(:no))
+  done = rows.count(row => row.status == :done)
   replaced = if done == 0 { "" } else { ", {done} replaced" }
   unclear = if review.unclear.is_empty() { "" } else { ", {review.unclear.size} always declined" }
   line("{to_replace} to replace, {to_keep} to keep{replaced}{unclear}.")
