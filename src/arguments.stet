@@ -91,7 +91,7 @@ pub fn Collect.to_tool(self, program: Text, words: [Text]) -> Tool {
     no_keys: @no,
     always_needs_enter: @enter,
     output_folder,
-    output_alias: if as_given == output_folder { none } else { as_given },
+    output_route: if as_given == output_folder { none } else { as_given },
     gives_whole_names: @whole_names,
     cuts_names_at: @cut_at,
   }

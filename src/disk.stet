@@ -67,8 +67,8 @@ pub fn locate(question: Question, edit listings: Listings) -> Location {
   claim are_from_disk(listings.by_root, old listings.by_root)
 
   // The folder that's looked in is the one that the owner's path leads to now.
-  claim if succeeds and question.folder_alias is some(alias) {
-    is_same_folder(alias, question.folder) returned true
+  claim if succeeds and question.folder_route is some(route) {
+    is_same_folder(route, question.folder) returned true
   }
 
   // No file answers to another reading of the question.
@@ -84,8 +84,8 @@ pub fn locate(question: Question, edit listings: Listings) -> Location {
     question.is_folder_guessed()
       or question.is_out_of_turn
       or question.may_be_dos_alias
-      or (question.folder_alias is some(alias)
-        and is_same_folder(alias, question.folder) called
+      or (question.folder_route is some(route)
+        and is_same_folder(route, question.folder) called
         and is_same_folder never returned true)
       or is_unclear(question, listings.by_root)
       or files_below failed _
@@ -96,8 +96,8 @@ pub fn locate(question: Question, edit listings: Listings) -> Location {
   if question.may_be_dos_alias { fail Doubt.dos_alias }
   if question.is_out_of_turn { fail Doubt.out_of_turn }
   if question.is_folder_guessed() { fail Doubt.no_folder }
-  if question.folder_alias is some(alias) and not is_same_folder(alias, question.folder) {
-    fail Doubt.relinked(alias)
+  if question.folder_route is some(route) and not is_same_folder(route, question.folder) {
+    fail Doubt.relinked(route)
   }
 
   for rival in question.rivals {

@@ -53,7 +53,7 @@ pub fn collect(tool: Tool) -> (Review, Ending) {
     review.pictures[path] = Picture {
       name: names.relative(path, tool.base_folder()),
       fingerprint,
-      tools_folder: routes.to_folder_of(location, question, working_routes),
+      folder_route: routes.to_folder_of(location, question, working_routes),
     }
   }
 

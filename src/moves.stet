@@ -5,30 +5,28 @@ import ./disk
 import ./names
 import ./reviews { Review }
 
-// A path that the tool takes, and the real folder that it led to.
-data Route { path: Text, folder: Text }
-
-// A path that now leads nowhere doesn't count.
+// A route that now leads nowhere doesn't count.
 pub fn refuse_if_moved(review: Review) {
-  for route in routes(review) {
-    if disk.real_folder(route.path) is some(now) and now != route.folder {
+  for (route, folder) in recorded_routes(review) {
+    if disk.real_folder(route) is some(now) and now != folder {
       fail error.other(
-        "{route.path} now leads to another folder, {now}, and your decisions can't follow it. Put it back, or review the pictures again with `seefirst collect --start-over`"
+        "{route} now leads to another folder, {now}, and your decisions can't follow it. Put it back, or review the pictures again with `seefirst collect --start-over`"
       )
     }
   }
 }
 
-fn routes(review: Review) -> Set<Route> {
-  var all = Set<Route>()
+// Returns each route, with the real folder that it led to.
+fn recorded_routes(review: Review) -> Set<(Text, Text)> {
+  var all = Set<(Text, Text)>()
   for entry in review.pictures.entry_list() + review.dropped.entry_list() {
     folder = names.parent(entry.key)
-    all.add(Route { path: folder, folder })
-    if entry.value.tools_folder is some(path) { all.add(Route { path, folder }) }
+    all.add((folder, folder))
+    if entry.value.folder_route is some(route) { all.add((route, folder)) }
   }
 
-  if not all.is_empty() and review.tool.output_alias is some(path) {
-    all.add(Route { path, folder: review.tool.base_folder() })
+  if not all.is_empty() and review.tool.output_route is some(route) {
+    all.add((route, review.tool.base_folder()))
   }
 
   all

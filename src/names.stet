@@ -1,5 +1,6 @@
 // Which files a name in a question could stand for. Wherever there's a doubt, this takes in more
 // files and not fewer, since an extra one can only cause a no.
+import json { Json }
 import unicode
 import ./shortening { Pattern, has_no_mark, is_short_for, is_short_for_end }
 
@@ -14,11 +15,13 @@ pub data Question {
   name: Text,
   folder: Text,  // absolute
   reach: Reach,
-  folder_alias: Text? = none,      // another path to the folder, through a link
+  folder_route: Text? = none,      // the owner's path to it, if that has a link in it
   rivals: List<Reading> = [],      // other ways to read the same words, each with a longer name
   is_out_of_turn: Bool = false,    // its answer may go to an earlier question
   may_be_dos_alias: Bool = false,  // the name may stand for a file that it doesn't fit
 }
+
+pub Question is Json { folder_route as "folder_alias" }
 
 pub data Reading { name: Text, reach: Reach }
 
@@ -127,7 +130,7 @@ pub spec fn Question.could_mean(self, file: [u8]) -> Bool {
     return is_short_for(@name, @shown_folders() + joined("/", file))
   }
 
-  @could_end(@folder, file) or (@folder_alias is some(alias) and @could_end(alias, file))
+  @could_end(@folder, file) or (@folder_route is some(route) and @could_end(route, file))
 }
 
 pub spec fn Question.root(self) -> [u8] {
@@ -180,7 +183,7 @@ pub fn Question.search(self) -> Search? {
   }
 
   var starts: List<Text> = [@folder]
-  if @folder_alias is some(alias) { starts.push(alias) }
+  if @folder_route is some(route) { starts.push(route) }
   ending = "/{unanchored(@name)}"
   pattern = Pattern(ending)
   prove every file: Text {
@@ -243,7 +246,7 @@ pub fn Question.ignoring_case(self) -> Question {
     ..self,
     name: unicode.name_key(@name),
     folder: unicode.name_key(@folder),
-    folder_alias: @folder_alias.map(alias => unicode.name_key(alias)),
+    folder_route: @folder_route.map(route => unicode.name_key(route)),
   }
 }
 

@@ -45,7 +45,7 @@ test "what's left of a name may be the start of its folder's" {
 }
 
 test "a name may begin with either path to its folder" {
-  question = Question { ..ask(each("al…/a.tif", "ou…/a.tif"), :below), folder_alias: "/album" }
+  question = Question { ..ask(each("al…/a.tif", "ou…/a.tif"), :below), folder_route: "/album" }
   found = question.search() else panic("it can be searched for")
   expect found.only_match(["a.tif", "b.tif"]) == "a.tif"
   expect found.only_match(["a.tif", "alps/a.tif"]) fails :ambiguous(2, _)

@@ -1,4 +1,5 @@
 // What is known about one file that the tool asked about.
+import json { Json }
 import system { FileTime }
 
 pub type Answer = yes | no
@@ -23,8 +24,10 @@ pub data Picture {
   numbering: Numbering? = none,
   choice: Answer? = none,      // the owner's decision about this one picture
   is_found: Bool = true,       // whether a question led to it in the latest `collect` or `refresh`
-  tools_folder: Text? = none,  // the tool's path to its folder, if that isn't the real one
+  folder_route: Text? = none,  // the tool's path to its folder, if that has a link in it
 }
+
+pub Picture is Json { folder_route as "tools_folder" }
 
 // A picture's place in a numbered series: scan_007.tif is number 7 of "scan_#.tif".
 pub data Numbering { series: Text, number: Int }

@@ -14,7 +14,7 @@ spec fn belongs(path: Text, earlier: Review, found: Review) -> Bool {
 // The same picture, with whether this pass found it, and by which path.
 spec fn as_last_seen(was: Picture, path: Text, found: Review) -> Picture {
   match found.pictures.get(path) {
-    some(seen) => Picture { ..was, is_found: true, tools_folder: seen.tools_folder }
+    some(seen) => Picture { ..was, is_found: true, folder_route: seen.folder_route }
     none => Picture { ..was, is_found: false }
   }
 }
@@ -100,7 +100,7 @@ fn pictures_to_list(earlier: Review, found: Review) -> Map<Text, Picture> {
     }
 
     was = earlier.pictures.get(path) else earlier.dropped.get(path) else picture
-    listed[path] = Picture { ..was, is_found: true, tools_folder: picture.tools_folder }
+    listed[path] = Picture { ..was, is_found: true, folder_route: picture.folder_route }
   }
 
   for path, picture in earlier.pictures {

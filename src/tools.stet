@@ -1,4 +1,5 @@
 // How to run the batch tool, read its questions and answer them. Both passes use the same Tool.
+import json { Json }
 import ./names { Question, Reach, Reading }
 import ./pictures { Answer }
 import ./shortening { has_no_mark, looks_like_dos_alias }
@@ -20,10 +21,12 @@ pub data Tool {
   no_keys: Keys = "n",
   always_needs_enter: Bool = false,
   output_folder: Text? = none,  // where its files are, if the owner has said
-  output_alias: Text? = none,   // her own path to that folder, if it goes through a link
+  output_route: Text? = none,   // the path that she gave for it, if that has a link in it
   gives_whole_names: Bool = false,
   cuts_names_at: Width? = none,  // in characters, for a tool that doesn't mark the cut
 }
+
+pub Tool is Json { output_route as "output_alias" }
 
 pub fn Tool.wordings(self) -> List<Wording> {
   if @templates.is_empty() { return wordings.built_in() }
@@ -56,7 +59,7 @@ pub fn Tool.question_about(self, mention: Mention, working_folder: Text?) -> Que
     working_folder is none or result.folder == working_folder
   } else {
     result.folder == @output_folder
-      and result.folder_alias == @output_alias
+      and result.folder_route == @output_route
       and result.reach is :exact | :below
   }
 
@@ -122,7 +125,7 @@ fn Tool.place(self, mention: Mention, working_folder: Text?) -> Question {
     :unknown
   }
 
-  question = Question { name, folder, reach, folder_alias: @output_alias }
+  question = Question { name, folder, reach, folder_route: @output_route }
 
   // Some tools count bytes, and a name has at least as many of those as it has characters.
   if @cuts_names_at is some(width) and name.size >= width {
