@@ -81,7 +81,7 @@ pub fn Arguments.folder(self) -> Path { @review?.path() else ".seefirst" }
 
 pub fn Collect.to_tool(self, program: Text, words: [Text]) -> Tool {
   folder = io.real_path(".")
-  output_folder = @output_folder.map(given => real_folder(given.path()))
+  output_folder = @output_folder.map(given => required_folder(given.path()))
   as_given = @output_folder.map(given => disk.tidy_folder(names.join(folder, given.text())))
   Tool {
     command: [program] + words,
@@ -97,7 +97,8 @@ pub fn Collect.to_tool(self, program: Text, words: [Text]) -> Tool {
   }
 }
 
-fn real_folder(path: Path) -> Text {
+// Returns the folder's real path. Fails, saying why, if there's no folder at `path`.
+fn required_folder(path: Path) -> Text {
   if io.stat(path) is some(found) and found.kind != :folder { fail io.error(path, :not_folder) }
   io.real_path(path)
 }

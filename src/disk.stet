@@ -115,7 +115,7 @@ pub fn tidy_folder(path: Str) -> Text {
 }
 
 // Returns the real path of the folder that `path` leads to, or none if it can't be followed to one.
-pub fn real_folder(path: Str) -> Text? {
+pub fn folder_at(path: Str) -> Text? {
   found = try (io.stat(to_path(path)) catch io.Error {
     reason: :not_folder | :denied | :invalid | :link,
     ..,
@@ -132,7 +132,7 @@ pub fn path_through_link(start: Str, folder: Str) -> Text? {
   for entry in entries {
     if entry.kind is not :link | :unknown { continue }
     link = names.join(start, entry.text())
-    target = (real_folder(link) catch _ { none }) else continue
+    target = (folder_at(link) catch _ { none }) else continue
     if target != link and "{folder}/".starts_with("{target}/") {
       return link + folder[target.size..]
     }

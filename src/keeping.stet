@@ -9,7 +9,7 @@ import ./storage
 pub type Keeper {
   folder: Path,
   pub readonly keeps_copies: Bool,
-  pub tool: Int? = none,  // its first process
+  pub tool_process: Int? = none,  // the number of the tool's first process
   // each picture that may have a copy or a note, as reviewed
   begun: Map<Text, Fingerprint> = Map(),
   pub readonly ready: Map<Text, Replacement> = Map(),  // those whose yes may be typed
@@ -44,7 +44,9 @@ pub fn Keeper.prepare(edit self, path: Text, reviewed: Fingerprint, verdict: Ver
   @begun[path] = reviewed
   if @keeps_copies { copies.keep(@folder, path, reviewed) }
   replacement = Replacement { verdict, has_original: @keeps_copies }
-  storage.add_notes(@folder, [Note { path, event: :expected(replacement, @tool) }]) catch e {
+  storage.add_notes(@folder, [
+    Note { path, event: :expected(replacement, @tool_process) },
+  ]) catch e {
     // With no copy for `undo` to find, it's enough that the closing notes are saved or reported.
     if @keeps_copies { fail e }
   }

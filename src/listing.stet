@@ -19,11 +19,11 @@ type Status = due(Answer) | done
 type Row { picture: Picture, status: Status, reason: Text }
 type Group { title: Text, rows: List<Row> }
 
-// `obstacles` says, by path, why a file can no longer be replaced whatever was decided.
-pub fn whole_list(review: Review, obstacles: Map<Text, Text>, local: Zone) -> Text {
-  claim before grouped(rows) { rows == rows_of(review, obstacles) }
+// `changes` says, by path, why a file can no longer be replaced whatever was decided.
+pub fn whole_list(review: Review, changes: Map<Text, Text>, local: Zone) -> Text {
+  claim before grouped(rows) { rows == rows_of(review, changes) }
 
-  rows = rows_of(review, obstacles)
+  rows = rows_of(review, changes)
   sections: List<Text> = [heading(review)]
     + grouped(rows).map(group => group.text(local))
     + [unclear_section(review), rules_section(review, local), totals(review, rows)]
@@ -32,14 +32,14 @@ pub fn whole_list(review: Review, obstacles: Map<Text, Text>, local: Zone) -> Te
 }
 
 // Just the end of the list.
-pub fn summary(review: Review, obstacles: Map<Text, Text>, local: Zone) -> Text {
-  rules_section(review, local) + totals(review, rows_of(review, obstacles))
+pub fn summary(review: Review, changes: Map<Text, Text>, local: Zone) -> Text {
+  rules_section(review, local) + totals(review, rows_of(review, changes))
 }
 
 // The pictures that a refresh has added to the earlier review, and those that it has dropped.
-pub fn changes(earlier: Review, review: Review, obstacles: Map<Text, Text>) -> Text {
+pub fn added_and_dropped(earlier: Review, review: Review, changes: Map<Text, Text>) -> Text {
   added = review.pictures.filter_map((path, picture) => {
-    if earlier.pictures.has(path) { none } else { some(row_of(path, picture, review, obstacles)) }
+    if earlier.pictures.has(path) { none } else { some(row_of(path, picture, review, changes)) }
   })
 
   var dropped = List<List<Text>>()
@@ -51,15 +51,15 @@ pub fn changes(earlier: Review, review: Review, obstacles: Map<Text, Text>) -> T
 }
 
 // The pictures whose answer a refresh has changed by giving them another number.
-pub fn new_answers(earlier: Review, review: Review, obstacles: Map<Text, Text>) -> Text {
+pub fn new_answers(earlier: Review, review: Review, changes: Map<Text, Text>) -> Text {
   var turned = List<Row>()
   for path, picture in review.pictures {
     was = earlier.pictures.get(path) else continue
 
     // Losing a picture or finding it again can change its answer too, whatever its number is.
     if was.is_found != picture.is_found { continue }
-    row = row_of(path, picture, review, obstacles)
-    if row.status != row_of(path, was, earlier, obstacles).status { turned.push(row) }
+    row = row_of(path, picture, review, changes)
+    if row.status != row_of(path, was, earlier, changes).status { turned.push(row) }
   }
 
   answers_table("seefirst: these are now in another series, which changes their answers", turned)
@@ -81,9 +81,10 @@ pub fn titled_table(title: Str, rows: [List<Text>], alignments: [unicode.Align] 
   line(title) + unicode.format_table(rows, alignments).lines().map(row => line("  {row}")).join("")
 }
 
-fn rows_of(review: Review, obstacles: Map<Text, Text>) -> List<Row> {
+fn rows_of(review: Review, changes: Map<Text, Text>) -> List<Row> {
   // Each picture has one row. If it's replaced, that has the verdict that its yes had. Otherwise,
-  // it has the verdict that `apply` goes by, or an obstacle, if it wasn't set aside as not found.
+  // it has the verdict that `apply` goes by, or a no for a change to its file. The verdict
+  // :not_found is shown even if the file has changed.
   claim result.size == review.pictures.size
   claim every at, entry in review.pictures.entry_list() {
     row = result[at]
@@ -91,23 +92,23 @@ fn rows_of(review: Review, obstacles: Map<Text, Text>) -> List<Row> {
     row.picture == entry.value
       and if review.replaced.get(entry.key) is some(replacement) {
         row.status == :done and row.reason == phrases.for_replaced(replacement.verdict)
-      } else if verdict != :not_found and obstacles.get(entry.key) is some(reason) {
+      } else if verdict != :not_found and changes.get(entry.key) is some(reason) {
         row.status == :due(:no) and row.reason == reason
       } else {
         row.status == :due(verdict.answer()) and row.reason == phrases.for_verdict(verdict)
       }
   }
 
-  review.pictures.map((path, picture) => row_of(path, picture, review, obstacles))
+  review.pictures.map((path, picture) => row_of(path, picture, review, changes))
 }
 
-fn row_of(path: Text, picture: Picture, review: Review, obstacles: Map<Text, Text>) -> Row {
+fn row_of(path: Text, picture: Picture, review: Review, changes: Map<Text, Text>) -> Row {
   if review.replaced.get(path) is some(replacement) {
     return Row { picture, status: :done, reason: phrases.for_replaced(replacement.verdict) }
   }
 
   verdict = decisions.settle(picture, review.rules)
-  if verdict != :not_found and obstacles.get(path) is some(reason) {
+  if verdict != :not_found and changes.get(path) is some(reason) {
     return Row { picture, status: :due(:no), reason }
   }
 

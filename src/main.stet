@@ -188,22 +188,22 @@ fn run(given: Arguments) -> Status {
 }
 
 fn list(folder: Path, local: Zone) -> Status {
-  claim before listing.whole_list(shown, set_aside, _) {
+  claim before listing.whole_list(shown, changes, _) {
     last storage.load(folder) returned saved
       and identical(shown, saved)
-      and last obstacles(checked) returned found
+      and last visible_changes(checked) returned found
       and identical(checked, saved)
-      and identical(set_aside, found)
+      and identical(changes, found)
   }
 
   review = storage.load(folder)
-  io.write_stdout(listing.whole_list(review, obstacles(review), local))
+  io.write_stdout(listing.whole_list(review, visible_changes(review), local))
   :done
 }
 
 fn decide<E>(folder: Path, local: Zone, change: fn(edit Review) fails E) -> Status {
   review = storage.update(folder, change)
-  io.write_stdout(listing.summary(review, obstacles(review), local))
+  io.write_stdout(listing.summary(review, visible_changes(review), local))
   :done
 }
 
@@ -273,11 +273,11 @@ fn refresh(folder: Path, local: Zone) -> Status {
   review = refreshing.merge(earlier, found)
   storage.save(folder, review)
 
-  set_aside = obstacles(review)
-  warning = listing.new_answers(earlier, review, set_aside)
+  changes = visible_changes(review)
+  warning = listing.new_answers(earlier, review, changes)
   if not warning.is_empty() { io.print_error(warning.trim_end()) }
   io.write_stdout(
-    listing.changes(earlier, review, set_aside) + listing.summary(review, set_aside, local)
+    listing.added_and_dropped(earlier, review, changes) + listing.summary(review, changes, local)
   )
   :done
 }
@@ -395,7 +395,7 @@ fn report_ending(ending: Ending) {
 
 // Says which files can already be seen to have changed. Their contents are compared only in the
 // second pass, since reading them all takes a while.
-fn obstacles(review: Review) -> Map<Text, Text> {
+fn visible_changes(review: Review) -> Map<Text, Text> {
   // A verdict is only set aside for a file that can't be looked at, or whose stamp has changed.
   claim every path, _ in result {
     review.pictures.get(path) is some(picture)

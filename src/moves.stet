@@ -8,7 +8,7 @@ import ./reviews { Review }
 // A route that now leads nowhere doesn't count.
 pub fn refuse_if_moved(review: Review) {
   for (route, folder) in recorded_routes(review) {
-    if disk.real_folder(route) is some(now) and now != folder {
+    if disk.folder_at(route) is some(now) and now != folder {
       fail error.other(
         "{route} now leads to another folder, {now}, and your decisions can't follow it. Put it back, or review the pictures again with `seefirst collect --start-over`"
       )

@@ -10,7 +10,7 @@ pub data Replacement {
 }
 
 pub type Event =
-  | expected(Replacement, tool: Int?)  // its yes is about to be typed, to this process
+  | expected(Replacement, tool_process: Int?)  // its yes is about to be typed, to this process
   | replaced(Replacement)
   | not_replaced  // it got no yes after all, or the pass left it as it was
   | put_back

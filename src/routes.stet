@@ -10,7 +10,7 @@ pub fn to_working_folder(asker: Int?, folder: Text, start: Text) -> Text {
   process = asker else return folder
   if processes.working_folder(process) != folder { return folder }
   if processes.starting_folder(process) is some(route)
-      and (disk.real_folder(route) catch _ { none }) == folder {
+      and (disk.folder_at(route) catch _ { none }) == folder {
     return route
   }
 

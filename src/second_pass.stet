@@ -118,7 +118,7 @@ pub fn apply(review: Review, edit keeper: Keeper) -> (List<Reply>, Ending) {
 
   var running = Session.start(review.tool), replies = List<Reply>(), answered = Set<Text>()
   var yeses = Map<Text, List<Yes>>()  // by the name that was shown
-  keeper.tool = running.process()
+  keeper.tool_process = running.process()
   loop {
     invariant replies.size == Session.answer.calls.count(call => call.result == true)
     invariant every reply in replies {
@@ -264,7 +264,7 @@ fn reply_to(review: Review, question: Question, answered: Set<Text>, edit keeper
     // This takes a while, so the file is checked afterwards.
     var failure: io.Error? = none
     keeper.prepare(path, picture.fingerprint, verdict) catch e { failure = e }
-    if obstacle(path, picture.fingerprint, failure) is some(reason) {
+    if reason_to_withdraw(path, picture.fingerprint, failure) is some(reason) {
       keeper.withdraw(path)
       return Reply { path, reason }
     }
@@ -274,7 +274,7 @@ fn reply_to(review: Review, question: Question, answered: Set<Text>, edit keeper
 }
 
 // Returns none if the file is as she reviewed it, and there was no failure to keep its copy.
-fn obstacle(path: Text, reviewed: Fingerprint, failure: io.Error?) -> Reason? {
+fn reason_to_withdraw(path: Text, reviewed: Fingerprint, failure: io.Error?) -> Reason? {
   now = disk.fingerprint(path) catch doubt { return :unclear(doubt) }
   if now != reviewed { return :changed }
   cause = try failure

@@ -31,11 +31,11 @@ pub fn lock(folder: Path) -> io.Lock {
 
 // Its tool has a few seconds to end, and may yet act on a yes. No copy may be dropped until then.
 fn wait_for_killed_pass(folder: Path) {
-  tools = latest_events(read_notes(folder))
-    .filter_map((_, event) => if event is :expected(_, tool) { tool } else { none })
+  tool_processes = latest_events(read_notes(folder))
+    .filter_map((_, event) => if event is :expected(_, process) { process } else { none })
   deadline = Clock.monotonic() + launcher.stop_grace + 1s
-  for tool in Set.of(tools) {
-    while not processes.session_members(tool).is_empty() and Clock.monotonic() < deadline {
+  for process in Set.of(tool_processes) {
+    while not processes.session_members(process).is_empty() and Clock.monotonic() < deadline {
       _ = tasks.sleep(50ms)
     }
   }
