@@ -1,14 +1,8 @@
 import system { FakeDisk }
 import tasks
+import ./fake_tool { make_files }
 
 with Fs, Disk, FileInfo, FileControl = FakeDisk.new()
-
-fn make_files(paths: List<Text>) {
-  for path in paths {
-    io.make_folders(to_path(path.cut_last('/').0))
-    io.save(to_path(path), "abc")
-  }
-}
 
 fn look_up(name: Str) -> Text {
   var listings = Listings()
@@ -20,14 +14,14 @@ test "every spelling of a name leads to the same file" {
   found = look_up(each("gran.tif", "gr….tif", "../out/1950/gran.tif", "/out/19…"))
   expect found == "/out/1950/gran.tif"
   expect fingerprint(found).stamp.size == 3
-  expect fingerprint(found).sha256.starts_with("ba7816bf")
+  expect fingerprint(found).sha256.starts_with("cba06b57")
   expect stamp(found) == fingerprint(found).stamp
 }
 
 test "an edit shows even if it keeps the size and the date" {
   make_files(["/out/a"])
   before = fingerprint("/out/a")
-  io.save("/out/a", "abd")
+  io.save("/out/a", "OLD")
   file_details.set_times("/out/a", before.stamp.modified, before.stamp.modified)
   after = fingerprint("/out/a")
   expect after.stamp == before.stamp and after != before
@@ -41,7 +35,7 @@ test "a file that's saved while it's read never gets a fingerprint of half of ea
       () => io.save("/out/a", "longer", durable: false),
     )
     if found is some(taken) {
-      expect (taken.stamp.size == 3) == taken.sha256.starts_with("ba7816bf")
+      expect (taken.stamp.size == 3) == taken.sha256.starts_with("cba06b57")
     }
   })
 }

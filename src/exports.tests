@@ -10,12 +10,19 @@ with scenarios
 
 pub const album: List<Text> = ["a.tif", "b.tif", "c.tif"]
 
-// Runs a scene in which the album in /out has been reviewed, and rule 1 approves all of it.
-pub fn with_album(scene: fn()) {
+// Runs a scene after a first pass that asked about each of these files in /out, in turn. They're
+// given by name and contents, and the scene gets what `collect` printed.
+pub fn with_collected(files: List<(Text, Text)>, scene: fn(Text)) {
   scenarios.run(main.main, autostart: false, () => {
-    for name in album { write_file("/out/{name}", "old {name}") }
-    Exec.register("export", asking(album))
-    _ = succeed("collect --in /out export")
+    for (name, contents) in files { write_file("/out/{name}", contents) }
+    Exec.register("export", asking(files.map(((name, _)) => copy name)))
+    scene(succeed("collect --in /out export --all"))
+  })
+}
+
+// Runs a scene in which the album has been collected, and rule 1 approves all of it.
+pub fn with_album(scene: fn()) {
+  with_collected(album.map(name => (copy name, "old {name}")), _ => {
     _ = succeed("rule yes '*'")
     scene()
   })

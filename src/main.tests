@@ -4,27 +4,21 @@ import tasks
 import server/scenarios {
   check_all_or_nothing, check_concurrent, run_command, read_file, start_command, write_file,
 }
-import ./exports { listed, refusal, succeed }
+import ./exports { listed, refusal, succeed, with_collected }
 import ./fake_tool { asking }
 
 with scenarios
 
-// Runs a scene in which the first pass has been made.
-fn with_review(scene: fn()) {
-  scenarios.run(
-    main,
-    autostart: false,
-    files: [("/out/scan_1.tif", "one"), ("/out/scan_2.tif", "second"), ("/out/gran.jpg", "")],
-    () => {
-      Exec.register("export", asking(["scan_2.tif", "gran.jpg", "scan_1.tif"]))
-      expect succeed("collect --in /out export --all").contains("Series scan_#.tif, numbered 1-2")
-      scene()
-    },
-  )
+// Runs a scene in which two scans and gran.jpg have been collected, and nothing is decided.
+fn with_scans(scene: fn()) {
+  with_collected([("scan_2.tif", "second"), ("gran.jpg", ""), ("scan_1.tif", "one")], printed => {
+    expect printed.contains("Series scan_#.tif, numbered 1-2")
+    scene()
+  })
 }
 
 test "the first pass declines everything, and saves the list" {
-  with_review(() => {
+  with_scans(() => {
     expect Exec.calls == [["export", "--all"]]
     expect Exec.stdin_of(0) == "n\rn\rn\r"
     expect listed("gran.jpg") == "no: undecided"
@@ -32,14 +26,14 @@ test "the first pass declines everything, and saves the list" {
 }
 
 test "the list shows that a file has changed" {
-  with_review(() => {
+  with_scans(() => {
     write_file("/out/gran.jpg", "retouched")
     expect listed("gran.jpg") == "no: changed since the first pass"
   })
 }
 
 test "a tool that fails before it asks anything leaves the earlier review" {
-  with_review(() => {
+  with_scans(() => {
     Exec.register("broken", Script { code: 3 })
     expect run_command("collect broken").exit_code == 1
     expect listed("gran.jpg") == "no: undecided"
@@ -47,7 +41,7 @@ test "a tool that fails before it asks anything leaves the earlier review" {
 }
 
 test "a file that isn't a review is never replaced" {
-  with_review(() => {
+  with_scans(() => {
     write_file(".seefirst/review.json", "notes")
     expect refusal("collect --start-over export").contains("isn't a review")
     expect read_file(".seefirst/review.json") == "notes"
@@ -55,7 +49,7 @@ test "a file that isn't a review is never replaced" {
 }
 
 test "mistakes on the command line are refused" {
-  with_review(() => {
+  with_scans(() => {
     expect refusal("--review elsewhere list").contains("there's no review in elsewhere")
     expect refusal("--review elsewhere refresh").contains("begin with `seefirst collect`")
     expect refusal("collect --no Y export").contains("have to differ")
@@ -67,7 +61,7 @@ test "mistakes on the command line are refused" {
 }
 
 test "rules and choices settle the list, and can be taken back" {
-  with_review(() => {
+  with_scans(() => {
     expect succeed("rule yes '*.tif'").ends_with("covers 2 files\n2 to replace, 1 to keep.\n")
     _ = succeed("rule no 'scan_*' --numbers 2")
     expect listed("scan_1.tif") == "yes: rule 1"
@@ -87,7 +81,7 @@ test "rules and choices settle the list, and can be taken back" {
 }
 
 test "a rule can go by size and by date" {
-  with_review(() => {
+  with_scans(() => {
     expect succeed("rule yes '*' --larger-than 3 --smaller-than 1kB").contains("covers 1 file\n")
     expect listed("scan_2.tif") == "yes: rule 1"
     _ = succeed("rule no '*' --since 9000-01-01")
@@ -97,7 +91,7 @@ test "a rule can go by size and by date" {
 }
 
 test "a decision with a mistake in it changes nothing" {
-  with_review(() => {
+  with_scans(() => {
     expect refusal("choose yes gran.jpg nobody.jpg").contains(`"nobody.jpg" isn't one of the files`)
     expect refusal("unrule 1").contains("there's no rule 1")
     expect refusal("rule yes '*' --numbers 9-1").contains("10-40")
@@ -107,7 +101,7 @@ test "a decision with a mistake in it changes nothing" {
 }
 
 test "collecting again discards decisions only if she says so" {
-  with_review(() => {
+  with_scans(() => {
     _ = succeed(each("choose yes gran.jpg", "rule yes '*'"))
     expect refusal("collect --in /out export").contains("--start-over")
     expect listed("gran.jpg").starts_with("yes")
@@ -117,17 +111,17 @@ test "collecting again discards decisions only if she says so" {
 }
 
 test "two decisions at once are both kept" {
-  with_review(() => check_concurrent("rule yes '*'", "choose no gran.jpg", reads: ["list"], busy: [
+  with_scans(() => check_concurrent("rule yes '*'", "choose no gran.jpg", reads: ["list"], busy: [
     "in use",
   ]))
 }
 
 test "whatever fails, a decision is saved whole or not at all" {
-  with_review(() => check_all_or_nothing("choose yes gran.jpg scan_1.tif", reads: ["list"]))
+  with_scans(() => check_all_or_nothing("choose yes gran.jpg scan_1.tif", reads: ["list"]))
 }
 
 test "the second pass types her decisions, and reports one that it couldn't" {
-  with_review(() => {
+  with_scans(() => {
     _ = succeed("rule yes '*.tif'")
     Exec.register_once("export", asking(["scan_1.tif", "scan_2.tif", "gran.jpg"]))
     expect succeed("apply") == "Typed 2 yes and 1 no.\n"
@@ -148,7 +142,7 @@ test "the second pass types her decisions, and reports one that it couldn't" {
 }
 
 test "while the tool runs, the review can be read but not changed or run again" {
-  with_review(() => {
+  with_scans(() => {
     Exec.register_once("export", Script { steps: [:sleep(20s)] })
     running = start_command(each("apply", "refresh"))
     _ = tasks.sleep(1s)
@@ -162,7 +156,7 @@ test "while the tool runs, the review can be read but not changed or run again" 
 }
 
 test "questions that give no folder are saved as always declined, with one piece of advice" {
-  with_review(() => {
+  with_scans(() => {
     Exec.register_once("export", asking(["gran.jpg", "./gran.jpg", "../out/scan…"]))
     list = succeed("collect export")
     expect succeed("list") == list
@@ -295,7 +289,7 @@ test "they agree with it whatever is done to a picture before and after a refres
 }
 
 fn check_against_model(steps: List<Step>, is_reversed: Bool) {
-  with_review(() => {
+  with_scans(() => {
     var model = Model {}
     for step in steps { model.follow(step) }
 
@@ -337,7 +331,7 @@ test "just the pictures that are asked about again after their yes are reported"
   drawn: Turns,
   is_gran_kept: Bool,
 ) {
-  with_review(() => {
+  with_scans(() => {
     _ = succeed(if is_gran_kept { "rule yes '*.tif'" } else { "rule yes '*'" })
     var script = asking(Photo.all.map(photo => copy photo.file))
     for turn in drawn {

@@ -3,8 +3,7 @@ import file_details
 import io
 import system { FakeDisk, FileTime }
 import tasks
-import ./fake_tool { asking, make_files }
-import ./first_pass
+import ./fake_tool { asking, collected, make_files }
 import ./outcome { Outcome }
 import ./replacements { Replacement }
 import ./own_files
@@ -14,11 +13,6 @@ import ./tools { Tool }
 with Exec, Scripts = FakeExec.new(),
   Net = FakeStreams.new(),
   Fs, Disk, FileInfo, FileControl = FakeDisk.new()
-
-fn collected(shown_names: List<Text>, tool: Tool = fake_tool.tool()) -> Review {
-  Exec.register_once("export", asking(shown_names))
-  first_pass.collect(tool).0
-}
 
 fn all_approved(shown_names: List<Text>, tool: Tool = fake_tool.tool()) -> Review {
   var review = collected(shown_names, tool)
