@@ -1,9 +1,9 @@
 #!/usr/bin/env python3
 """Which picture a name on her command line means, among real links."""
+import itertools
 import os
-import subprocess
 
-from harness import ASK, PROGRAM, case, expect_in, make, output_of, replaced, seefirst
+from harness import ASK, case, check_each, expect_in, make, output_of, replaced, seefirst
 
 
 @case
@@ -40,22 +40,21 @@ def a_command_changes_just_the_picture_whose_own_name_she_gave():
         **dict.fromkeys([*links, os.path.abspath("album/link"), "album/link/", "album/twin"], []),
     }
     tool = ["sh", "-c", ASK + f"for f in {' '.join(pictures)}; do ask $f album/$f; done"]
-    failures = []
-    for command in [["choose", "no"], ["unchoose"], ["undo"]]:
-        for name, meant in meanings.items():
-            make("album", pictures)
-            seefirst("collect", "--start-over", "--in", "album", "--whole-names", *tool)
-            seefirst("choose", "yes", *(f"album/{picture}" for picture in pictures))
-            if command == ["undo"]:
-                seefirst("apply")
 
-            before = output_of("list").splitlines()
-            code = subprocess.run([PROGRAM, *command, name], capture_output=True).returncode
-            rows = [row for row in output_of("list").splitlines() if row.startswith("  ")]
-            changed = [row.split()[1] for row in rows if row not in before]
-            if (code, changed) != (0 if meant else 2, meant):
-                failures.append(f"{command} {name} exited with {code} and changed {changed}")
-    assert not failures, f"{len(failures)} failed:\n" + "\n".join(failures)
+    def check(command, name):
+        make("album", pictures)
+        seefirst("collect", "--start-over", "--in", "album", "--whole-names", *tool)
+        seefirst("choose", "yes", *(f"album/{picture}" for picture in pictures))
+        if command == ["undo"]:
+            seefirst("apply")
+
+        before = output_of("list").splitlines()
+        seefirst(*command, name, code=0 if meanings[name] else 2)
+        rows = [row for row in output_of("list").splitlines() if row.startswith("  ")]
+        changed = [row.split()[1] for row in rows if row not in before]
+        assert changed == meanings[name], changed
+
+    check_each(itertools.product([["choose", "no"], ["unchoose"], ["undo"]], meanings), check)
 
 
 @case

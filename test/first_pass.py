@@ -1,10 +1,9 @@
 #!/usr/bin/env python3
 """The first pass, on a real pseudo-terminal."""
 import signal
-import subprocess
 from pathlib import Path
 
-from harness import EXPORT, PROGRAM, case, expect_in, make, replaced, seefirst
+from harness import EXPORT, case, expect_in, make, replaced, seefirst, signaled
 
 
 @case
@@ -81,10 +80,7 @@ def a_missing_tool_is_reported():
 @case
 def a_signal_lets_the_tool_clean_up_and_saves_nothing():
     script = "trap 'touch cleaned; exit' TERM; echo ready; sleep 30 & wait"
-    run = subprocess.Popen([PROGRAM, "collect", "sh", "-c", script], stderr=subprocess.PIPE)
-    assert run.stderr.readline() == b"ready\n"
-    run.terminate()
-    assert run.wait(20) == -signal.SIGTERM
+    assert signaled(signal.SIGTERM, "collect", "sh", "-c", script).shown_before_ready == []
     assert Path("cleaned").exists()
     expect_in(seefirst("list", code=2), "there's no review")
 
@@ -94,19 +90,13 @@ def a_signal_after_some_questions_keeps_the_earlier_review():
     make(".", ["a", "b", "c"])
     seefirst("collect", "sh", "-c", "cp -i a b; true")
     script = "cp -i a c; printf 'Overwrite d? [y/n] '; read _; echo ready; sleep 30 & wait"
-    run = subprocess.Popen([PROGRAM, "collect", "sh", "-c", script], stderr=subprocess.PIPE)
-    lines = [run.stderr.readline() for _ in range(3)]
-    assert [line.endswith(b"(first pass)\n") for line in lines] == [True, True, False], lines
-    run.terminate()
-    assert run.wait(20) == -signal.SIGTERM
+    lines = signaled(signal.SIGTERM, "collect", "sh", "-c", script).shown_before_ready
+    assert [line.endswith("(first pass)\n") for line in lines] == [True, True], lines
     expect_in(seefirst("list"), "no  b ", "0 to replace, 1 to keep.")
 
 
 @case
 def a_signal_also_stops_what_the_tool_left_running():
     script = "(trap 'touch cleaned; exit' TERM; sleep 0.2; sleep 30 & echo ready; wait) &"
-    run = subprocess.Popen([PROGRAM, "collect", "sh", "-c", script], stderr=subprocess.PIPE)
-    assert run.stderr.readline() == b"ready\n"
-    run.terminate()
-    assert run.wait(20) == -signal.SIGTERM
+    assert signaled(signal.SIGTERM, "collect", "sh", "-c", script).shown_before_ready == []
     assert Path("cleaned").exists()

@@ -2,6 +2,8 @@
 import os
 import subprocess
 import sys
+from collections import namedtuple
+from concurrent.futures import ThreadPoolExecutor
 from pathlib import Path
 
 PROGRAM = os.environ["PROGRAM"]
@@ -30,17 +32,32 @@ def output_of(*arguments, code=0):
     return checked_run(arguments, code).stdout
 
 
+Signaled = namedtuple("Signaled", ["shown_before_ready", "stdout"])
+
+
 def signaled(signal, *arguments):
-    """Sends a command this signal when its tool prints "ready", and returns its standard output."""
+    """Sends a command this signal when its tool prints "ready", and checks that it ends by that."""
     pipe = subprocess.PIPE
     # A test that's run in the background may have inherited an ignored SIGINT.
     command = ["env", "--default-signal=INT", PROGRAM, *arguments]
     run = subprocess.Popen(command, stdout=pipe, stderr=pipe, text=True)
-    assert "ready\n" in run.stderr
+    shown = []
+    while (line := run.stderr.readline()) != "ready\n":
+        assert line, f"{arguments} ended before its tool was ready: {shown}"
+        shown.append(line)
     run.send_signal(signal)
-    printed, _ = run.communicate(timeout=100)
+    # The tools sleep for 30 seconds, so one that isn't stopped runs into this limit.
+    printed, _ = run.communicate(timeout=20)
     assert run.returncode == -signal, run.returncode
-    return printed
+    return Signaled(shown, printed)
+
+
+def check_each(ways, check, at_once=1):
+    """Calls `check` with each way's items, and then reports all the ways that failed."""
+    with ThreadPoolExecutor(at_once) as pool:
+        runs = [(way, pool.submit(check, *way)) for way in ways]
+    failures = [f"{way}: {run.exception()!r}" for way, run in runs if run.exception()]
+    assert not failures, f"{len(failures)} of {len(runs)} failed:\n" + "\n".join(failures)
 
 
 def expect_in(printed, *phrases):

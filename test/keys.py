@@ -2,11 +2,10 @@
 """Each question gets its own answer and no other key, however the tool pauses and reads."""
 import itertools
 import sys
-from concurrent.futures import ThreadPoolExecutor
 from pathlib import Path
 
 import pausing_tool
-from harness import case, make, replaced, seefirst
+from harness import case, check_each, make, replaced, seefirst
 
 
 @case
@@ -40,7 +39,7 @@ def an_enter_that_is_left_unread_is_gone_before_the_next_question_is_read():
     assert replaced() == [], replaced()
 
 
-def check_keys(way):
+def check_keys(*way):
     folder = "-".join(way)
     make(f"{folder}/out", "abc")
     log = Path(folder, "log")
@@ -60,7 +59,4 @@ def every_way_to_pause_and_to_read_gets_just_its_own_keys():
         *itertools.product(["itself", "helper", "orphan"], pausing_tool.PAUSES, ["read"], ["key"]),
         *itertools.product(["itself"], ["poll", "keyboard"], pausing_tool.WAITS, ["key", "line"]),
     ]
-    with ThreadPoolExecutor(16) as pool:
-        runs = {way: pool.submit(check_keys, way) for way in dict.fromkeys(ways)}
-    failures = [f"{way}: {run.exception()}" for way, run in runs.items() if run.exception()]
-    assert not failures, f"{len(failures)} of {len(runs)} failed:\n" + "\n".join(failures)
+    check_each(dict.fromkeys(ways), check_keys, at_once=16)

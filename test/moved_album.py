@@ -1,11 +1,11 @@
 #!/usr/bin/env python3
 """Refreshing after the tool's path to the album has come to lead elsewhere."""
-import itertools
 import os
 import subprocess
+import tempfile
 from pathlib import Path
 
-from harness import ASK, case, checked_run, expect_in, make, output_of, seefirst
+from harness import ASK, case, check_each, checked_run, expect_in, make, output_of, seefirst
 
 
 def shell(script):
@@ -49,19 +49,16 @@ LINKED_BELOW = "mkdir out; ln -s ../disk/1950 out"
 
 def try_each(tools, changes, check):
     top = Path.cwd()
-    failures = []
-    ways = list(itertools.product(tools, changes))
-    for number, ((options, script), (layout, change)) in enumerate(ways):
-        make(top / str(number), ["a.tif", "disk/1950/a.tif"])
-        os.chdir(top / str(number))
+
+    def in_new_folder(options, script, layout, change):
+        os.chdir(tempfile.mkdtemp(dir=top))
+        make(".", ["a.tif", "disk/1950/a.tif"])
         shell(layout)
         Path("tool.sh").write_text(f"{ASK}{script}; true")
         expect_in(output_of("collect", *options, "sh", "tool.sh"), "1 to keep.")
-        try:
-            check(change)
-        except AssertionError as error:
-            failures.append(f"{options} {script} | {layout} | {change}: {error}")
-    assert not failures, f"{len(failures)} of {len(ways)} failed:\n" + "\n".join(failures)
+        check(change)
+
+    check_each([(*tool, *change) for tool in tools for change in changes], in_new_folder)
 
 
 MOVES = [
@@ -85,7 +82,7 @@ def any_path_that_leads_to_another_folder_is_refused():
 
 
 @case
-def so_it_is_if_the_picture_was_dropped_while_its_folder_was_missing():
+def a_move_is_refused_though_the_picture_was_dropped_while_its_folder_was_missing():
     def check(change):
         shell("mv out away")
         expect_in(output_of("refresh"), "Dropped")
@@ -96,7 +93,7 @@ def so_it_is_if_the_picture_was_dropped_while_its_folder_was_missing():
 
 
 @case
-def so_it_is_if_the_folder_moves_during_the_pass():
+def a_move_during_the_pass_is_refused():
     def check(change):
         Path("tool.sh").write_text(change + Path("tool.sh").read_text())
         expect_refusal()

@@ -22,7 +22,7 @@ def what_the_tool_writes_while_it_is_being_stopped_counts():
     """
     seefirst("collect", "--in", "out", "sh", "-c", ASK + script)
     seefirst("rule", "yes", "*")
-    applied = signaled(signal.SIGTERM, "apply")
+    applied = signaled(signal.SIGTERM, "apply").stdout
     assert applied == "Typed 2 yes and 0 no.\nKept 1 original (3 B), for undo.\n", applied
     assert replaced() == ["a"] and kept() == ["old"]
 
@@ -33,7 +33,7 @@ def a_picture_that_ctrl_c_leaves_half_written_is_reported():
     script = "ask a.tif /dev/null; if [ $a = y ]; then printf n >out/a.tif; echo ready; sleep 30; fi"
     seefirst("collect", "--in", "out", "sh", "-c", ASK + script)
     seefirst("rule", "yes", "*")
-    applied = signaled(signal.SIGINT, "apply")
+    applied = signaled(signal.SIGINT, "apply").stdout
     assert applied == (
         "Replaced, but perhaps not whole\n  a.tif  the pass ended early\n"
         "Typed 1 yes and 0 no.\nKept 1 original (3 B), for undo.\n"
@@ -58,7 +58,8 @@ def however_a_pass_is_cut_short_just_its_last_yes_is_reported_if_that_changed():
         script = f"ask a out/a; ask b {target}; key=$a; ask c out/c; [ $key = y ] || exit 0; {ending}"
         seefirst("collect", "--start-over", "--in", "out", "sh", "-c", ASK + script)
         seefirst("choose", "yes", "a", "b")
-        applied = signaled(sent, "apply", *options) if sent else output_of("apply", *options, code=1)
+        command = ["apply", *options]
+        applied = signaled(sent, *command).stdout if sent else output_of(*command, code=1)
         table = "Replaced, but perhaps not whole\n  b  the pass ended early\n"
         expected = table if is_cut_short and "b" in replaced() else ""
         assert applied.startswith(expected + "Typed 2 yes"), (ending, target, options, applied)

@@ -35,7 +35,7 @@ def a_pass_that_does_not_finish_leaves_the_review():
         assert output_of("refresh", code=1) == ""
 
     set_tool("ask b out/b; echo ready; sleep 30")
-    assert signaled(signal.SIGTERM, "refresh") == ""
+    assert signaled(signal.SIGTERM, "refresh").stdout == ""
     os.remove("tool")
     assert output_of("refresh", code=2) == ""
     assert Path(".seefirst/review.json").read_bytes() == before

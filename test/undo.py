@@ -24,7 +24,7 @@ def state(path):
 
 
 @case
-def the_tickets_example():
+def a_picture_goes_back_after_each_export_unless_it_was_retouched_or_never_replaced():
     for name, contents in zip("abcd", ["aunt\n", "bride\n", "cousin\n", "dog\n"]):
         make("album", [f"{name}.tif"], contents)
     script = "for n in a b c; do ask $n.tif album/$n.tif; done; ask d.tif /dev/null"
