@@ -1,8 +1,10 @@
 #!/usr/bin/env python3
 """Whole jobs, from the first command to the last."""
+import re
+import subprocess
 from pathlib import Path
 
-from harness import case, checked_run, expect_in, make, output_of, seefirst
+from harness import PROGRAM, case, checked_run, expect_in, make, output_of, seefirst
 
 REDO = """
 ask() {
@@ -50,3 +52,23 @@ def a_tool_with_its_own_words_is_refreshed_stopped_and_has_its_originals_discard
     assert output_of("discard") == "Discarded 2 originals (11 B).\n"
     assert output_of("unrule", "1") == "0 to replace, 2 to keep, 2 replaced.\n"
     assert album() == ["exported\n", "exported\n", "cousin\n", "dog\n"]
+
+
+def without_dates(text):
+    return re.sub(r"\d{4}-\d\d-\d\d \d\d:\d\d", "DATE", text)
+
+
+@case
+def the_readmes_example_runs_as_shown():
+    readme = (Path(__file__).resolve().parent.parent / "README.md").read_text()
+    restored_after_each_step = []
+    for kind, block in re.findall(r"```(\w+)\n(.*?)```", readme, re.DOTALL):
+        if kind == "sh":
+            # The exit code isn't checked, since that of apply depends on the version of cp.
+            command = ["sh", "-ec", 'seefirst() { "$0" "$@"; }\n' + block, PROGRAM]
+            printed = subprocess.run(command, stdout=subprocess.PIPE, text=True, timeout=100).stdout
+            restored_after_each_step.append(album().count("restored\n"))
+        else:
+            expect_in(without_dates(printed), without_dates(block))
+    assert restored_after_each_step == [0, 0, 3, 0], restored_after_each_step
+    assert album() == ["original\n"] * 5
